@@ -1,0 +1,55 @@
+// What a squad commits to before it sees any results.
+import json { Json }
+import time
+import ./boundaries { Spending }
+
+pub type Direction = higher | lower
+
+type Name = Text where not it.is_blank(), "can't be blank"
+type Share = F64 where 0.0 < it < 1.0, "must be between 0 and 1"
+type Positive = Int where it >= 1
+
+// The boundaries aren't accurate for a rate far below this range.
+type Rate = F64 where 1e-9 <= it <= 0.5, "must be from 1e-9 to 0.5"
+
+// `name` and `before` are columns of the outcomes. `before` has behavior from before assignment.
+pub data Measure { name: Name, better: Direction, before: Name? = none }
+
+pub data Plan {
+  name: Name,
+  checkpoints: Schedule,
+  planned_users: Positive,
+  observation_days: Positive,
+  treatment_share: Share = 0.5,
+  false_alarm_rate: Rate = 0.05,
+  benefit_spending: Spending = :obrien_fleming,
+  harm_spending: Spending = :pocock,
+  primary: Measure,
+  guardrails: List<Measure> = [],
+}
+  where has_own_columns(primary, guardrails),
+    "a measure's column can't also be another measure or a `before` column"
+
+pub Plan is Json
+
+type Schedule = List<time.Date>
+  where is_schedule(it), "must have one or more dates, each later than the one before"
+
+fn is_schedule(dates: [time.Date]) -> Bool {
+  dates.size > 0 and every index in 1..dates.size { dates[index - 1] < dates[index] }
+}
+
+// Adjusting by something that the treatment can change would hide or invent an effect.
+fn has_own_columns(primary: Measure, guardrails: [Measure]) -> Bool {
+  measures = [primary] + guardrails
+  measures.all(measure => {
+    measures.count(other => other.name == measure.name) == 1
+      and measures.all(other => other.before != measure.name)
+  })
+}
+
+// A misspelled field is an error, since its default would otherwise apply unnoticed.
+pub fn Plan.parse(source: [u8]) -> Plan { json.decode_strict<Plan>(source) }
+
+// The primary measure comes first.
+pub fn Plan.measures(self) -> List<Measure> { [@primary] + @guardrails }

@@ -1,0 +1,34 @@
+import ./samples { sample_plan }
+
+const source = `{"name": "round-ups", "checkpoints": ["2020-01-10", "2020-01-20", "2020-01-30"],`
+  + `"planned_users": 600, "observation_days": 7,`
+  + `"primary": {"name": "saved", "better": "higher", "before": "saved_before"},`
+  + `"guardrails": [{"name": "calls", "better": "lower"}]}`
+
+fn problem_after(original: Str, replacement: Str) -> Text {
+  _ = Plan.parse(source.replace(original, replacement)) catch e { return "{e}" }
+  "none"
+}
+
+expect Plan.parse(source) == sample_plan()
+
+test "checkpoints have to rise" {
+  expect problem_after("2020-01-20", each("2020-01-10", "2020-01-09")).contains("each later than")
+  expect problem_after(`"2020-01-10", "2020-01-20", "2020-01-30"`, "").contains("one or more")
+}
+
+test "numbers have to be in range" {
+  expect problem_after("600", "0").contains("planned_users")
+  expect problem_after(": 7", ": 0").contains("observation_days")
+  expect problem_after("600", `600, "treatment_share": ` + each("0", "1", "50")).contains("0 and 1")
+  expect problem_after("600", `600, "false_alarm_rate": ` + each("0", "5")).contains("to 0.5")
+}
+
+test "a misspelled field is refused" {
+  expect problem_after("guardrails", "guard_rails").contains("guard_rails")
+}
+
+test "an outcome can't be listed twice, or be used as earlier behavior" {
+  expect problem_after("calls", "saved").contains("can't also be")
+  expect problem_after("saved_before", each("saved", "calls")).contains("can't also be")
+}

@@ -1,0 +1,19 @@
+// Values that several modules' tests share.
+import time
+import ./plan { Measure, Plan }
+
+// Day 1 is 2020-01-01.
+pub fn day(number: Int) -> time.Date {
+  time.Date { year: 2020, month: 1, day: 1 }.plus_days(number - 1) else panic("the day is near")
+}
+
+pub fn sample_plan() -> Plan {
+  Plan {
+    name: "round-ups",
+    checkpoints: [day(10), day(20), day(30)],
+    planned_users: 600,
+    observation_days: 7,
+    primary: Measure { name: "saved", better: :higher, before: "saved_before" },
+    guardrails: [Measure { name: "calls", better: :lower }],
+  }
+}
