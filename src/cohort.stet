@@ -1,0 +1,112 @@
+// Decides which users count at a checkpoint.
+import time
+
+pub type Group = control | treatment
+
+pub data Counts { control: Size, treatment: Size }
+
+pub fn Counts.total(self) -> Int { @control + @treatment }
+
+pub data Assignment { group: Group, date: time.Date }
+
+// One user's value for one measure. `before` is none for a user with no earlier behavior.
+pub data Reading { value: F64, before: F64? }
+
+pub data Observation { group: Group, reading: Reading }
+
+pub type Conflict = both_groups | different_outcomes
+
+pub data MissingOutcome { user: Text }
+
+// The period is the day of assignment and `days` whole days after it, so even a user who was
+// assigned just before midnight has been observed for long enough when `date` begins.
+fn Assignment.is_finished(self, days: Int, date: time.Date) -> Bool {
+  time.days_between(@date, date) > days
+}
+
+// Everyone who has been assigned, by their anonymous id.
+pub type Roster { pub readonly users: Map<Text, Assignment> }
+
+pub fn Roster.new() -> Roster { Roster { users: Map() } }
+
+pub fn Roster.assign(edit self, user: Str, assignment: Assignment) {
+  // A repeated assignment adds nobody, and keeps the earlier date. Nobody changes groups.
+  claim match (old @users).get(user) {
+    some(known) => @users.size == old @users.size
+      and if known.group == assignment.group {
+        succeeds
+          and @users.get(user) == if assignment.date < known.date { assignment } else { known }
+      } else {
+        fails and @users.get(user) == known
+      }
+    none => succeeds and @users.get(user) == assignment
+  }
+
+  claim every other: Text {
+    other == user or @users.get(other) == (old @users).get(other)
+  }
+
+  edit known = @users.get_or_insert(user, assignment)
+  if known.group != assignment.group { fail Conflict.both_groups }
+  if assignment.date < known.date { known = assignment }
+}
+
+// Counts the users who have finished a period of `days` by the start of `date`.
+pub fn Roster.count_finished(self, days: Int, date: time.Date) -> Counts {
+  Counts {
+    control: @users.count((_, user) => user.group is :control and user.is_finished(days, date)),
+    treatment: @users.count((_, user) => user.group is :treatment and user.is_finished(days, date)),
+  }
+}
+
+// The users who count at one checkpoint, and the outcomes that have been read for them.
+pub type Cohort {
+  pub readonly days: Int,
+  pub readonly members: Map<Text, Assignment>,
+  pub readonly outcomes: Map<Text, List<Reading>>,
+}
+
+pub fn Roster.into_cohort(take self, days: Int, date: time.Date) -> Cohort {
+  // A user counts exactly if the last day of their period is before the checkpoint's date.
+  claim every user: Text {
+    result.members.get(user) == match (old @users).get(user) {
+      some(known) if known.date.day_number() + days < date.day_number() => some(known)
+      else => none
+    }
+  }
+
+  var members = take @users
+  members.retain((_, user) => user.is_finished(days, date))
+  Cohort { days, members, outcomes: Map() }
+}
+
+// An outcome that was measured during the period is incomplete, even if the period is over by now.
+pub fn Cohort.accepts(self, user: Str, measured_on: time.Date) -> Bool {
+  claim result
+    == (@members.get(user) is some(known)
+      and known.date.day_number() + @days < measured_on.day_number())
+
+  @members.get(user) is some(member) and member.is_finished(@days, measured_on)
+}
+
+// `readings` has one item for each of the plan's measures.
+pub fn Cohort.observe(edit self, user: Str, readings: List<Reading>) {
+  proved require @members.has(user)
+
+  if @outcomes.get_or_insert(user, readings) != readings { fail Conflict.different_outcomes }
+}
+
+// Returns every member's reading of one measure. Leaving out a member who has none could bias the
+// result, so that fails.
+pub fn Cohort.sample(self, measure: Int) -> List<Observation> {
+  claim fails == any user, _ in @members { not @outcomes.has(user) }
+  claim if succeeds { result.size == @members.size }
+
+  var sample = List<Observation>()
+  for user, member in @members {
+    readings = @outcomes.get(user) else fail MissingOutcome { user }
+    sample.push(Observation { group: member.group, reading: readings[measure] })
+  }
+
+  sample
+}
