@@ -14,7 +14,10 @@ pub data Reading { value: F64, before: F64? }
 
 pub data Observation { group: Group, reading: Reading }
 
-pub type Conflict = both_groups | different_outcomes
+pub table Conflict   | message: Str {
+  both_groups        | "is in both groups"
+  different_outcomes | "already has a different outcome"
+}
 
 pub data MissingOutcome { user: Text }
 

@@ -1,0 +1,89 @@
+// Reads the assignments and outcomes that a squad exports as CSV.
+import csv
+import system
+import time
+import ./cohort { Assignment, Cohort, Group, Reading, Roster }
+import ./plan { Measure }
+
+pub data BadRow { line: Int, problem: Text }
+
+BadRow is Shown {
+  fn text(self) -> LogLine { "line {@line}: {system.unquoted_line(@problem)}" }
+}
+
+pub fn read_assignments(text: Str) -> Roster {
+  var rows = csv.named_reader(text, ','), roster = Roster.new()
+  user_column = find_column(rows, "user")
+  group_column = find_column(rows, "group")
+  date_column = find_column(rows, "assigned_on")
+  while rows.next() {
+    user = read_user(rows, user_column)
+    group = Group.from_name(cell(rows, group_column))
+      else fail bad_cell(rows, group_column, "control or treatment")
+    assignment = Assignment { group, date: read_date(rows, date_column) }
+    roster.assign(user, assignment) catch conflict {
+      fail BadRow { line: rows.line, problem: "user {user} {conflict.message}" }
+    }
+  }
+
+  roster
+}
+
+// The values of a row that doesn't count aren't read, since they may not have been filled in yet.
+pub fn read_outcomes(text: Str, measures: [Measure], edit counted: Cohort) {
+  var rows = csv.named_reader(text, ',')
+  user_column = find_column(rows, "user")
+  date_column = find_column(rows, "measured_on")
+  columns = measures.map(measure => MeasureColumns {
+    value: find_column(rows, measure.name),
+    before: if measure.before is some(name) { find_column(rows, name) } else { none },
+  })
+
+  while rows.next() {
+    user = read_user(rows, user_column)
+    if not counted.accepts(user, read_date(rows, date_column)) { continue }
+
+    readings = columns.map(pair => read_reading(rows, pair))
+    counted.observe(user, readings) catch conflict {
+      fail BadRow { line: rows.line, problem: "user {user} {conflict.message}" }
+    }
+  }
+}
+
+type MeasureColumns { value: Int, before: Int? }
+
+fn read_reading(rows: csv.Reader, columns: MeasureColumns) -> Reading {
+  value = read_number(rows, columns.value)
+  if columns.before is some(column) and not cell(rows, column).is_empty() {
+    Reading { value, before: read_number(rows, column) }
+  } else {
+    Reading { value, before: none }
+  }
+}
+
+fn find_column(rows: csv.Reader, name: Str) -> Int {
+  rows.names.find_where(heading => heading == name)
+    else fail BadRow { line: rows.line, problem: "there's no column named {name}" }
+}
+
+fn cell(rows: csv.Reader, column: Int) -> Str { rows.row[column].trim() }
+
+fn read_user(rows: csv.Reader, column: Int) -> Str {
+  user = cell(rows, column)
+  if user.is_empty() { fail bad_cell(rows, column, "filled in") }
+  user
+}
+
+fn read_date(rows: csv.Reader, column: Int) -> time.Date {
+  time.Date.parse(cell(rows, column)) else fail bad_cell(rows, column, "a date such as 2027-01-31")
+}
+
+// The limit keeps sums of squares from overflowing.
+fn read_number(rows: csv.Reader, column: Int) -> F64 {
+  if cell(rows, column).to_float() is some(number) and number.abs() <= 1e100 { return number }
+  fail bad_cell(rows, column, "a number from -1e100 to 1e100")
+}
+
+fn bad_cell(rows: csv.Reader, column: Int, expected: Str) -> BadRow {
+  BadRow { line: rows.line, problem: "{rows.names[column]} must be {expected}" }
+}

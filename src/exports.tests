@@ -1,0 +1,60 @@
+import ./samples { day, sample_plan }
+
+const assignments = "user,group,assigned_on\nann,control,2020-01-01\nbo,treatment,2020-01-05\n"
+const outcomes = "user,measured_on,saved,saved_before,calls\nann,2020-01-09,12.5,10,0\n"
+
+fn load(assignment_text: Str, outcome_text: Str) -> Cohort {
+  var counted = read_assignments(assignment_text).into_cohort(7, day(10))
+  read_outcomes(outcome_text, sample_plan().measures(), edit counted)
+  counted
+}
+
+fn problem(assignment_text: Str, outcome_text: Str) -> Text {
+  _ = load(assignment_text, outcome_text) catch e { return "{e}" }
+  "none"
+}
+
+test "columns are found by name, and earlier behavior may be blank" {
+  text = "calls,region,saved_before,saved,measured_on,user\r\n2,north,, 1e2 ,2020-01-09,ann \r\n"
+  expect load(assignments, text).outcomes["ann"]
+    == [Reading { value: 100.0, before: none }, Reading { value: 2.0, before: none }]
+}
+
+test "outcomes that are repeated, early, unfinished or unassigned change nothing" {
+  row = each(
+    "ann,2020-01-16,12.50,10,0",
+    "ann,2020-01-08,3,10,0",
+    "bo,2020-01-16,,,",
+    "cy,2020-01-09,1,1,1",
+  )
+  expect load(assignments, outcomes + row).outcomes == load(assignments, outcomes).outcomes
+}
+
+test "a bad assignment is reported with its line" {
+  (row, expected) = each(
+    ("cy,beta,2020-01-01", "group must be control or treatment"),
+    ("cy,control,2020-02-30", "assigned_on must be a date such as 2027-01-31"),
+    (" ,control,2020-01-01", "user must be filled in"),
+    (" ann,treatment,2020-01-02", "user ann is in both groups"),
+  )
+  expect problem(assignments + row, outcomes) == "line 4: {expected}"
+}
+
+test "a bad outcome is reported with its line" {
+  expect problem(assignments, outcomes.replace("12.5", each("", "NaN", "inf", "1e101", "$5")))
+    == "line 2: saved must be a number from -1e100 to 1e100"
+  expect problem(assignments, outcomes + "ann,2020-01-09,13,10,0")
+    == "line 3: user ann already has a different outcome"
+}
+
+test "a missing column is reported" {
+  expect problem("", outcomes) == "line 1: there's no column named user"
+  expect problem(assignments, outcomes.replace("saved_before", "prior"))
+    == "line 1: there's no column named saved_before"
+}
+
+test "damaged text is read or refused, without a panic" (position: u8, replacement: Text) {
+  at = Int(position) % min(assignments.size, outcomes.size)
+  _ = problem(assignments[..at] + replacement + assignments[at + 1..], outcomes)
+  _ = problem(assignments, outcomes[..at] + replacement + outcomes[at + 1..])
+}
