@@ -1,0 +1,89 @@
+// Estimates the treatment's effect on one measure, with less noise, by taking out what each user's
+// earlier behavior predicts. The method is known as CUPED.
+import math
+import ./cohort { Observation }
+
+// The means are adjusted for earlier behavior. `z` is positive if the treatment's is higher.
+pub data Effect {
+  control_mean: F64,
+  treatment_mean: F64,
+  standard_error: F64,
+  z: F64,
+  variance_removed: F64,
+}
+
+// A spread that's less than this share of the values themselves is only rounding.
+const rounding_noise = 1e-13
+
+// Each group needs at least two users.
+pub fn estimate(sample: [Observation]) -> Effect {
+  values = sample.map(user => user.reading.value)
+  raw = summarize(values)
+  residuals = adjust(values.map(value => value - raw.mean), centered_history(sample))
+
+  var control_residuals = List<F64>(), treatment_residuals = List<F64>()
+  for index, user in sample {
+    match user.group {
+      :control => control_residuals.push(residuals[index])
+      :treatment => treatment_residuals.push(residuals[index])
+    }
+  }
+
+  control = summarize(control_residuals)
+  treatment = summarize(treatment_residuals)
+  pooled = summarize(residuals)
+  noise = rounding_noise * (raw.mean.abs() + raw.variance.sqrt())
+  error = standard_error(control, treatment, pooled)
+  Effect {
+    control_mean: raw.mean + control.mean,
+    treatment_mean: raw.mean + treatment.mean,
+    standard_error: error,
+    z: if pooled.variance.sqrt() > noise and error > 0.0 {
+      (treatment.mean - control.mean) / error
+    } else {
+      0.0
+    },
+    variance_removed: if raw.variance.sqrt() > noise {
+      1.0 - pooled.variance / raw.variance
+    } else {
+      0.0
+    },
+  }
+}
+
+// Returns how far each user's earlier behavior was from the average. A user who has none is taken
+// to be average, so their outcome isn't adjusted.
+fn centered_history(sample: [Observation]) -> List<F64> {
+  known = sample.filter_map(user => user.reading.before)
+  if known.is_empty() { return List.filled(sample.size, 0.0) }
+
+  average = mean_of(known)
+  sample.map(user => (user.reading.before else average) - average)
+}
+
+// Subtracts the least-squares line. Both lists are centered. The line is fitted without knowing the
+// groups, so it can't favor either.
+fn adjust(values: [F64], history: [F64]) -> List<F64> {
+  spread = math.exact_dot(history, history)
+  slope = if spread > 0.0 { math.exact_dot(history, values) / spread } else { 0.0 }
+  List.filled_by(values.size, index => values[index] - slope * history[index])
+}
+
+// With an uneven split, Welch's error is too small when the smaller group happens to miss a rare
+// event, and the pooled one when it happens to get several. The larger one is safe against both.
+fn standard_error(control: Summary, treatment: Summary, pooled: Summary) -> F64 {
+  welch = control.variance / control.size + treatment.variance / treatment.size
+  max(welch, pooled.variance / control.size + pooled.variance / treatment.size).sqrt()
+}
+
+type Summary { size: F64, mean: F64, variance: F64 }
+
+fn summarize(values: [F64]) -> Summary {
+  require values.size >= 2
+
+  mean = mean_of(values)
+  squares = math.sum_of(values, value => (value - mean) * (value - mean))
+  Summary { size: F64(values.size), mean, variance: squares / F64(values.size - 1) }
+}
+
+fn mean_of(values: [F64]) -> F64 { math.exact_sum(values) / F64(values.size) }
