@@ -2,8 +2,9 @@
 // earlier behavior predicts. The method is known as CUPED.
 import math
 import ./cohort { Observation }
+import ./plan { Direction }
 
-// The means are adjusted for earlier behavior. `z` is positive if the treatment's is higher.
+// The means are adjusted for earlier behavior. `z` is positive if the treatment's is better.
 pub data Effect {
   control_mean: F64,
   treatment_mean: F64,
@@ -16,7 +17,7 @@ pub data Effect {
 const rounding_noise = 1e-13
 
 // Each group needs at least two users.
-pub fn estimate(sample: [Observation]) -> Effect {
+pub fn estimate(sample: [Observation], better: Direction = :higher) -> Effect {
   values = sample.map(user => user.reading.value)
   raw = summarize(values)
   residuals = adjust(values.map(value => value - raw.mean), centered_history(sample))
@@ -34,15 +35,16 @@ pub fn estimate(sample: [Observation]) -> Effect {
   pooled = summarize(residuals)
   noise = rounding_noise * (raw.mean.abs() + raw.variance.sqrt())
   error = standard_error(control, treatment, pooled)
+  gain = match better {
+    :higher => treatment.mean - control.mean
+    :lower => control.mean - treatment.mean
+  }
+
   Effect {
     control_mean: raw.mean + control.mean,
     treatment_mean: raw.mean + treatment.mean,
     standard_error: error,
-    z: if pooled.variance.sqrt() > noise and error > 0.0 {
-      (treatment.mean - control.mean) / error
-    } else {
-      0.0
-    },
+    z: if pooled.variance.sqrt() > noise and error > 0.0 { gain / error } else { 0.0 },
     variance_removed: if raw.variance.sqrt() > noise {
       1.0 - pooled.variance / raw.variance
     } else {

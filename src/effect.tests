@@ -18,6 +18,12 @@ test "without useful history, it compares plain means" {
   expect effect.z.is_near(1.732051, 1e-6)
 }
 
+test "a rise is negative evidence where lower is better" {
+  sample = sample_of(3, [1.0, 2.0, 3.0, 3.0, 4.0, 5.0])
+  higher = estimate(sample, :higher)
+  expect estimate(sample, :lower) == Effect { ..higher, z: -higher.z }
+}
+
 test "an adjustment worked by hand" {
   // The slope is 11/5, which leaves residuals of 0.3, 0.1, -1.1 and 0.7 around a mean of 4.
   effect = estimate(sample_of(2, [1.0, 3.0, 4.0, 8.0], [0.0, 1.0, 2.0, 3.0]))
