@@ -7,6 +7,10 @@ pub data Counts { control: Size, treatment: Size }
 
 pub fn Counts.total(self) -> Int { @control + @treatment }
 
+pub fn Counts.covers(self, earlier: Counts) -> Bool {
+  @control >= earlier.control and @treatment >= earlier.treatment
+}
+
 pub data Assignment { group: Group, date: time.Date }
 
 // One user's value for one measure. `before` is none for a user with no earlier behavior.
