@@ -73,18 +73,25 @@ pub type Cohort {
   pub readonly outcomes: Map<Text, List<Reading>>,
 }
 
-pub fn Roster.into_cohort(take self, days: Int, date: time.Date) -> Cohort {
+pub fn Roster.cohort(self, days: Int, date: time.Date) -> Cohort {
   // A user counts exactly if the last day of their period is before the checkpoint's date.
   claim every user: Text {
-    result.members.get(user) == match (old @users).get(user) {
+    result.members.get(user) == match @users.get(user) {
       some(known) if known.date.day_number() + days < date.day_number() => some(known)
       else => none
     }
   }
 
-  var members = take @users
+  var members = copy @users
   members.retain((_, user) => user.is_finished(days, date))
   Cohort { days, members, outcomes: Map() }
+}
+
+pub fn Cohort.counts(self) -> Counts {
+  claim result.control + result.treatment == @members.size
+
+  control = @members.count((_, member) => member.group is :control)
+  Counts { control, treatment: @members.size - control }
 }
 
 // An outcome that was measured during the period is incomplete, even if the period is over by now.

@@ -22,20 +22,20 @@ test "each user counts once, from their first assignment" (rows: List<(User, Day
   roster = roster_of(rows.map(((user, number)) => (user.name, Group.treatment, Int(number))))
   expected = User.all.count(user => rows.any(row => row.0 == user and row.1 + 3 < today))
   expect roster.count_finished(3, day(today)) == Counts { control: 0, treatment: expected }
-  expect roster.into_cohort(3, day(today)).members.size == expected
+  expect roster.cohort(3, day(today)).members.size == expected
 }
 
 expect roster_of([("ann", :control, 1), ("ann", :treatment, 2)]) fails :both_groups
 
 test "an outcome has to be a member's, and measured after their period" {
-  cohort = roster_of([("ann", :control, 1), ("bo", :control, 19)]).into_cohort(7, day(20))
+  cohort = roster_of([("ann", :control, 1), ("bo", :control, 19)]).cohort(7, day(20))
   expect cohort.accepts("ann", day(9))
   expect not cohort.accepts("ann", day(8))
   expect not cohort.accepts(each("bo", "cy"), day(40))
 }
 
 test "a member needs exactly one outcome, though it may be repeated" {
-  var cohort = roster_of([("ann", :control, 1)]).into_cohort(7, day(20))
+  var cohort = roster_of([("ann", :control, 1)]).cohort(7, day(20))
   expect cohort.sample(0) fails MissingOutcome { user: "ann" }
 
   cohort.observe("ann", readings_of(5.0))

@@ -4,7 +4,7 @@ const assignments = "user,group,assigned_on\nann,control,2020-01-01\nbo,treatmen
 const outcomes = "user,measured_on,saved,saved_before,calls\nann,2020-01-09,12.5,10,0\n"
 
 fn load(assignment_text: Str, outcome_text: Str) -> Cohort {
-  var counted = read_assignments(assignment_text).into_cohort(7, day(10))
+  var counted = read_assignments(assignment_text).cohort(7, day(10))
   read_outcomes(outcome_text, sample_plan().measures(), edit counted)
   counted
 }

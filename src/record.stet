@@ -59,3 +59,10 @@ pub fn Record.add(edit self, take checkpoint: Checkpoint) {
 
   @checkpoints.push(checkpoint)
 }
+
+// Says that this is `earlier` with one more checkpoint, and nothing else changed.
+pub spec fn Record.follows(self, earlier: Record) -> Bool {
+  identical(@plan, earlier.plan)
+    and @checkpoints.size == earlier.checkpoints.size + 1
+    and identical(@checkpoints[..earlier.checkpoints.size], earlier.checkpoints[..])
+}

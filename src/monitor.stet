@@ -1,0 +1,82 @@
+// Evaluates an experiment's next checkpoint.
+import time
+import ./cohort { Cohort, Counts, Roster }
+import ./decision { Analysis, Finding, decide, is_harmful }
+import ./design { Design, is_final }
+import ./effect
+import ./record { Checkpoint, Record }
+import ./split
+
+// With fewer, a z score is too far from normal for the boundaries to apply.
+pub const min_group_size = 30
+
+// Everyone who was assigned before the checkpoint, or just those who have finished.
+pub type Population = assigned | finished
+
+pub data ImplausibleSplit { population: Population, users: Counts }
+
+// The assignments now give the checkpoint on `date` fewer users than it counted.
+pub data LostUsers { date: time.Date }
+
+// Adds the next checkpoint to `history`. Its cutoff is its planned date and not `today`, so waiting
+// for a luckier day gains nothing.
+pub fn evaluate<E>(
+  edit history: Record,
+  today: time.Date,
+  take roster: Roster,
+  read_outcomes: fn(edit Cohort) fails E,
+) {
+  claim if fails { identical(history, old history) } else { history.follows(old history) }
+
+  plan = history.plan
+  date = history.due_date(today)
+  check_nobody_lost(history, roster)
+
+  var counted = roster.cohort(plan.observation_days, date)
+  users = counted.counts()
+  check_split(:finished, users, plan.treatment_share)
+  check_split(:assigned, roster.count_finished(0, date), plan.treatment_share)
+  read_outcomes(edit counted)
+
+  has_enough = min(users.control, users.treatment) >= min_group_size
+  analysis: Analysis? = if has_enough { analyze(history, counted) } else { none }
+  decision = decide(analysis, is_final(plan, history.checkpoints.size + 1, users.total()))
+  history.add(Checkpoint { date, recorded_on: today, users, analysis, decision })
+}
+
+// The boundaries assume that each checkpoint includes the users of the one before.
+fn check_nobody_lost(history: Record, roster: Roster) {
+  last = history.checkpoints.last() else return
+  if not roster.count_finished(history.plan.observation_days, last.date).covers(last.users) {
+    fail LostUsers { date: last.date }
+  }
+}
+
+fn check_split(population: Population, users: Counts, treatment_share: F64) {
+  if not split.is_plausible(users, treatment_share) { fail ImplausibleSplit { population, users } }
+}
+
+fn analyze(history: Record, counted: Cohort) -> Analysis {
+  plan = history.plan
+  users = counted.members.size
+
+  // Earlier looks are charged for the boundaries that were recorded, which aren't worked out again.
+  var looks = Design.new()
+  for earlier in history.checkpoints {
+    if earlier.analysis is some(analysis) {
+      looks.spend(earlier.users.total(), analysis.boundaries)
+    }
+  }
+
+  boundaries = looks.next(plan, history.checkpoints.size + 1, users)
+  looks.spend(users, boundaries)
+
+  var findings = List<Finding>()
+  for index, measure in plan.measures() {
+    found = effect.estimate(counted.sample(index), measure.better)
+    findings.push(Finding { measure: measure.name, effect: found })
+  }
+
+  primary = findings.remove(0)
+  Analysis { boundaries, false_alarm_spent: looks.spent(plan), primary, guardrails: findings }
+}
