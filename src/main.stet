@@ -4,31 +4,112 @@
 import cli
 import io
 import system
+import time
+import ./cohort { Cohort, MissingOutcome, Roster }
+import ./exports
+import ./monitor { ImplausibleSplit, LostUsers }
 import ./plan { Plan }
+import ./record { Record, Refusal }
 import ./report
 
-// Monitors an experiment at its planned checkpoints. FOLDER has its plan.json.
+// Monitors an experiment at its planned checkpoints. FOLDER has its plan.json, assignments.csv and
+// outcomes.csv, and decisions are kept there in record.json.
 type Command =
   | boundaries(folder: cli.File)  // preview the plan's stopping boundaries
+  | check(folder: cli.File)       // evaluate the next checkpoint and record a decision
 
 Command is cli.Cli
 
 // The ways that a run can fail. Each one holds the message for the user.
-type Failure = bad_input(Text) | write_failed(Text)
+type Failure = refused(Text) | bad_input(Text) | blocked(Text) | write_failed(Text)
 
 table exit_code(failure: Failure) -> u8 {
+  :refused(_)      => 1
   :bad_input(_)    => 2
+  :blocked(_)      => 3
   :write_failed(_) => 4
 }
 
+fn read_text(path: Path) -> Text {
+  io.read_text(path) catch e { fail Failure.bad_input("{e.unquoted()}") }
+}
+
 fn read_plan(folder: Path) -> Plan {
-  source = io.read("{folder}/plan.json") catch e { fail Failure.bad_input("{e.unquoted()}") }
-  Plan.parse(source) catch e { fail Failure.bad_input("plan.json: {e}") }
+  text = read_text("{folder}/plan.json")
+  Plan.parse(text) catch e { fail Failure.bad_input("plan.json: {e}") }
+}
+
+fn read_assignments(folder: Path) -> Roster {
+  text = read_text("{folder}/assignments.csv")
+  exports.read_assignments(text) catch e { fail Failure.bad_input("assignments.csv: {e}") }
+}
+
+fn read_outcomes(folder: Path, plan: Plan, edit counted: Cohort) {
+  text = read_text("{folder}/outcomes.csv")
+  exports.read_outcomes(text, plan.measures(), edit counted) catch e {
+    fail Failure.bad_input("outcomes.csv: {e}")
+  }
+}
+
+// Returns none before the first checkpoint.
+fn load_record(folder: Path) -> Record? {
+  saved = io.read("{folder}/record.json") catch e {
+    if e.reason is :missing { return none }
+    fail Failure.bad_input("{e.unquoted()}")
+  }
+
+  Record.parse(saved) catch e { fail Failure.bad_input("record.json is damaged: {e}") }
+}
+
+fn save_record(folder: Path, history: Record) {
+  io.save("{folder}/record.json", history.to_json()) catch e {
+    fail Failure.write_failed("the checkpoint may not have been recorded: {e.unquoted()}")
+  }
+}
+
+// No result is shown until it has been saved, so nobody gets a look that isn't on the record.
+fn record_checkpoint(folder: Path) -> Record {
+  _lock = io.lock("{folder}/") catch e { fail Failure.bad_input("{e.unquoted()}") }
+  plan = read_plan(folder)
+  var history = load_record(folder) else Record.new(plan)
+  if history.plan != plan {
+    fail Failure.bad_input("plan.json has changed: restore the plan that's in record.json")
+  }
+
+  evaluate(folder, plan, edit history)
+  save_record(folder, history)
+  history
+}
+
+fn evaluate(folder: Path, plan: Plan, edit history: Record) {
+  monitor.evaluate(
+    edit history,
+    time.date(Clock.now()),
+    () => read_assignments(folder),
+    (edit counted) => read_outcomes(folder, plan, edit counted),
+  ) catch e {
+    fail match e {
+      Failure(failure) => failure
+      Refusal(:ended) => Failure.refused("the experiment has ended, and allows no more checkpoints")
+      Refusal(:not_due(date)) => Failure.refused("the next checkpoint isn't due until {date}")
+      ImplausibleSplit(found) => Failure.blocked(
+        "no verdict: the split of {found.population.name} users is implausible for a treatment"
+          + " share of {report.percent(plan.treatment_share)}: {report.group_sizes(found.users)}"
+      )
+      LostUsers(lost) => Failure.bad_input(
+        "assignments.csv lacks users who were counted at the checkpoint on {lost.date}"
+      )
+      MissingOutcome(missing) => Failure.bad_input(
+        "outcomes.csv has no row for user {missing.user} measured after their observation period"
+      )
+    }
+  }
 }
 
 fn run(command: Command) {
   output = match command {
     :boundaries(folder) => report.preview(read_plan(folder.path()))
+    :check(folder) => report.latest(record_checkpoint(folder.path()))
   }
 
   io.with_stdout(add => add(output)) catch e {
@@ -40,7 +121,7 @@ fn main() -> u8 {
   command = cli.read<Command>("seqmon") catch e { return cli.report(e) }
   run(command) catch failure {
     message = match failure {
-      :bad_input(text) | :write_failed(text) => text
+      :refused(text) | :bad_input(text) | :blocked(text) | :write_failed(text) => text
     }
 
     return io.report(exit_code(failure), "seqmon: {system.unquoted_line(message)}")

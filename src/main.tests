@@ -1,11 +1,50 @@
 // These tests run the real main on a simulated machine.
 import json
-import server/scenarios { CommandResult, run_command, write_file }
-import ./samples { sample_plan }
+import server/scenarios { CommandResult, read_file, run_command, write_file }
+import ./samples { day, sample_plan }
 
+// Starts on the day of the first checkpoint, with a treatment that does nothing.
 fn with_experiment(scene: fn()) {
   plan = json.encode(sample_plan())
-  scenarios.run(main, autostart: false, files: [("trial/plan.json", plan.bytes)], scene)
+  scenarios.run(main, autostart: false, files: [("trial/plan.json", plan.bytes)], () => {
+    write_exports()
+    go_to_day(10)
+    scene()
+  })
+}
+
+fn go_to_day(number: Int) {
+  scenarios.move_clock(day(number).start_of_day() - Clock.now())
+}
+
+// 200 users join for each checkpoint, in pairs that differ only by what the treatment adds.
+fn write_exports(saved: Int = 0, calls: Int = 0) {
+  var assignments = "user,group,assigned_on\n"
+  var outcomes = "user,measured_on,saved,saved_before,calls\n"
+  for pair in 0..300 {
+    joined = 1 + pair / 100 * 10
+    before = pair % 10
+    for dose, group in ["control", "treatment"] {
+      user = "u{pair * 2 + dose}"
+      assignments += "{user},{group},{day(joined)}\n"
+      outcomes += "{user},{day(joined + 8)},{before + pair / 10 % 5 + dose * saved},{before},"
+        + "{pair % 2 + dose * calls}\n"
+    }
+  }
+
+  write_file("trial/assignments.csv", assignments)
+  write_file("trial/outcomes.csv", outcomes)
+}
+
+fn replace_in(name: Str, original: Str, replacement: Str) {
+  text = read_file("trial/{name}") else panic("the file exists")
+  write_file("trial/{name}", text.replace(original, replacement))
+}
+
+fn expect_refusal(exit_code: Int, message: Str) {
+  saved = read_file("trial/record.json")
+  expect run_command("check trial") == CommandResult { exit_code, stderr: "seqmon: {message}\n" }
+  expect read_file("trial/record.json") == saved
 }
 
 test "boundaries previews the plan" with scenarios {
@@ -29,5 +68,88 @@ test "a missing or invalid plan is reported" with scenarios {
     write_file("trial/plan.json", `{"name": " "}`)
     expect run_command("boundaries trial")
       == CommandResult { exit_code: 2, stderr: "seqmon: plan.json: \"name\": can't be blank\n" }
+  })
+}
+
+test "check stops for harm to a guardrail, despite a benefit" with scenarios {
+  with_experiment(() => {
+    write_exports(saved: 1, calls: 1)
+    expect run_command("check trial") == CommandResult {
+      stdout: """
+        round-ups: checkpoint 1 of 3, 2020-01-10
+        Users: 100 in control, 100 in treatment
+        Boundaries: benefit if saved has z >= 3.710, harm if any z <= -2.533
+        False alarm rate spent: 1.14% of 5.00%
+
+        measure  control  treatment  difference  std error  variance cut       z
+        saved     6.5000     7.5000      1.0000     0.2127        78.57%   4.702
+        calls     0.5000     1.5000      1.0000     0.1003         0.00%  -9.975  harm
+
+        Decision: stop for harm
+
+        """,
+    }
+
+    write_exports(saved: 1)
+    go_to_day(20)
+    expect_refusal(1, "the experiment has ended, and allows no more checkpoints")
+  })
+}
+
+test "each checkpoint is evaluated once, from its date, and there are no extras" with scenarios {
+  with_experiment(() => {
+    for (number, ending) in [
+      (10, "Decision: continue\nNext checkpoint: 2020-01-20\n"),
+      (20, "Decision: continue\nNext checkpoint: 2020-01-30\n"),
+      (30, "Decision: end inconclusively\n"),
+    ] {
+      go_to_day(number - 1)
+      expect_refusal(1, "the next checkpoint isn't due until {day(number)}")
+      go_to_day(number)
+      expect run_command("check trial").stdout.ends_with(ending)
+    }
+
+    expect_refusal(1, "the experiment has ended, and allows no more checkpoints")
+  })
+}
+
+test "a blocked checkpoint shows no results, and can be run with mended exports" with scenarios {
+  with_experiment(() => {
+    replace_in("assignments.csv", "1,treatment", "1,control")
+    replace_in("assignments.csv", "3,treatment", "3,control")
+    expect_refusal(
+      3,
+      "no verdict: the split of finished users is implausible for a treatment"
+        + " share of 50.00%: 140 in control, 60 in treatment",
+    )
+
+    write_exports(saved: 1)
+    expect run_command("check trial").stdout.ends_with("Decision: stop for benefit\n")
+  })
+}
+
+test "bad input leaves the record as it was" with scenarios {
+  (name, original, replacement, message) = each(
+    ("plan.json", "600", "400", "plan.json has changed: restore the plan that's in record.json"),
+    ("assignments.csv", "u1,", "u0,", "assignments.csv: line 3: user u0 is in both groups"),
+    (
+      "assignments.csv",
+      "u0,control,2020-01-01",
+      "",
+      "assignments.csv lacks users who were counted at the checkpoint on 2020-01-10",
+    ),
+    (
+      "outcomes.csv",
+      "u7,2020-01-09",
+      "u7,2020-01-08",
+      "outcomes.csv has no row for user u7 measured after their observation period",
+    ),
+    ("record.json", "600", "0", `record.json is damaged: "plan.planned_users": must be at least 1`),
+  )
+  with_experiment(() => {
+    expect run_command("check trial").exit_code == 0
+    go_to_day(20)
+    replace_in(name, original, replacement)
+    expect_refusal(2, message)
   })
 }

@@ -19,17 +19,18 @@ pub data ImplausibleSplit { population: Population, users: Counts }
 pub data LostUsers { date: time.Date }
 
 // Adds the next checkpoint to `history`. Its cutoff is its planned date and not `today`, so waiting
-// for a luckier day gains nothing.
+// for a luckier day gains nothing. Each export is read only once it's needed.
 pub fn evaluate<E>(
   edit history: Record,
   today: time.Date,
-  take roster: Roster,
+  read_assignments: fn() -> Roster fails E,
   read_outcomes: fn(edit Cohort) fails E,
 ) {
   claim if fails { identical(history, old history) } else { history.follows(old history) }
 
   plan = history.plan
   date = history.due_date(today)
+  roster = read_assignments()
   check_nobody_lost(history, roster)
 
   var counted = roster.cohort(plan.observation_days, date)

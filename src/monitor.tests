@@ -23,16 +23,21 @@ fn look(
   saved: F64 = 0.0,
   calls: F64 = 0.0,
 ) -> Checkpoint {
-  evaluate(edit history, day(99), roster_of(waves), (edit counted) => {
-    for user, member in copy counted.members {
-      base = F64(counted.outcomes.size % 2)
-      dose = if member.group is :treatment { 1.0 } else { 0.0 }
-      counted.observe(user, [saved, calls].map(lift => Reading {
-        value: base + dose * lift,
-        before: none,
-      }))
-    }
-  })
+  evaluate(
+    edit history,
+    day(99),
+    () => roster_of(waves),
+    (edit counted) => {
+      for user, member in copy counted.members {
+        base = F64(counted.outcomes.size % 2)
+        dose = if member.group is :treatment { 1.0 } else { 0.0 }
+        counted.observe(user, [saved, calls].map(lift => Reading {
+          value: base + dose * lift,
+          before: none,
+        }))
+      }
+    },
+  )
 
   history.checkpoints[history.checkpoints.size - 1]
 }

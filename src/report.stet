@@ -1,7 +1,11 @@
 // What the commands print.
 import unicode
+import ./cohort { Counts }
+import ./decision { Analysis }
 import ./design { Design }
+import ./monitor { min_group_size }
 import ./plan { Plan }
+import ./record { Record }
 
 // Shows the boundaries that the plan would have if its users arrived evenly.
 pub fn preview(plan: Plan) -> Text {
@@ -26,4 +30,60 @@ pub fn preview(plan: Plan) -> Text {
   unicode.format_table(rows, [:left, :left, :right, :right, :right, :right])
 }
 
-fn percent(share: F64) -> Text { "{(share * 100.0).to_fixed(2)}%" }
+// Shows the checkpoint that has just been recorded.
+pub fn latest(history: Record) -> Text {
+  checkpoint(history, history.checkpoints.size - 1) + next_step(history)
+}
+
+fn checkpoint(history: Record, index: Int) -> Text {
+  plan = history.plan
+  done = history.checkpoints[index]
+  details = if done.analysis is some(analysis) {
+    results(analysis, plan)
+  } else {
+    "Nothing was tested, since each group needs {min_group_size} users.\n"
+  }
+
+  "{plan.name}: checkpoint {index + 1} of {plan.checkpoints.size}, {done.date}\n"
+    + "Users: {group_sizes(done.users)}\n"
+    + details
+    + "Decision: {done.decision.words}\n"
+}
+
+fn results(analysis: Analysis, plan: Plan) -> Text {
+  var rows: List<List<Text>> = [
+    ["measure", "control", "treatment", "difference", "std error", "variance cut", "z"],
+  ]
+  for finding in [analysis.primary] + analysis.guardrails {
+    effect = finding.effect
+    var row: List<Text> = [
+      finding.measure,
+      effect.control_mean.to_fixed(4),
+      effect.treatment_mean.to_fixed(4),
+      (effect.treatment_mean - effect.control_mean).to_fixed(4),
+      effect.standard_error.to_fixed(4),
+      percent(effect.variance_removed),
+      effect.z.to_fixed(3),
+    ]
+    if analysis.shows_harm(finding) { row.push("harm") }
+    rows.push(row)
+  }
+
+  benefit = analysis.boundaries.benefit.to_fixed(3)
+  harm = analysis.boundaries.harm.to_fixed(3)
+  "Boundaries: benefit if {plan.primary.name} has z >= {benefit}, harm if any z <= {harm}\n"
+    + "False alarm rate spent: {percent(analysis.false_alarm_spent)}"
+    + " of {percent(plan.false_alarm_rate)}\n\n"
+    + unicode.format_table(rows, [:left, :right, :right, :right, :right, :right, :right])
+    + "\n"
+}
+
+fn next_step(history: Record) -> Text {
+  if history.next_date() is some(date) { "Next checkpoint: {date}\n" } else { "" }
+}
+
+pub fn group_sizes(users: Counts) -> Text {
+  "{users.control} in control, {users.treatment} in treatment"
+}
+
+pub fn percent(share: F64) -> Text { "{(share * 100.0).to_fixed(2)}%" }
