@@ -17,6 +17,7 @@ import ./report
 type Command =
   | boundaries(folder: cli.File)  // preview the plan's stopping boundaries
   | check(folder: cli.File)       // evaluate the next checkpoint and record a decision
+  | history(folder: cli.File)     // show the recorded checkpoints
 
 Command is cli.Cli
 
@@ -59,6 +60,10 @@ fn load_record(folder: Path) -> Record? {
   }
 
   Record.parse(saved) catch e { fail Failure.bad_input("record.json is damaged: {e}") }
+}
+
+fn existing_record(folder: Path) -> Record {
+  load_record(folder) else fail Failure.refused("no checkpoint has been recorded in that folder")
 }
 
 fn save_record(folder: Path, history: Record) {
@@ -110,6 +115,7 @@ fn run(command: Command) {
   output = match command {
     :boundaries(folder) => report.preview(read_plan(folder.path()))
     :check(folder) => report.latest(record_checkpoint(folder.path()))
+    :history(folder) => report.all(existing_record(folder.path()))
   }
 
   io.with_stdout(add => add(output)) catch e {

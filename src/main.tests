@@ -153,3 +153,22 @@ test "bad input leaves the record as it was" with scenarios {
     expect_refusal(2, message)
   })
 }
+
+test "history repeats what each check printed, whatever the data says now" with scenarios {
+  with_experiment(() => {
+    expect run_command("history trial") == CommandResult {
+      exit_code: 1,
+      stderr: "seqmon: no checkpoint has been recorded in that folder\n",
+    }
+
+    first = run_command("check trial")
+    write_exports(saved: 1)
+    expect run_command("history trial") == first
+
+    go_to_day(20)
+    second = run_command("check trial").stdout
+    expect second.ends_with("Decision: stop for benefit\n")
+    expect run_command("history trial").stdout
+      == first.stdout.replace("Next checkpoint: 2020-01-20", "") + second
+  })
+}

@@ -35,6 +35,11 @@ pub fn latest(history: Record) -> Text {
   checkpoint(history, history.checkpoints.size - 1) + next_step(history)
 }
 
+pub fn all(history: Record) -> Text {
+  List.filled_by(history.checkpoints.size, index => checkpoint(history, index)).join("\n")
+    + next_step(history)
+}
+
 fn checkpoint(history: Record, index: Int) -> Text {
   plan = history.plan
   done = history.checkpoints[index]
