@@ -1,6 +1,8 @@
 // These tests run the real main on a simulated machine.
 import json
-import server/scenarios { CommandResult, read_file, run_command, write_file }
+import server/scenarios {
+  CommandResult, check_all_or_nothing, check_concurrent, read_file, run_command, write_file,
+}
 import ./samples { day, sample_plan }
 
 // Starts on the day of the first checkpoint, with a treatment that does nothing.
@@ -170,5 +172,31 @@ test "history repeats what each check printed, whatever the data says now" with 
     expect second.ends_with("Decision: stop for benefit\n")
     expect run_command("history trial").stdout
       == first.stdout.replace("Next checkpoint: 2020-01-20", "") + second
+  })
+}
+
+test "two commands at once act as if one ran after the other" with scenarios {
+  other = each("check trial", "history trial")
+  today = each(10, 20)
+  with_experiment(() => {
+    go_to_day(today)
+    check_concurrent("check trial", other)
+  })
+}
+
+test "whatever fails, a checkpoint is recorded whole or not at all" with scenarios {
+  with_experiment(() => {
+    expect run_command("check trial").exit_code == 0
+    go_to_day(20)
+    check_all_or_nothing("check trial", reads: ["history trial"])
+  })
+}
+
+test "a result that can't be recorded isn't shown" with scenarios {
+  with_experiment(() => {
+    scenarios.set_disk_fault(:full)
+    result = run_command("check trial")
+    expect (result.exit_code, result.stdout) == (4, "")
+    expect result.stderr.starts_with("seqmon: the checkpoint may not have been recorded")
   })
 }
