@@ -12,6 +12,15 @@ import ./plan { Plan }
 import ./record { Record, Refusal }
 import ./report
 
+// A save adds one checkpoint to the record that was loaded, and changes nothing else in it.
+claim before save_record(_, now) {
+  last load_record returned loaded
+    and if loaded is some(was) { now.follows(was) } else { now.checkpoints.size == 1 }
+}
+
+claim before save_record(_, now) { monitor.is_latest_justified(now) }
+claim never uses files except [files.read, io.lock, save_record]
+
 // Monitors an experiment at its planned checkpoints. FOLDER has its plan.json, assignments.csv and
 // outcomes.csv, and decisions are kept there in record.json.
 type Command =

@@ -18,6 +18,22 @@ pub data ImplausibleSplit { population: Population, users: Counts }
 // The assignments now give the checkpoint on `date` fewer users than it counted.
 pub data LostUsers { date: time.Date }
 
+// The latest checkpoint's split passes the test, and its decision agrees with its own figures.
+pub spec fn is_latest_justified(history: Record) -> Bool {
+  latest = history.checkpoints.last() else return false
+  is_harm = latest.analysis is some(found) and is_harmful(found)
+  is_gain = latest.analysis is some(found) and found.primary.effect.z >= found.boundaries.benefit
+  has_more = history.checkpoints.size < history.plan.checkpoints.size
+    and latest.users.total() < history.plan.planned_users
+
+  split.is_plausible(latest.users, history.plan.treatment_share) and match latest.decision {
+    :stop_for_harm => is_harm
+    :stop_for_benefit => is_gain and not is_harm
+    :keep_going => not is_gain and not is_harm and has_more
+    :inconclusive => not is_gain and not is_harm and not has_more
+  }
+}
+
 // Adds the next checkpoint to `history`. Its cutoff is its planned date and not `today`, so waiting
 // for a luckier day gains nothing. Each export is read only once it's needed.
 pub fn evaluate<E>(
@@ -27,6 +43,7 @@ pub fn evaluate<E>(
   read_outcomes: fn(edit Cohort) fails E,
 ) {
   claim if fails { identical(history, old history) } else { history.follows(old history) }
+  claim if succeeds { is_latest_justified(history) }
 
   plan = history.plan
   date = history.due_date(today)
