@@ -61,12 +61,13 @@ fn results(analysis: Analysis, plan: Plan) -> Text {
   ]
   for finding in [analysis.primary] + analysis.guardrails {
     effect = finding.effect
+    places = decimal_places(effect.standard_error)
     var row: List<Text> = [
       finding.measure,
-      effect.control_mean.to_fixed(4),
-      effect.treatment_mean.to_fixed(4),
-      (effect.treatment_mean - effect.control_mean).to_fixed(4),
-      effect.standard_error.to_fixed(4),
+      effect.control_mean.to_fixed(places),
+      effect.treatment_mean.to_fixed(places),
+      (effect.treatment_mean - effect.control_mean).to_fixed(places),
+      effect.standard_error.to_fixed(places),
       percent(effect.variance_removed),
       effect.z.to_fixed(3),
     ]
@@ -82,6 +83,17 @@ fn results(analysis: Analysis, plan: Plan) -> Text {
     + unicode.format_table(rows, [:left, :right, :right, :right, :right, :right, :right])
     + "\n"
 }
+
+// Shows two digits of the standard error, so that a rare event's rate doesn't print as zero.
+fn decimal_places(standard_error: F64) -> Int {
+  for places in 4..=12 {
+    if standard_error * F64(10).powi(places) >= 10.0 { return places }
+  }
+
+  4
+}
+
+expect [250.0, 0.002, 0.0002, 0.000003, 0.0].map(decimal_places) == [4, 4, 5, 7, 4]
 
 fn next_step(history: Record) -> Text {
   if history.next_date() is some(date) { "Next checkpoint: {date}\n" } else { "" }
