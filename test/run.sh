@@ -32,6 +32,41 @@ END
 expect_exit 0 "$PROGRAM" boundaries trial
 expect_text out '400000      1.969'
 
+# 200,000 users join for each checkpoint. The treatment adds 0.0125 to savings whose variance is 2
+# after adjustment, so the first z is 0.0125 / sqrt(2 * 2 / 100,000), or 1.976, and the second 2.795.
+write_exports() {
+  awk -v lift="$1" 'BEGIN {
+    print "user,group,assigned_on" > "trial/assignments.csv"
+    print "user,measured_on,saved,saved_before,calls" > "trial/outcomes.csv"
+    for (user = 0; user < 400000; user++) {
+      pair = int(user / 2)
+      group = user % 2 ? "treatment" : "control"
+      date = user < 200000 ? "2020-01-02" : "2020-01-03"
+      saved = pair % 10 + int(pair / 10) % 5 + user % 2 * lift
+      print user "," group "," date > "trial/assignments.csv"
+      print user ",2020-01-20," saved "," pair % 10 "," pair % 2 > "trial/outcomes.csv"
+    }
+  }'
+}
+
+write_exports 0.0125
+expect_exit 0 "$PROGRAM" check trial
+expect_text out 'Users: 100000 in control, 100000 in treatment'
+expect_text out ' 1.976'
+expect_text out 'Decision: continue'
+
+expect_exit 0 "$PROGRAM" check trial
+expect_text out ' 2.795'
+expect_text out 'Decision: stop for benefit'
+
+cp trial/record.json recorded
+expect_exit 1 "$PROGRAM" check trial
+cmp recorded trial/record.json
+
+expect_exit 0 "$PROGRAM" history trial
+expect_text out 'checkpoint 1 of 2'
+expect_text out 'checkpoint 2 of 2'
+
 expect_exit 2 "$PROGRAM" boundaries missing
 expect_text err 'no such file or folder'
 
