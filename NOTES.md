@@ -1,5 +1,10 @@
 # Notes
 
+## Open questions
+- **Should a blocked run be recorded?** The spec says that each run records one of four decisions, and that a bad split blocks any verdict. Today a blocked run shows no results, records nothing and uses up no checkpoint, so a faulty export can be mended. If the split really is off, the experiment stays blocked and has to start again. Chance alone does that at up to 0.2% of checkpoints.
+- **Must a guardrail be shown to be safe, or only not shown to be worse?** Today it's the second, so a drop that's too small to detect doesn't prevent a stop for benefit. The first would need a margin for each guardrail in the plan.
+- **Should an experiment go on once it has its planned users?** Today that checkpoint is the final one, even if later dates were planned, since the whole false alarm rate has been spent.
+
 ## Rules that must always hold
 1. If my change does nothing, the chance that I'm ever told to stop for benefit or harm is no more than the plan's false alarm rate, however many checkpoints there are.
 2. Each user counts once, and only after their observation period has finished.
@@ -7,3 +12,16 @@
 4. I'm never told that I have a winner while a watched measure shows harm.
 5. A recorded checkpoint is never recomputed, changed or lost.
 6. I get no extra looks: none before its date, none beyond the plan, and none after the experiment has ended.
+
+## Other rules
+- A late run evaluates the earliest checkpoint that hasn't been recorded, with the users who had finished by its planned date. None can be skipped.
+- No result is shown until it has been saved.
+- The false alarm rate is spent by the share of the planned users who have counted. The final checkpoint spends what's left, even if fewer came.
+- With under 30 users in either group, a checkpoint is used up but tests and spends nothing. It continues, or ends inconclusively if it's the final one.
+- The split is tested among the users who have finished, and among all who were assigned before the checkpoint's date. Either can block a verdict.
+- A user who's assigned again to the same group counts from the earlier date. A user in both groups is an error.
+- Outcome rows are ignored if their user is unassigned or unfinished, or if they were measured too early. The rest may repeat, but must agree.
+- If the assignments now give either group fewer users at the last recorded checkpoint than it counted, that's an error.
+- A user with no earlier behavior counts, with an unadjusted outcome.
+- The standard error is the larger of Welch's and the pooled one. That keeps rare events from raising false alarms, but costs power when a small experiment has an uneven split.
+- A measure that doesn't vary has a z of 0.
