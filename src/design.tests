@@ -1,11 +1,80 @@
-// Simulates experiments in which the treatment does nothing, through the real estimates, boundaries
-// and decisions. The boundaries are worked out once, since they depend only on the users' number.
 import random
+import ./boundaries { Spending }
+import ./chances { Look, chance_of_stopping, is_close, planned_chance }
 import ./cohort { Group, Observation, Reading }
 import ./decision { Analysis, Decision, Finding, decide }
 import ./effect { estimate }
+import ./plan { Measure }
 import ./samples { sample_plan }
 
+// Takes three looks, and compares the chance of each kind of false alarm so far with the plan's.
+fn expect_planned_spending(plan: Plan, sizes: [Int; 3]) {
+  measures = F64(plan.guardrails.size + 1)
+  var design = Design.new(), benefit = List<Look>(), harm = List<Look>()
+  for index, users in sizes {
+    limits = design.next(plan, index + 1, users)
+    design.spend(users, limits)
+    benefit.push(Look { users, boundary: limits.benefit })
+    harm.push(Look { users, boundary: -limits.harm })
+
+    share = if index == 2 { 1.0 } else { F64(users) / F64(plan.planned_users) }
+    for_benefit = planned_chance(plan.benefit_spending, plan.false_alarm_rate / 2.0, share)
+    for_harm = planned_chance(plan.harm_spending, plan.false_alarm_rate / 2.0 / measures, share)
+    expect is_close(chance_of_stopping(benefit), for_benefit)
+    expect is_close(chance_of_stopping(harm), for_harm)
+    expect is_close(design.spent(plan), for_benefit + for_harm * measures)
+  }
+
+  // Even if no two alarms ever came together, they'd add up to the plan's rate.
+  total = chance_of_stopping(benefit) + chance_of_stopping(harm) * measures
+  expect is_close(total, plan.false_alarm_rate)
+}
+
+fn guardrails_of(count: Size) -> List<Measure> {
+  List.filled_by(count, index => Measure { name: "guardrail_{index}", better: :lower })
+}
+
+test "the plan's own rate, spending and guardrails set the boundaries" {
+  plan = Plan {
+    ..sample_plan(),
+    planned_users: 1000,
+    false_alarm_rate: each(1e-9, 0.01, 0.5),
+    benefit_spending: each(Spending.all),
+    harm_spending: each(Spending.all),
+    guardrails: guardrails_of(each(0, 3)),
+  }
+
+  expect_planned_spending(plan, [150, 700, 900])
+}
+
+type Arrivals = Int where 20 <= it <= 1000
+type PerMille = Int where 1 <= it <= 500
+type GuardrailCount = Int where 0 <= it <= 20
+
+test "any plan's false alarms are spent as it says, however its users arrive" (
+  arrivals: [Arrivals; 3],
+  planned_for_last: Arrivals,
+  rate: PerMille,
+  benefit_spending: Spending,
+  harm_spending: Spending,
+  guardrails: GuardrailCount,
+) {
+  second = arrivals[0] + arrivals[1]
+  plan = Plan {
+    ..sample_plan(),
+    planned_users: second + planned_for_last,
+    false_alarm_rate: F64(rate) / 1000.0,
+    benefit_spending,
+    harm_spending,
+    guardrails: guardrails_of(guardrails),
+  }
+
+  expect_planned_spending(plan, [arrivals[0], second, second + arrivals[2]])
+}
+
+// The rest simulates experiments in which the treatment does nothing, through the real estimates,
+// boundaries and decisions. The boundaries are worked out once, since they depend only on the
+// users' number.
 const looks = [250, 400, 600]
 
 // Savings are skewed, a fifth of the users are new, and calls are rare.

@@ -1,0 +1,65 @@
+// A slow, plain model of a sequential test's false alarms, which shares no code with the real one.
+import math { tau }
+import ./boundaries { Spending }
+
+// A look at this many users in all, which stops the experiment if z is at least `boundary`.
+pub data Look { users: Int, boundary: F64 }
+
+// The chance that the sum of the users' noise is `score`, in an experiment that's still going.
+type Point { score: F64, chance: F64 }
+
+const intervals = 400
+
+// Returns the chance that noise alone stops the experiment, by Simpson's rule on a fixed grid. To
+// suit that grid, each look has to add at least 1% to the users.
+pub fn chance_of_stopping(looks: [Look]) -> F64 {
+  var points: List<Point> = [Point { score: 0.0, chance: 1.0 }]
+  var stopped = 0.0, seen = 0
+  for look in looks {
+    if look.users * 100 < seen * 101 { panic("the look adds too few users for the grid") }
+    spread = F64(look.users - seen).sqrt()
+    (low, high) = (-7.0 * F64(look.users).sqrt(), look.boundary * F64(look.users).sqrt())
+    stopped += points.sum(point => point.chance * tail((high - point.score) / spread))
+
+    step = (high - low) / F64(intervals)
+    points = List.filled_by(intervals + 1, index => {
+      score = low + step * F64(index)
+      weight = if index == 0 or index == intervals { 1.0 } else { F64(2 + index % 2 * 2) }
+      height = points.sum(point => point.chance * bell((score - point.score) / spread)) / spread
+      Point { score, chance: height * weight * step / 3.0 }
+    })
+
+    seen = look.users
+  }
+
+  stopped
+}
+
+// Lan and DeMets's formulas for how much of `rate` is spent once `share` of the users have counted.
+pub fn planned_chance(spending: Spending, rate: F64, share: F64) -> F64 {
+  match spending {
+    :obrien_fleming => 2.0 * tail(z_with_tail(rate / 2.0) / share.sqrt())
+    :pocock => rate * (1.0 + (F64(1).exp() - 1.0) * share).ln()
+  }
+}
+
+// Allows an error of 0.1%, and the chance of reaching a z of 8, where boundaries are capped.
+pub fn is_close(chance: F64, expected: F64) -> Bool {
+  chance.is_near(expected, expected * 1e-3 + 1e-14)
+}
+
+// Newton's method, which approaches the answer from below.
+fn z_with_tail(chance: F64) -> F64 {
+  var z = 0.0
+  for _ in 0..100 { z += (tail(z) - chance) / bell(z) }
+  z
+}
+
+fn tail(z: F64) -> F64 { (z * F64(0.5).sqrt()).erfc() * 0.5 }
+
+fn bell(z: F64) -> F64 { (-0.5 * z * z).exp() / F64(tau).sqrt() }
+
+test "the model agrees with Pocock's published boundary for five looks" {
+  looks = List.filled_by(5, index => Look { users: index + 1, boundary: 2.413 })
+  expect chance_of_stopping(looks).is_near(0.025, 2e-5)
+}
