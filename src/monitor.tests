@@ -1,5 +1,9 @@
-import ./cohort { Assignment, Group, Reading }
+import random
+import ./boundaries { Spending }
+import ./chances { Look, chance_of_stopping, is_close, planned_chance }
+import ./cohort { Assignment, Group, Observation, Reading }
 import ./decision { Decision }
+import ./plan { Direction, Measure, Plan }
 import ./samples { day, sample_plan }
 
 // Each wave is a day, and how many users joined the control and the treatment on it.
@@ -94,6 +98,45 @@ test "checkpoints with too few users test nothing and spend nothing" {
   expect look(edit history, waves).benefit_boundary() == "1.960"
 }
 
+test "each group needs 30 users of its own" {
+  (control, treatment) = (each(29, 30, 45), each(29, 30, 45))
+  var history = Record.new(sample_plan())
+  done = look(edit history, [(1, control, treatment)], saved: 5.0)
+  expect done.decision
+    == if control == 29 or treatment == 29 { :keep_going } else { :stop_for_benefit }
+}
+
+test "both splits are tested against the plan's own share" {
+  var history = Record.new(Plan { ..sample_plan(), treatment_share: 0.2 })
+  expect look(edit history, [(1, 100, 100), (5, 300, 0)]) fails ImplausibleSplit {
+    population: :finished,
+    ..,
+  }
+
+  expect look(edit history, [(1, 160, 40), (5, 40, 160)]) fails ImplausibleSplit {
+    population: :assigned,
+    ..,
+  }
+
+  expect look(edit history, [(1, 160, 40), (5, 160, 40)]).users
+    == Counts { control: 160, treatment: 40 }
+}
+
+test "an earlier look is charged for its recorded boundaries, which aren't worked out again" {
+  var history = Record.new(sample_plan())
+  _ = look(edit history, [(1, 60, 60)])
+  recorded = history.checkpoints[0].analysis else panic("there were enough users")
+  history = Record.parse(history.to_json().replace("{recorded.boundaries.benefit}", "2.2"))
+
+  last =
+    look(edit history, [(1, 60, 60), (11, 250, 250)]).analysis else panic("there were enough users")
+  looks = [
+    Look { users: 120, boundary: 2.2 },
+    Look { users: 620, boundary: last.boundaries.benefit },
+  ]
+  expect is_close(chance_of_stopping(looks), 0.025)
+}
+
 test "reaching the planned users makes a checkpoint the final one" {
   var history = Record.new(sample_plan())
   done = look(edit history, [(1, 300, each(300, 340))])
@@ -111,4 +154,157 @@ test "an export of only the latest users is refused" {
   var history = Record.new(sample_plan())
   _ = look(edit history, even_waves)
   expect look(edit history, [(11, 150, 150)]) fails LostUsers { .. }
+}
+
+test "users who hadn't finished by the last checkpoint don't make up for lost ones" {
+  (control, treatment) = each((99, 100), (100, 99))
+  var history = Record.new(Plan { ..sample_plan(), observation_days: 3 })
+  _ = look(edit history, [(1, 100, 100)])
+  expect look(edit history, [(1, control, treatment), (each(7, 9), 50, 50)]) fails LostUsers { .. }
+}
+
+// The rest runs whole experiments with generated plans, and compares them with a plain model.
+type Day = Int where 1 <= it <= 30
+type Period = Int where 1 <= it <= 12
+type Tens = Int where 1 <= it <= 15
+type Tenths = Int where 1 <= it <= 9
+type PlannedUsers = Int where 200 <= it <= 900
+type RatePercent = Int where 1 <= it <= 20
+type Directions = List<Direction> where 1 <= it.size <= 4
+
+data Settings {
+  planned_users: PlannedUsers,
+  period: Period,
+  treated: Tenths,
+  rate: RatePercent,
+  benefit_spending: Spending,
+  harm_spending: Spending,
+  directions: Directions,
+}
+
+fn plan_with(settings: Settings) -> Plan {
+  measures = List.filled_by(settings.directions.size, index => Measure {
+    name: "measure_{index}",
+    better: settings.directions[index],
+  })
+
+  Plan {
+    name: "generated",
+    checkpoints: [day(12), day(18), day(25), day(33)],
+    planned_users: settings.planned_users,
+    observation_days: settings.period,
+    treatment_share: F64(settings.treated) / 10.0,
+    false_alarm_rate: F64(settings.rate) / 100.0,
+    benefit_spending: settings.benefit_spending,
+    harm_spending: settings.harm_spending,
+    primary: measures[0],
+    guardrails: measures[1..],
+  }
+}
+
+data User { id: Text, group: Group, joined: Int, readings: List<Reading> }
+
+// Users join in tens, which are split exactly as planned. Their readings are only noise.
+fn users_of(settings: Settings, waves: [(Day, Tens)]) -> List<User> {
+  var rng = random.new(4), users = List<User>()
+  for (joined, tens) in waves {
+    for index in 0..tens * 10 {
+      group: Group = if index % 10 < settings.treated { :treatment } else { :control }
+      readings = settings.directions.map(_ => Reading { value: rng.normal(), before: rng.normal() })
+      users.push(User { id: "u{users.size}", group, joined, readings })
+    }
+  }
+
+  users
+}
+
+fn look_at(edit history: Record, users: [User]) -> Checkpoint {
+  var roster = Roster.new()
+  for user in users {
+    roster.assign(user.id, Assignment { group: user.group, date: day(user.joined) })
+  }
+
+  evaluate(
+    edit history,
+    day(99),
+    () => roster,
+    (edit counted) => {
+      for user in users {
+        if counted.accepts(user.id, day(99)) { counted.observe(user.id, user.readings) }
+      }
+    },
+  )
+
+  history.checkpoints[history.checkpoints.size - 1]
+}
+
+// A second look at the very same users only matters if its boundary is lower.
+fn add_look(edit looks: List<Look>, users: Int, boundary: F64) {
+  if edit looks.last() is some(last) and last.users == users {
+    last.boundary = min(last.boundary, boundary)
+  } else {
+    looks.push(Look { users, boundary })
+  }
+}
+
+fn expect_findings(analysis: Analysis, settings: Settings, finished: [User]) {
+  findings = [analysis.primary] + analysis.guardrails
+  expect findings.size == settings.directions.size
+  for index, better in settings.directions {
+    sample = finished.map(user => Observation { group: user.group, reading: user.readings[index] })
+    expect findings[index]
+      == Finding { measure: "measure_{index}", effect: effect.estimate(sample, better) }
+  }
+}
+
+fn expect_to_follow_plan(settings: Settings, waves: [(Day, Tens)]) {
+  plan = plan_with(settings)
+  users = users_of(settings, waves)
+  measures = F64(settings.directions.size)
+  var history = Record.new(plan), benefit = List<Look>(), harm = List<Look>()
+  for cutoff in [12, 18, 25, 33] {
+    finished = users.filter(user => user.joined + settings.period < cutoff)
+    treatment = finished.count(user => user.group is :treatment)
+    control = finished.size - treatment
+    is_last = cutoff == 33 or finished.size >= settings.planned_users
+
+    done = look_at(edit history, users)
+    expect (done.date, done.users) == (day(cutoff), Counts { control, treatment })
+    expect (done.analysis is none) == (control < 30 or treatment < 30)
+    if done.analysis is some(analysis) {
+      expect_findings(analysis, settings, finished)
+      add_look(edit benefit, finished.size, analysis.boundaries.benefit)
+      add_look(edit harm, finished.size, -analysis.boundaries.harm)
+
+      share = if is_last { 1.0 } else { F64(finished.size) / F64(settings.planned_users) }
+      for_benefit = planned_chance(plan.benefit_spending, plan.false_alarm_rate / 2.0, share)
+      for_harm = planned_chance(plan.harm_spending, plan.false_alarm_rate / 2.0 / measures, share)
+      expect is_close(chance_of_stopping(benefit), for_benefit)
+      expect is_close(chance_of_stopping(harm), for_harm)
+      expect is_close(analysis.false_alarm_spent, for_benefit + for_harm * measures)
+    }
+
+    if is_last { expect done.decision is not :keep_going }
+    if done.decision is not :keep_going { break }
+  }
+
+  expect look_at(edit history, users) fails :ended
+}
+
+test "uneven checkpoints follow a plan that has none of the defaults" {
+  settings = Settings {
+    planned_users: 900,
+    period: each(2, 9),
+    treated: 3,
+    rate: 1,
+    benefit_spending: :pocock,
+    harm_spending: :obrien_fleming,
+    directions: [:lower, :higher, :lower, :higher],
+  }
+
+  expect_to_follow_plan(settings, [(2, 13), (8, 4), (15, 15), (22, 9), (30, 7)])
+}
+
+test "any experiment follows its plan" (settings: Settings, waves: [(Day, Tens); 6]) {
+  expect_to_follow_plan(settings, waves)
 }
