@@ -18,7 +18,6 @@ claim before save_record(_, now) {
     and if loaded is some(was) { now.follows(was) } else { now.checkpoints.size == 1 }
 }
 
-claim before save_record(_, now) { monitor.is_latest_justified(now) }
 claim never uses files except [files.read, io.lock, save_record]
 
 // Monitors an experiment at its planned checkpoints. FOLDER has its plan.json, assignments.csv and

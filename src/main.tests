@@ -156,6 +156,20 @@ test "bad input leaves the record as it was" with scenarios {
   })
 }
 
+test "a record whose decision was edited is neither shown nor continued" with scenarios {
+  decision = each("stop_for_benefit", "continue", "inconclusive")
+  message = `record.json is damaged: breaks a rule on "plan" and "checkpoints"`
+  with_experiment(() => {
+    write_exports(saved: 1, calls: 1)
+    expect run_command("check trial").stdout.ends_with("Decision: stop for harm\n")
+    replace_in("record.json", "stop_for_harm", decision)
+    go_to_day(20)
+    expect_refusal(2, message)
+    expect run_command("history trial")
+      == CommandResult { exit_code: 2, stderr: "seqmon: {message}\n" }
+  })
+}
+
 test "history repeats what each check printed, whatever the data says now" with scenarios {
   with_experiment(() => {
     expect run_command("history trial") == CommandResult {

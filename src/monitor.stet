@@ -1,10 +1,10 @@
 // Evaluates an experiment's next checkpoint.
 import time
 import ./cohort { Cohort, Counts, Roster }
-import ./decision { Analysis, Finding, decide, is_harmful }
+import ./decision { Analysis, Finding, decide }
 import ./design { Design, is_final }
 import ./effect
-import ./record { Checkpoint, Record }
+import ./record { Checkpoint, Record, has_every_measure }
 import ./split
 
 // With fewer, a z score is too far from normal for the boundaries to apply.
@@ -18,22 +18,6 @@ pub data ImplausibleSplit { population: Population, users: Counts }
 // The assignments now give the checkpoint on `date` fewer users than it counted.
 pub data LostUsers { date: time.Date }
 
-// The latest checkpoint's split passes the test, and its decision agrees with its own figures.
-pub spec fn is_latest_justified(history: Record) -> Bool {
-  latest = history.checkpoints.last() else return false
-  is_harm = latest.analysis is some(found) and is_harmful(found)
-  is_gain = latest.analysis is some(found) and found.primary.effect.z >= found.boundaries.benefit
-  has_more = history.checkpoints.size < history.plan.checkpoints.size
-    and latest.users.total() < history.plan.planned_users
-
-  split.is_plausible(latest.users, history.plan.treatment_share) and match latest.decision {
-    :stop_for_harm => is_harm
-    :stop_for_benefit => is_gain and not is_harm
-    :keep_going => not is_gain and not is_harm and has_more
-    :inconclusive => not is_gain and not is_harm and not has_more
-  }
-}
-
 // Adds the next checkpoint to `history`. Its cutoff is its planned date and not `today`, so waiting
 // for a luckier day gains nothing. Each export is read only once it's needed.
 pub fn evaluate<E>(
@@ -43,7 +27,6 @@ pub fn evaluate<E>(
   read_outcomes: fn(edit Cohort) fails E,
 ) {
   claim if fails { identical(history, old history) } else { history.follows(old history) }
-  claim if succeeds { is_latest_justified(history) }
 
   plan = history.plan
   date = history.due_date(today)
@@ -75,6 +58,8 @@ fn check_split(population: Population, users: Counts, treatment_share: F64) {
 }
 
 fn analyze(history: Record, counted: Cohort) -> Analysis {
+  claim if succeeds { has_every_measure(result, history.plan) }
+
   plan = history.plan
   users = counted.members.size
 

@@ -4,6 +4,7 @@ import time
 import ./cohort { Counts }
 import ./decision { Analysis, Decision }
 import ./plan { Plan }
+import ./split
 
 // `analysis` is none if there were too few users to analyze.
 pub data Checkpoint {
@@ -30,7 +31,40 @@ pub type Record { pub readonly plan: Plan, pub readonly checkpoints: List<Checkp
       and @checkpoints[index].users.covers(@checkpoints[index - 1].users)
   }
 
+  // Each one has a plausible split, and the decision that its own figures call for.
+  claim every index in 0..@checkpoints.size { is_justified(@checkpoints[index], @plan, index + 1) }
+
 Record is Json { is_saved = true }
+
+// This checks a decision and doesn't make one, so it shares no code with `decide`. It's also run on
+// each record that's read. `number` counts from 1.
+pub fn is_justified(done: Checkpoint, plan: Plan, number: Int) -> Bool {
+  has_enough = done.users.control >= 30 and done.users.treatment >= 30
+  has_more = number < plan.checkpoints.size and done.users.total() < plan.planned_users
+  is_gain = done.analysis is some(found) and found.primary.effect.z >= found.boundaries.benefit
+  is_harm = done.analysis is some(found)
+    and (found.primary.effect.z <= found.boundaries.harm
+      or found.guardrails.any(finding => finding.effect.z <= found.boundaries.harm))
+  is_complete = match done.analysis {
+    some(found) => has_enough and has_every_measure(found, plan)
+    none => not has_enough
+  }
+
+  is_complete and split.is_plausible(done.users, plan.treatment_share) and match done.decision {
+    :stop_for_harm => is_harm
+    :stop_for_benefit => is_gain and not is_harm
+    :keep_going => not is_gain and not is_harm and has_more
+    :inconclusive => not is_gain and not is_harm and not has_more
+  }
+}
+
+pub fn has_every_measure(analysis: Analysis, plan: Plan) -> Bool {
+  analysis.primary.measure == plan.primary.name
+    and analysis.guardrails.size == plan.guardrails.size
+    and every index in 0..plan.guardrails.size {
+      analysis.guardrails[index].measure == plan.guardrails[index].name
+    }
+}
 
 pub type Refusal = ended | not_due(time.Date)
 
@@ -55,6 +89,7 @@ pub fn Record.due_date(self, today: time.Date) -> time.Date {
 
 pub fn Record.add(edit self, take checkpoint: Checkpoint) {
   proved require @next_date() == checkpoint.date and checkpoint.date <= checkpoint.recorded_on
+  proved require is_justified(checkpoint, @plan, @checkpoints.size + 1)
   require if @checkpoints.last() is some(last) { checkpoint.users.covers(last.users) }
 
   @checkpoints.push(checkpoint)

@@ -1,11 +1,42 @@
+import ./decision { Finding }
+import ./design { Boundaries }
+import ./effect { Effect }
 import ./samples { day, sample_plan }
 
+fn finding_with(measure: Str, z: F64) -> Finding {
+  effect = Effect {
+    control_mean: 0.0,
+    treatment_mean: z,
+    standard_error: 1.0,
+    z,
+    variance_removed: 0.0,
+  }
+
+  Finding { measure, effect }
+}
+
+// Each checkpoint has figures that call for its decision. One that stops for harm also has a gain.
 fn record_after(decisions: [Decision]) -> Record {
   var record = Record.new(sample_plan())
-  for decision in decisions {
-    users = Counts { control: record.checkpoints.size + 5, treatment: 5 }
-    date = record.due_date(day(31))
-    record.add(Checkpoint { date, recorded_on: day(31), users, analysis: none, decision })
+  for index, decision in decisions {
+    size = if decision is :inconclusive { 300 } else { 50 }
+    analysis = Analysis {
+      boundaries: Boundaries { benefit: 3.5, harm: -2.5 },
+      false_alarm_spent: 0.01,
+      primary: finding_with(
+        "saved",
+        if decision is :stop_for_benefit | :stop_for_harm { 3.5 } else { 1.5 },
+      ),
+      guardrails: [finding_with("calls", if decision is :stop_for_harm { -2.5 } else { 0.5 })],
+    }
+
+    record.add(Checkpoint {
+      date: record.due_date(day(31)),
+      recorded_on: day(31),
+      users: Counts { control: size + index, treatment: size },
+      analysis,
+      decision,
+    })
   }
 
   record
@@ -21,7 +52,7 @@ test "checkpoints come in order, each from its own date" {
 test "nothing follows a stop, or the last planned checkpoint" {
   ending = each(Decision.stop_for_benefit, :stop_for_harm, :inconclusive)
   expect record_after([ending]).due_date(day(99)) fails :ended
-  expect record_after([:keep_going, :keep_going, :keep_going]).due_date(day(99)) fails :ended
+  expect record_after([:keep_going, :keep_going, ending]).due_date(day(99)) fails :ended
 }
 
 test "a record reads back as it was saved" {
@@ -30,15 +61,59 @@ test "a record reads back as it was saved" {
   expect Record.parse(record.to_json()) == record
 }
 
+const first_layout: [u8] = embed "golden/first_layout.json"
+
+test "a record that the first version saved is still read, and is saved unchanged" {
+  record = Record.parse(first_layout)
+  expect record.checkpoints.map(done => done.decision) == [:keep_going, :stop_for_benefit]
+  expect record.to_json().bytes == first_layout
+}
+
 test "a record that's cut short or breaks the rules can't be read" {
   saved = record_after([:keep_going, :inconclusive]).to_json()
   damaged = each(
     "",
     saved.replace("]\n}", ""),
     saved.replace("continue", "stop_for_harm"),
-    saved.replace(`"control": 6`, `"control": 4`),
+    record_after([:keep_going, :keep_going]).to_json().replace(`"control": 51`, `"control": 49`),
+    record_after([:keep_going, :stop_for_benefit])
+      .to_json()
+      .replace(`"z": 1.5`, `"z": 3.5`)
+      .replace("continue", "stop_for_benefit"),
     saved.replace(`"date": "2020-01-20"`, `"date": "2020-01-21"`),
     saved.replace("2020-01-31", "2020-01-15"),
   )
   expect Record.parse(damaged) fails json.Error { .. }
+}
+
+test "a decision can't be changed to any other" {
+  (was, now) = (each(Decision.all), each(Decision.all))
+  earlier = List.filled(each(0, 1), Decision.keep_going)
+  saved = json.encode(record_after(earlier + [was]))
+  changed = saved.replace("{json.encode(was)}}]", "{json.encode(now)}}]")
+  if was != now { expect Record.parse(changed) fails json.Error { .. } }
+}
+
+test "the last planned checkpoint can't say to continue" {
+  saved = record_after([:keep_going, :keep_going, :stop_for_benefit]).to_json()
+  quiet = saved.replace(`"z": 3.5`, `"z": 1.5`)
+  expect Record.parse(quiet.replace("stop_for_benefit", "inconclusive")) succeeds
+  expect Record.parse(quiet.replace("stop_for_benefit", "continue")) fails json.Error { .. }
+}
+
+test "figures that don't fit their decision or their plan can't be read" {
+  (original, replacement) = each(
+    (`"z":1.5`, `"z":3.5`),
+    (`"z":1.5`, `"z":-2.5`),
+    (`"z":0.5`, `"z":-2.5`),
+    (`"control":50`, `"control":150`),
+    (`"control":50`, `"control":29`),
+    (`"treatment":50`, `"treatment":29`),
+    (`"measure":"saved"`, `"measure":"calls"`),
+    (`"measure":"calls"`, `"measure":"saved"`),
+    (`"guardrails":[{"measure"`, `"guardrails":[],"unused":[{"measure"`),
+    (`"analysis"`, `"unused"`),
+  )
+  saved = json.encode(record_after([:keep_going]))
+  expect Record.parse(saved.replace(original, replacement)) fails json.Error { .. }
 }
