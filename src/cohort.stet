@@ -27,7 +27,7 @@ pub data MissingOutcome { user: Text }
 
 // The period is the day of assignment and `days` whole days after it, so even a user who was
 // assigned just before midnight has been observed for long enough when `date` begins.
-fn Assignment.is_finished(self, days: Int, date: time.Date) -> Bool {
+pub fn Assignment.is_finished(self, days: Int, date: time.Date) -> Bool {
   time.days_between(@date, date) > days
 }
 

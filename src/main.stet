@@ -7,7 +7,7 @@ import system
 import time
 import ./cohort { Cohort, MissingOutcome, Roster }
 import ./exports
-import ./monitor { ImplausibleSplit, LostUsers }
+import ./monitor { ChangedUsers, ImplausibleSplit, LostUsers }
 import ./plan { Plan }
 import ./record { Record, Refusal }
 import ./report
@@ -111,6 +111,10 @@ fn evaluate(folder: Path, plan: Plan, edit history: Record) {
       )
       LostUsers(lost) => Failure.bad_input(
         "assignments.csv lacks users who were counted at the checkpoint on {lost.date}"
+      )
+      ChangedUsers(changed) => Failure.bad_input(
+        "assignments.csv has replaced or regrouped users who were counted at the checkpoint on"
+          + " {changed.date}"
       )
       MissingOutcome(missing) => Failure.bad_input(
         "outcomes.csv has no row for user {missing.user} measured after their observation period"

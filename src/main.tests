@@ -156,6 +156,30 @@ test "bad input leaves the record as it was" with scenarios {
   })
 }
 
+test "a checkpoint needs the very users whom the last one counted" with scenarios {
+  edits: List<(Text, Text)> = each(
+    [("\nu", "\nnew")],
+    [("u8,", "new8,")],
+    [(",control", ",other"), (",treatment", ",control"), (",other", ",treatment")],
+    [("u0,control", "u0,treatment"), ("u1,treatment", "u1,control")],
+  )
+  with_experiment(() => {
+    expect run_command("check trial").exit_code == 0
+    go_to_day(20)
+    write_exports(saved: 1)
+    for (original, replacement) in edits {
+      replace_in("assignments.csv", original, replacement)
+      replace_in("outcomes.csv", original, replacement)
+    }
+
+    expect_refusal(
+      2,
+      "assignments.csv has replaced or regrouped users who were counted at the checkpoint on"
+        + " 2020-01-10",
+    )
+  })
+}
+
 test "a record whose decision was edited is neither shown nor continued" with scenarios {
   decision = each("stop_for_benefit", "continue", "inconclusive")
   message = `record.json is damaged: breaks a rule on "plan" and "checkpoints"`

@@ -4,6 +4,7 @@ import ./cohort { Cohort, Counts, Roster }
 import ./decision { Analysis, Finding, decide }
 import ./design { Design, is_final }
 import ./effect
+import ./fingerprint { Fingerprint }
 import ./record { Checkpoint, Record, has_every_measure }
 import ./split
 
@@ -17,6 +18,9 @@ pub data ImplausibleSplit { population: Population, users: Counts }
 
 // The assignments now give the checkpoint on `date` fewer users than it counted.
 pub data LostUsers { date: time.Date }
+
+// They give it enough, but some of those it counted have been replaced or have changed groups.
+pub data ChangedUsers { date: time.Date }
 
 // Adds the next checkpoint to `history`. Its cutoff is its planned date and not `today`, so waiting
 // for a luckier day gains nothing. Each export is read only once it's needed.
@@ -42,15 +46,22 @@ pub fn evaluate<E>(
   has_enough = min(users.control, users.treatment) >= min_group_size
   analysis: Analysis? = if has_enough { analyze(history, counted) } else { none }
   decision = decide(analysis, is_final(plan, history.checkpoints.size + 1, users.total()))
-  history.add(Checkpoint { date, recorded_on: today, users, analysis, decision })
+  fingerprint = Fingerprint.of(counted)
+  history.add(Checkpoint { date, recorded_on: today, users, analysis, decision, fingerprint })
 }
 
 // The boundaries assume that each checkpoint includes the users of the one before.
 fn check_nobody_lost(history: Record, roster: Roster) {
   last = history.checkpoints.last() else return
-  if not roster.count_finished(history.plan.observation_days, last.date).covers(last.users) {
-    fail LostUsers { date: last.date }
-  }
+  days = history.plan.observation_days
+  users = roster.count_finished(days, last.date)
+  if not users.covers(last.users) { fail LostUsers { date: last.date } }
+
+  counted = last.fingerprint else return
+  has_late_users = users != last.users
+  is_intact = counted.is_sample_in(roster, days, last.date)
+    and (has_late_users or counted.is_digest_of(roster, days, last.date))
+  if not is_intact { fail ChangedUsers { date: last.date } }
 }
 
 fn check_split(population: Population, users: Counts, treatment_share: F64) {

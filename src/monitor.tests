@@ -163,6 +163,34 @@ test "users who hadn't finished by the last checkpoint don't make up for lost on
   expect look(edit history, [(1, control, treatment), (each(7, 9), 50, 50)]) fails LostUsers { .. }
 }
 
+test "users who were logged late are welcome, but can't stand in for those who counted" {
+  size = each(100, 2000)
+  var history = Record.new(Plan { ..sample_plan(), planned_users: 9000 })
+  _ = look(edit history, [(1, size, size)])
+  expect look(edit history, [(1, size, size - 40), (2, 50, 50)]) fails ChangedUsers { .. }
+  expect look(edit history, [(1, size, size), (2, 1, 0)]).users.total() == 2 * size + 1
+}
+
+test "one replaced user is noticed, even if they aren't in the sample" {
+  var history = Record.new(Plan { ..sample_plan(), planned_users: 9000 })
+  done = look(edit history, [(1, 2000, 2000)])
+  expect done.fingerprint is some(counted) and not counted.sample.has("1-3999")
+  expect look(edit history, [(1, 2000, 1999), (2, 0, 1)]) fails ChangedUsers { .. }
+}
+
+test "users are compared with the latest checkpoint, and not just the first" {
+  var history = Record.new(sample_plan())
+  for _ in 0..2 { _ = look(edit history, even_waves) }
+  expect look(edit history, [(1, 100, 100), (12, 100, 100)]) fails ChangedUsers { .. }
+}
+
+test "an experiment that began without fingerprints goes on, and gains one" {
+  var other = Record.new(sample_plan()), history = Record.new(sample_plan())
+  history.add(Checkpoint { ..look(edit other, even_waves), fingerprint: none })
+  expect look(edit history, [(1, 99, 100)]) fails LostUsers { .. }
+  expect look(edit history, even_waves).fingerprint is not none
+}
+
 // The rest runs whole experiments with generated plans, and compares them with a plain model.
 type Day = Int where 1 <= it <= 30
 type Period = Int where 1 <= it <= 12

@@ -3,16 +3,19 @@ import json { Json }
 import time
 import ./cohort { Counts }
 import ./decision { Analysis, Decision }
+import ./fingerprint { Fingerprint }
 import ./plan { Plan }
 import ./split
 
-// `analysis` is none if there were too few users to analyze.
+// `analysis` is none if there were too few users to analyze, and `fingerprint` if the checkpoint
+// was recorded before those were kept.
 pub data Checkpoint {
   date: time.Date,
   recorded_on: time.Date,
   users: Counts,
   analysis: Analysis?,
   decision: Decision,
+  fingerprint: Fingerprint? = none,
 }
 
 pub type Record { pub readonly plan: Plan, pub readonly checkpoints: List<Checkpoint> }

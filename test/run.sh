@@ -55,6 +55,14 @@ expect_text out 'Users: 100000 in control, 100000 in treatment'
 expect_text out ' 1.976'
 expect_text out 'Decision: continue'
 
+# The record stays small, yet two of the 200,000 can't swap groups unnoticed.
+[ "$(wc -c < trial/record.json)" -lt 50000 ]
+mv trial/assignments.csv assignments
+sed 's/^0,control/0,treatment/; s/^1,treatment/1,control/' assignments > trial/assignments.csv
+expect_exit 2 "$PROGRAM" check trial
+expect_text err 'replaced or regrouped users'
+mv assignments trial/assignments.csv
+
 expect_exit 0 "$PROGRAM" check trial
 expect_text out ' 2.795'
 expect_text out 'Decision: stop for benefit'
