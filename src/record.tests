@@ -86,19 +86,26 @@ test "a record that's cut short or breaks the rules can't be read" {
   expect Record.parse(damaged) fails json.Error { .. }
 }
 
+fn expect_broken_rule(saved: Str) {
+  expect Record.parse(saved) fails json.Error {
+    reason: `breaks a rule on "plan" and "checkpoints"`,
+    ..,
+  }
+}
+
 test "a decision can't be changed to any other" {
   (was, now) = (each(Decision.all), each(Decision.all))
   earlier = List.filled(each(0, 1), Decision.keep_going)
   saved = json.encode(record_after(earlier + [was]))
   changed = saved.replace("{json.encode(was)}}]", "{json.encode(now)}}]")
-  if was != now { expect Record.parse(changed) fails json.Error { .. } }
+  if was != now { expect_broken_rule(changed) }
 }
 
 test "the last planned checkpoint can't say to continue" {
   saved = record_after([:keep_going, :keep_going, :stop_for_benefit]).to_json()
   quiet = saved.replace(`"z": 3.5`, `"z": 1.5`)
   expect Record.parse(quiet.replace("stop_for_benefit", "inconclusive")) succeeds
-  expect Record.parse(quiet.replace("stop_for_benefit", "continue")) fails json.Error { .. }
+  expect_broken_rule(quiet.replace("stop_for_benefit", "continue"))
 }
 
 test "figures that don't fit their decision or their plan can't be read" {
@@ -111,9 +118,13 @@ test "figures that don't fit their decision or their plan can't be read" {
     (`"treatment":50`, `"treatment":29`),
     (`"measure":"saved"`, `"measure":"calls"`),
     (`"measure":"calls"`, `"measure":"saved"`),
-    (`"guardrails":[{"measure"`, `"guardrails":[],"unused":[{"measure"`),
-    (`"analysis"`, `"unused"`),
   )
   saved = json.encode(record_after([:keep_going]))
-  expect Record.parse(saved.replace(original, replacement)) fails json.Error { .. }
+  expect_broken_rule(saved.replace(original, replacement))
+}
+
+test "a guardrail's figures, or the whole analysis, can't be cut out" {
+  (start, end) = each((`{"measure":"calls"`, `]},"decision"`), (`"analysis":`, `"decision"`))
+  saved = json.encode(record_after([:keep_going]))
+  expect_broken_rule(saved.cut_text(start).0 + end + (saved.cut_text(end).1 else ""))
 }
