@@ -31,6 +31,11 @@ pub fn Assignment.is_finished(self, days: Int, date: time.Date) -> Bool {
   time.days_between(@date, date) > days
 }
 
+// The last day of the user's period is before `date`.
+pub spec fn Assignment.ends_before(self, days: Int, date: time.Date) -> Bool {
+  @date.day_number() + days < date.day_number()
+}
+
 // Everyone who has been assigned, by their anonymous id.
 pub type Roster { pub readonly users: Map<Text, Assignment> }
 
@@ -58,8 +63,18 @@ pub fn Roster.assign(edit self, user: Str, assignment: Assignment) {
   if assignment.date < known.date { known = assignment }
 }
 
+// These are the numbers of users in each group whose period ends before `date`.
+pub spec fn Counts.is_count_of(self, roster: Roster, days: Int, date: time.Date) -> Bool {
+  @control
+      == roster.users.count((_, user) => user.group is :control and user.ends_before(days, date))
+    and @treatment
+      == roster.users.count((_, user) => user.group is :treatment and user.ends_before(days, date))
+}
+
 // Counts the users who have finished a period of `days` by the start of `date`.
 pub fn Roster.count_finished(self, days: Int, date: time.Date) -> Counts {
+  claim result.is_count_of(self, days, date)
+
   Counts {
     control: @users.count((_, user) => user.group is :control and user.is_finished(days, date)),
     treatment: @users.count((_, user) => user.group is :treatment and user.is_finished(days, date)),
@@ -82,6 +97,9 @@ pub fn Roster.cohort(self, days: Int, date: time.Date) -> Cohort {
     }
   }
 
+  claim result.days == days and result.outcomes.is_empty()
+  claim result.counts().is_count_of(self, days, date)
+
   var members = copy @users
   members.retain((_, user) => user.is_finished(days, date))
   Cohort { days, members, outcomes: Map() }
@@ -89,6 +107,8 @@ pub fn Roster.cohort(self, days: Int, date: time.Date) -> Cohort {
 
 pub fn Cohort.counts(self) -> Counts {
   claim result.control + result.treatment == @members.size
+  claim result.control == @members.count((_, member) => member.group is :control)
+  claim result.treatment == @members.count((_, member) => member.group is :treatment)
 
   control = @members.count((_, member) => member.group is :control)
   Counts { control, treatment: @members.size - control }
@@ -107,6 +127,18 @@ pub fn Cohort.accepts(self, user: Str, measured_on: time.Date) -> Bool {
 pub fn Cohort.observe(edit self, user: Str, readings: List<Reading>) {
   proved require @members.has(user)
 
+  // A user's first outcome is kept. It may be repeated, but not contradicted.
+  claim match (old @outcomes).get(user) {
+    some(known) => identical(@outcomes, old @outcomes) and fails == (known != readings)
+    none => identical(@outcomes.get(user), some(readings))
+  }
+
+  claim every other: Text {
+    other == user or identical(@outcomes.get(other), (old @outcomes).get(other))
+  }
+
+  claim @days == old @days and identical(@members, old @members)
+
   if @outcomes.get_or_insert(user, readings) != readings { fail Conflict.different_outcomes }
 }
 
@@ -115,6 +147,12 @@ pub fn Cohort.observe(edit self, user: Str, readings: List<Reading>) {
 pub fn Cohort.sample(self, measure: Int) -> List<Observation> {
   claim fails == any user, _ in @members { not @outcomes.has(user) }
   claim if succeeds { result.size == @members.size }
+  claim if succeeds {
+    every index, member in @members.entry_list() {
+      result[index].group == member.value.group
+        and identical(result[index].reading, @outcomes[member.key][measure])
+    }
+  }
 
   var sample = List<Observation>()
   for user, member in @members {

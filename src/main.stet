@@ -11,11 +11,32 @@ import ./monitor { ChangedUsers, ImplausibleSplit, LostUsers }
 import ./plan { Plan }
 import ./record { Record, Refusal }
 import ./report
+import ./split
 
 // A save adds one checkpoint to the record that was loaded, and changes nothing else in it.
 claim before save_record(_, now) {
   last load_record returned loaded
     and if loaded is some(was) { now.follows(was) } else { now.checkpoints.size == 1 }
+}
+
+// The new checkpoint counts the users who were read and had finished the plan's period by its date.
+claim before save_record(_, now) {
+  last read_assignments returned roster
+    and now.checkpoints.last() is some(done)
+    and done.users.is_count_of(roster, now.plan.observation_days, done.date)
+    and split.is_plausible(roster.count_finished(0, done.date), now.plan.treatment_share)
+}
+
+// It builds on the users of the one before.
+claim before save_record(_, _) {
+  last read_assignments returned roster
+    and last load_record returned loaded
+    and if loaded is some(was) { monitor.keeps_counted_users(was, roster) }
+}
+
+// No result is shown until it has been saved.
+claim before report.latest(shown) {
+  last save_record(_, saved) returned _ and identical(saved, shown)
 }
 
 claim never uses files except [files.read, io.lock, save_record]

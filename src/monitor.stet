@@ -34,13 +34,8 @@ pub fn evaluate<E>(
 
   plan = history.plan
   date = history.due_date(today)
-  roster = read_assignments()
-  check_nobody_lost(history, roster)
-
-  var counted = roster.cohort(plan.observation_days, date)
+  var counted = select_users(history, read_assignments(), date)
   users = counted.counts()
-  check_split(:finished, users, plan.treatment_share)
-  check_split(:assigned, roster.count_finished(0, date), plan.treatment_share)
   read_outcomes(edit counted)
 
   has_enough = min(users.control, users.treatment) >= min_group_size
@@ -48,6 +43,42 @@ pub fn evaluate<E>(
   decision = decide(analysis, is_final(plan, history.checkpoints.size + 1, users.total()))
   fingerprint = Fingerprint.of(counted)
   history.add(Checkpoint { date, recorded_on: today, users, analysis, decision, fingerprint })
+}
+
+// Returns the users who count on `date`, if the assignments are fit for a verdict.
+fn select_users(history: Record, roster: Roster, date: time.Date) -> Cohort {
+  claim if succeeds {
+    identical(result, roster.cohort(history.plan.observation_days, date))
+  }
+
+  claim succeeds == is_fit_for_verdict(history, roster, date)
+
+  plan = history.plan
+  check_nobody_lost(history, roster)
+  counted = roster.cohort(plan.observation_days, date)
+  check_split(:finished, counted.counts(), plan.treatment_share)
+  check_split(:assigned, roster.count_finished(0, date), plan.treatment_share)
+  counted
+}
+
+spec fn is_fit_for_verdict(history: Record, roster: Roster, date: time.Date) -> Bool {
+  plan = history.plan
+  keeps_counted_users(history, roster)
+    and split.is_plausible(roster.count_finished(plan.observation_days, date), plan.treatment_share)
+    and split.is_plausible(roster.count_finished(0, date), plan.treatment_share)
+}
+
+// At the last checkpoint's date, the roster gives each group at least as many users as were
+// counted, and matches their fingerprint.
+pub spec fn keeps_counted_users(history: Record, roster: Roster) -> Bool {
+  last = history.checkpoints.last() else return true
+  days = history.plan.observation_days
+  users = roster.count_finished(days, last.date)
+  users.covers(last.users)
+    and if last.fingerprint is some(counted) {
+      counted.is_sample_in(roster, days, last.date)
+        and if users == last.users { counted.is_digest_of(roster, days, last.date) }
+    }
 }
 
 // The boundaries assume that each checkpoint includes the users of the one before.
@@ -70,6 +101,20 @@ fn check_split(population: Population, users: Counts, treatment_share: F64) {
 
 fn analyze(history: Record, counted: Cohort) -> Analysis {
   claim if succeeds { has_every_measure(result, history.plan) }
+
+  // Each measure is estimated from its own readings, in its own direction.
+  claim if succeeds {
+    identical(
+      result.primary.effect,
+      effect.estimate(counted.sample(0), history.plan.primary.better),
+    )
+      and every index, guardrail in history.plan.guardrails {
+        identical(
+          result.guardrails[index].effect,
+          effect.estimate(counted.sample(index + 1), guardrail.better),
+        )
+      }
+  }
 
   plan = history.plan
   users = counted.members.size
