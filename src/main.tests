@@ -3,6 +3,7 @@ import json
 import server/scenarios {
   CommandResult, check_all_or_nothing, check_concurrent, read_file, run_command, write_file,
 }
+import ./plan { Measure }
 import ./samples { day, sample_plan }
 
 // Starts on the day of the first checkpoint, with a treatment that does nothing.
@@ -38,9 +39,10 @@ fn write_exports(saved: Int = 0, calls: Int = 0) {
   write_file("trial/outcomes.csv", outcomes)
 }
 
+fn existing(name: Str) -> Text { read_file("trial/{name}") else panic("the file exists") }
+
 fn replace_in(name: Str, original: Str, replacement: Str) {
-  text = read_file("trial/{name}") else panic("the file exists")
-  write_file("trial/{name}", text.replace(original, replacement))
+  write_file("trial/{name}", existing(name).replace(original, replacement))
 }
 
 fn expect_refusal(exit_code: Int, message: Str) {
@@ -60,6 +62,44 @@ test "boundaries previews the plan" with scenarios {
 
         """,
     }
+  })
+}
+
+// The figures were worked out separately from this program.
+test "every setting in the plan reaches what's printed" with scenarios {
+  with_experiment(() => {
+    write_file(
+      "trial/plan.json",
+      """
+        \{"name": "tips", "checkpoints": ["2020-01-09", "2020-01-30"], "planned_users": 800,
+         "observation_days": 2, "treatment_share": 0.45, "false_alarm_rate": 0.2,
+         "benefit_spending": "pocock", "harm_spending": "obrien_fleming",
+         "primary": \{"name": "calls", "better": "lower"},
+         "guardrails": [\{"name": "saved", "better": "higher"}, \{"name": "saved_before", "better": "lower"}]}
+        """,
+    )
+    write_exports(saved: 1, calls: -1)
+    replace_in("assignments.csv", "2020-01-01", "2020-01-06")
+    expect run_command("check trial").stdout == """
+      tips: checkpoint 1 of 2, 2020-01-09
+      Users: 100 in control, 100 in treatment
+      Boundaries: benefit if calls has z >= 1.802, harm if any z <= -4.098
+      False alarm rate spent: 3.58% of 20.00%
+
+      measure       control  treatment  difference  std error  variance cut      z
+      calls          0.5000    -0.5000     -1.0000     0.1003         0.00%  9.975
+      saved          6.5000     7.5000      1.0000     0.4594         0.00%  2.177
+      saved_before   4.5000     4.5000      0.0000     0.4082         0.00%  0.000
+
+      Decision: stop for benefit
+
+      """
+    expect run_command("boundaries trial").stdout == """
+      checkpoint  date        users  benefit z  harm z   spent
+      1           2020-01-09    400      1.538  -2.792   6.99%
+      2           2020-01-30    800      1.516  -1.845  20.00%
+
+      """
   })
 }
 
@@ -112,6 +152,57 @@ test "each checkpoint is evaluated once, from its date, and there are no extras"
     }
 
     expect_refusal(1, "the experiment has ended, and allows no more checkpoints")
+  })
+}
+
+test "a checkpoint is due from midnight in UTC, and records the day that it was run"
+    with scenarios {
+  with_experiment(() => {
+    scenarios.move_clock(-1m)
+    expect_refusal(1, "the next checkpoint isn't due until 2020-01-10")
+    go_to_day(15)
+    expect run_command("check trial").exit_code == 0
+    expect existing("record.json").contains(`"recorded_on": "2020-01-15"`)
+  })
+}
+
+test "a late run gives the same result as one on time" with scenarios {
+  with_experiment(() => {
+    on_time = run_command("check trial")
+    for name in ["plan.json", "assignments.csv", "outcomes.csv"] {
+      write_file("late/{name}", existing(name))
+    }
+
+    go_to_day(99)
+    expect run_command("check late") == on_time
+  })
+}
+
+test "no part of the plan can change after a checkpoint" with scenarios {
+  plan = sample_plan()
+  changed = each(
+    Plan { ..plan, name: "other" },
+    Plan { ..plan, checkpoints: [day(10), day(20), day(30), day(40)] },
+    Plan { ..plan, observation_days: 6 },
+    Plan { ..plan, treatment_share: 0.51 },
+    Plan { ..plan, false_alarm_rate: 0.1 },
+    Plan { ..plan, benefit_spending: :pocock },
+    Plan { ..plan, harm_spending: :obrien_fleming },
+    Plan { ..plan, primary: Measure { ..plan.primary, better: :lower } },
+    Plan { ..plan, guardrails: [] },
+  )
+  with_experiment(() => {
+    expect run_command("check trial").exit_code == 0
+    go_to_day(20)
+    write_file("trial/plan.json", json.encode(changed))
+    expect_refusal(2, "plan.json has changed: restore the plan that's in record.json")
+  })
+}
+
+test "a record that can't be read isn't taken for a new experiment" with scenarios {
+  with_experiment(() => {
+    write_file("trial/record.json/inside", "")
+    expect_refusal(2, "trial/record.json: it's a folder")
   })
 }
 
