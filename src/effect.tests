@@ -69,6 +69,13 @@ test "a small group that misses a rare event isn't evidence" {
   expect estimate(sample_of(900, values)).z.is_near(-1.0, 0.01)
 }
 
+test "a small group that varies more has its own variance counted" {
+  // The four have a variance of 2/3 and the two of 32, so the difference's is 1/6 + 16.
+  sample =
+    each(sample_of(4, [1.0, 2.0, 2.0, 3.0, 0.0, 8.0]), sample_of(2, [0.0, 8.0, 1.0, 2.0, 2.0, 3.0]))
+  expect estimate(sample).standard_error.is_near((F64(97) / 6.0).sqrt(), 1e-12)
+}
+
 type Exponent = Int where -330 <= it <= 97
 
 test "numbers of any accepted size give a finite result" (

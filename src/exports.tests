@@ -20,6 +20,18 @@ test "columns are found by name, and earlier behavior may be blank" {
     == [Reading { value: 100.0, before: none }, Reading { value: 2.0, before: none }]
 }
 
+test "each measure is read with its own earlier behavior" {
+  measures = ["a", "b", "c"].map(name => Measure { name, better: :higher, before: "old_{name}" })
+  var counted = read_assignments(assignments).cohort(7, day(10))
+  read_outcomes(
+    "user,measured_on,c,old_b,a,old_c,b,old_a\nann,2020-01-09,3,20,1,30,2,10",
+    measures,
+    edit counted,
+  )
+  expect counted.outcomes["ann"]
+    == [1.0, 2.0, 3.0].map(value => Reading { value, before: value * 10.0 })
+}
+
 test "outcomes that are repeated, early, unfinished or unassigned change nothing" {
   row = each(
     "ann,2020-01-16,12.50,10,0",

@@ -34,6 +34,11 @@ test "the digest notices one user who was replaced, or two who swapped groups" (
   expect not counted.is_digest_of(roster_of(numbers, moved: [number, number + 1]), 7, day(9))
 }
 
+test "a small checkpoint's sample notices any user who changed groups" (number: u8) {
+  numbers = first(1000)
+  expect not fingerprint_of(numbers).is_sample_in(roster_of(numbers, moved: [number]), 7, day(9))
+}
+
 test "a large checkpoint's sample is small, and notices a loss of 1% from any part of it" {
   numbers = first(each(1001, 20_000))
   counted = fingerprint_of(numbers)

@@ -221,6 +221,17 @@ test "a blocked checkpoint shows no results, and can be run with mended exports"
   })
 }
 
+test "a blocked run names the plan's own share" with scenarios {
+  with_experiment(() => {
+    write_file("trial/plan.json", json.encode(Plan { ..sample_plan(), treatment_share: 0.2 }))
+    expect_refusal(
+      3,
+      "no verdict: the split of finished users is implausible for a treatment"
+        + " share of 20.00%: 100 in control, 100 in treatment",
+    )
+  })
+}
+
 test "bad input leaves the record as it was" with scenarios {
   (name, original, replacement, message) = each(
     ("plan.json", "600", "400", "plan.json has changed: restore the plan that's in record.json"),
