@@ -27,6 +27,20 @@ claim before save_record(_, now) {
     and split.is_plausible(roster.count_finished(0, done.date), now.plan.treatment_share)
 }
 
+// It has a fingerprint, which names every one of those users if there are up to 1,000.
+claim before save_record(_, now) {
+  last read_assignments returned roster
+    and now.checkpoints.last() is some(done)
+    and done.fingerprint is some(counted)
+    and if done.users.total() <= 1000 {
+      every user, known in roster.users {
+        if known.ends_before(now.plan.observation_days, done.date) {
+          counted.sample.get(user) == known.group
+        }
+      }
+    }
+}
+
 // It builds on the users of the one before.
 claim before save_record(_, _) {
   last read_assignments returned roster
