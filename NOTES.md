@@ -4,6 +4,7 @@
 - **Should a blocked run be recorded?** The spec says that each run records one of four decisions, and that a bad split blocks any verdict. Today a blocked run shows no results, records nothing and uses up no checkpoint, so a faulty export can be mended. If the split really is off, the experiment stays blocked and has to start again. Chance alone does that at up to 0.2% of checkpoints.
 - **Must a guardrail be shown to be safe, or only not shown to be worse?** Today it's the second, so a drop that's too small to detect doesn't prevent a stop for benefit. The first would need a margin for each guardrail in the plan.
 - **Should an experiment go on once it has its planned users?** Today that checkpoint is the final one, even if later dates were planned, since the whole false alarm rate has been spent.
+- **May the outcomes of users who have already counted change?** Today they may, so that a late correction doesn't end the experiment. But if many change, the next checkpoint is a fresh look that rule 1 hasn't paid for. Refusing would need a digest of the outcomes in the record.
 
 ## Rules that must always hold
 1. If my change does nothing, the chance that I'm ever told to stop for benefit or harm is no more than the plan's false alarm rate, however many checkpoints there are.
@@ -21,7 +22,7 @@
 - The split is tested among the users who have finished, and among all who were assigned before the checkpoint's date. Either can block a verdict.
 - A user who's assigned again to the same group counts from the earlier date. A user in both groups is an error.
 - Outcome rows are ignored if their user is unassigned or unfinished, or if they were measured too early. The rest may repeat, but must agree.
-- If the assignments now give either group fewer users at the last recorded checkpoint than it counted, that's an error.
+- If the assignments now give either group fewer users at the last recorded checkpoint than it counted, or are found to have replaced or regrouped any of them, that's an error. A user who was logged late, with an earlier date, counts from the next checkpoint.
 - A user with no earlier behavior counts, with an unadjusted outcome.
 - The standard error is the larger of Welch's and the pooled one. That keeps rare events from raising false alarms, but costs power when a small experiment has an uneven split.
 - A measure that doesn't vary has a z of 0.

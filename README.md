@@ -45,7 +45,7 @@ The means are adjusted, and a positive z always means "better". A difference tha
 
 **outcomes.csv** has `user`, `measured_on` (the date when the row was computed), and the columns that the plan names. Each measure is one number for the user's whole observation period. Every user who has finished needs a row that was measured after they finished, so write 0 for one who did nothing. A `before` cell may be blank.
 
-**record.json** is written by `check`, which adds one checkpoint on each run. Keep it safe: the command can't stop someone from deleting it and starting again.
+**record.json** is written by `check`, which adds one checkpoint on each run. Each checkpoint has a fingerprint of its users, which is a digest and a sample of up to about 1,000 ids. Keep the file safe: the command can't stop someone from deleting it, or its last checkpoint, and looking again.
 
 | Exit code | Meaning |
 |-|-|
@@ -57,16 +57,32 @@ The means are adjusted, and a positive z always means "better". A difference tha
 
 ## What's proved
 
-- A save adds one checkpoint to the record that was loaded, and leaves its plan and its earlier checkpoints as they were. Nothing else writes to a file.
+- A save adds one checkpoint to the record that was loaded, and leaves its plan and its earlier checkpoints as they were. Nothing else writes to a file, and `check` builds its report only from a record that it has saved. Turning a record into JSON and back is only tested.
 - A record has only the planned checkpoints, in order, with none after a decision to stop or end, and none whose recording date is before its planned one. Reading the clock is only tested.
-- No checkpoint is saved unless its group sizes pass the split test. That test's arithmetic is only tested.
-- A saved decision agrees with the z scores and boundaries that are saved with it. Harm on any measure means a stop for harm, and the final checkpoint never says to continue.
-- For a given date and period, the users who are selected are exactly those who have finished, once each, and a measure's sample has as many readings as there are users. Passing in the plan's date and period, and reading the CSV files, are only tested.
+- No checkpoint is saved unless both its finished users and all who were assigned before its date pass the split test, at the plan's share. That test's arithmetic is only tested.
+- Every decision in a record agrees with the z scores and boundaries that are saved with it. Harm on any measure means a stop for harm, and the final checkpoint never says to continue. A checkpoint has a result for each of the plan's measures if both groups have 30 users, and otherwise it has none.
+- A saved checkpoint's group sizes count exactly the users who had finished the plan's period by its date, once each. Reading the CSV files is only tested.
+- The analysis estimates each measure from its own readings, one for each of the users that it's given, and in its own direction. That it's given the counted users, with the right columns and rows of outcomes.csv, is only tested.
+- After a checkpoint of up to 1,000 users, no other is saved unless the assignments still have every one of them, in the same group. After a larger one, that holds for the sample that was saved. In both cases, neither group may have shrunk. The digest, and how well the sample stands for the rest, are only tested.
 
 ## What's only tested
 
-- The false alarm rate. Boundaries are compared with published tables and a million random walks, and whole experiments are simulated with skewed amounts, rare events and uneven splits. The rate rests on the usual assumptions: users are independent, group means are about normal, and late users vary about as much as early ones.
+- The false alarm rate. Boundaries are compared with published tables and a million random walks. Experiments with generated plans and uneven checkpoints are compared with a plain model of the chance of each false alarm. Others are simulated with skewed amounts, rare events and uneven splits.
 - The adjusted effects and z scores, against cases that were worked by hand.
+- That a changed plan is refused, and that sound input gets a verdict.
 - What's printed, and that the record survives crashes, a full disk and two runs at once.
 
-The record's rules are also checked whenever it's read. A checkpoint of ten million users took 13 seconds and 2.7 GB.
+## What's checked when a record is read
+
+A record is refused if its checkpoints aren't the planned ones, one follows a stop, a group shrinks, a split is implausible, a measure is missing, or a decision doesn't agree with its own z scores, boundaries and group sizes. Those figures aren't worked out again, so an edit that keeps them consistent isn't noticed.
+
+## What the false alarm rate rests on
+
+Users have to be independent, group means about normal, and late users about as varied as early ones. Nothing checks those.
+
+Each checkpoint also has to build on the data of the one before:
+- **Its users are checked.** If the assignments still give the last checkpoint as many users, a 64-bit digest shows whether they're the same ones, in the same groups. If they give it more, because some were logged late, only the sample is checked. Beyond 1,000 users, that can miss a few who were replaced. It misses the loss of 1% of them about once in a thousand times, or less. This guards against a faulty export, and not against someone who sets out to cheat.
+- **A checkpoint that was recorded before fingerprints were kept** is only compared by its group sizes.
+- **Its outcomes aren't checked.** Earlier users' values may be corrected, and the next checkpoint uses the new ones. Replacing many of them amounts to an extra look.
+
+A checkpoint of ten million users took 13 to 16 seconds and up to 2.7 GB.
