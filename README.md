@@ -63,7 +63,7 @@ The means are adjusted, and a positive z always means "better". A difference tha
 - Every decision in a record agrees with the z scores and boundaries that are saved with it. Harm on any measure means a stop for harm, and the final checkpoint never says to continue. A checkpoint has a result for each of the plan's measures if both groups have 30 users, and otherwise it has none.
 - A saved checkpoint's group sizes count exactly the users who had finished the plan's period by its date, once each. Reading the CSV files is only tested.
 - The analysis estimates each measure from its own readings, one for each of the users that it's given, and in its own direction. That it's given the counted users, with the right columns and rows of outcomes.csv, is only tested.
-- After a checkpoint of up to 1,000 users, no other is saved unless the assignments still have every one of them, in the same group. After a larger one, that holds for the sample that was saved. In both cases, neither group may have shrunk. The digest, and how well the sample stands for the rest, are only tested.
+- Every new checkpoint has a fingerprint. After one of up to 1,000 users, no other is saved unless the assignments still have every one of them, in the same group. After a larger one, that holds for the sample that was saved. In both cases, neither group may have shrunk. The digest, and how well the sample stands for the rest, are only tested.
 
 ## What's only tested
 
