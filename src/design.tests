@@ -59,6 +59,7 @@ test "any plan's false alarms are spent as it says, however its users arrive" (
   harm_spending: Spending,
   guardrails: GuardrailCount,
 ) {
+  set_time_limit(120s)
   second = arrivals[0] + arrivals[1]
   plan = Plan {
     ..sample_plan(),

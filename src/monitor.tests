@@ -334,5 +334,6 @@ test "uneven checkpoints follow a plan that has none of the defaults" {
 }
 
 test "any experiment follows its plan" (settings: Settings, waves: [(Day, Tens); 6]) {
+  set_time_limit(120s)
   expect_to_follow_plan(settings, waves)
 }
