@@ -40,6 +40,13 @@ test "a user with no history counts, unadjusted" {
   expect effect.variance_removed.is_near(2.0 / 26.0, 1e-12)
 }
 
+test "history that's the same for all who have any adjusts nothing" {
+  // 108 users paid the same fee before, and 92 are new.
+  values = List.filled_by(200, index => if index < 108 { 10.0 } else { F64(index % 3) })
+  expect estimate(sample_of(120, values, List.filled(108, 4.99)))
+    == estimate(sample_of(120, values))
+}
+
 test "history removes noise and keeps the effect" {
   var rng = random.new(2)
   history = List.filled_by(20_000, _ => 100.0 + 3.0 * rng.normal())
