@@ -47,6 +47,26 @@ test "history that's the same for all who have any adjusts nothing" {
     == estimate(sample_of(120, values))
 }
 
+type Known = Int where 0 <= it <= 200
+type Levels = Int where 1 <= it <= 3
+type Cents = Int where 1 <= it <= 100_000
+
+test "the unit and the zero of earlier behavior make no difference" (
+  known: Known,
+  levels: Levels,
+  unit: Cents,
+  zero: Cents,
+) {
+  var rng = random.new(5)
+  values = List.filled_by(200, index => F64(index / 50) + rng.normal())
+  steps = List.filled_by(known, index => index % levels)
+  plain = estimate(sample_of(120, values, steps.map(step => F64(step))))
+  priced = estimate(sample_of(120, values, steps.map(step => F64(zero + step * unit) / 100.0)))
+  expect priced.control_mean.is_near(plain.control_mean, 1e-9)
+  expect priced.treatment_mean.is_near(plain.treatment_mean, 1e-9)
+  expect priced.z.is_near(plain.z, 1e-8)
+}
+
 test "history removes noise and keeps the effect" {
   var rng = random.new(2)
   history = List.filled_by(20_000, _ => 100.0 + 3.0 * rng.normal())
