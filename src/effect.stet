@@ -88,4 +88,9 @@ fn summarize(values: [F64]) -> Summary {
   Summary { size: F64(values.size), mean, variance: squares / F64(values.size - 1) }
 }
 
-fn mean_of(values: [F64]) -> F64 { math.exact_sum(values) / F64(values.size) }
+// The second pass takes out the first one's rounding, so equal values have exactly their own mean.
+// Otherwise they'd all seem to differ from it, and `adjust` would fit a line to that.
+fn mean_of(values: [F64]) -> F64 {
+  rough = math.exact_sum(values) / F64(values.size)
+  rough + math.sum_of(values, value => value - rough) / F64(values.size)
+}
