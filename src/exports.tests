@@ -42,6 +42,10 @@ test "outcomes that are repeated, early, unfinished or unassigned change nothing
   expect load(assignments, outcomes + row).outcomes == load(assignments, outcomes).outcomes
 }
 
+test "a user who hasn't finished may have a row with no date yet" {
+  expect problem(assignments, outcomes + "bo,,,,") == "none"
+}
+
 test "a bad assignment is reported with its line" {
   (row, expected) = each(
     ("cy,beta,2020-01-01", "group must be control or treatment"),
