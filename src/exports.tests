@@ -46,6 +46,14 @@ test "a user who hasn't finished may have a row with no date yet" {
   expect problem(assignments, outcomes + "bo,,,,") == "none"
 }
 
+test "the row of an unfinished or unassigned user is ignored, whatever it holds" (
+  cells: [Text; 4],
+) {
+  quoted = cells.map(text => `"` + text.replace(`"`, `""`) + `"`)
+  row = each("bo,", "cy,") + quoted.join(",")
+  expect load(assignments, outcomes + row).outcomes == load(assignments, outcomes).outcomes
+}
+
 test "a bad assignment is reported with its line" {
   (row, expected) = each(
     ("cy,beta,2020-01-01", "group must be control or treatment"),
@@ -59,6 +67,8 @@ test "a bad assignment is reported with its line" {
 test "a bad outcome is reported with its line" {
   expect problem(assignments, outcomes.replace("12.5", each("", "NaN", "inf", "1e101", "$5")))
     == "line 2: saved must be a number from -1e100 to 1e100"
+  expect problem(assignments, outcomes + "ann,,12.5,10,0")
+    == "line 3: measured_on must be a date such as 2027-01-31"
   expect problem(assignments, outcomes + "ann,2020-01-09,13,10,0")
     == "line 3: user ann already has a different outcome"
 }
