@@ -29,7 +29,7 @@ pub fn read_assignments(text: Str) -> Roster {
   roster
 }
 
-// The values of a row that doesn't count aren't read, since they may not have been filled in yet.
+// The rest of a row that doesn't count isn't read, since it may not have been filled in yet.
 pub fn read_outcomes(text: Str, measures: [Measure], edit counted: Cohort) {
   var rows = csv.named_reader(text, ',')
   user_column = find_column(rows, "user")
@@ -41,6 +41,7 @@ pub fn read_outcomes(text: Str, measures: [Measure], edit counted: Cohort) {
 
   while rows.next() {
     user = read_user(rows, user_column)
+    if not counted.members.has(user) { continue }
     if not counted.accepts(user, read_date(rows, date_column)) { continue }
 
     readings = columns.map(pair => read_reading(rows, pair))
