@@ -65,6 +65,20 @@ test "boundaries previews the plan" with scenarios {
   })
 }
 
+test "boundaries shows none for a checkpoint that will have too few users" with scenarios {
+  plan = Plan { ..sample_plan(), planned_users: 150, benefit_spending: :pocock, guardrails: [] }
+  with_experiment(() => {
+    write_file("trial/plan.json", json.encode(plan))
+    expect run_command("boundaries trial").stdout == """
+      checkpoint  date        users  benefit z  harm z  spent
+      1           2020-01-10     50          -       -  0.00%  too few users to test
+      2           2020-01-20    100      2.073  -2.073  3.82%
+      3           2020-01-30    150      2.246  -2.246  5.00%
+
+      """
+  })
+}
+
 // The figures were worked out separately from this program.
 test "every setting in the plan reaches what's printed" with scenarios {
   with_experiment(() => {
