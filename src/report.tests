@@ -1,0 +1,72 @@
+import ./cohort { Assignment, Group, Reading, Roster }
+import ./monitor
+import ./samples { day, sample_plan }
+
+type PlannedUsers = Int where 1 <= it <= 400
+type Sixteenths = Int where 1 <= it <= 15
+type CheckpointCount = Int where 1 <= it <= 5
+
+// Users arrive as evenly as they can, and are split as closely to the plan as they can be.
+fn even_roster(plan: Plan) -> Roster {
+  var roster = Roster.new(), treated = 0
+  for user in 0..plan.planned_users {
+    is_treated = F64(treated) + 0.5 <= F64(user + 1) * plan.treatment_share
+    if is_treated { treated += 1 }
+    group: Group = if is_treated { :treatment } else { :control }
+    wave = user * plan.checkpoints.size / plan.planned_users
+    roster.assign("u{user}", Assignment { group, date: day(1 + wave * 10) })
+  }
+
+  roster
+}
+
+// Runs the experiment to its end. Nobody's outcome varies, so it doesn't stop early.
+fn even_experiment(plan: Plan) -> Record {
+  var history = Record.new(plan)
+  readings = plan.measures().map(_ => Reading { value: 0.0, before: none })
+  while history.next_date() is some(date) {
+    monitor.evaluate(
+      edit history,
+      date,
+      () => even_roster(plan),
+      (edit counted) => {
+        for user in counted.members.keys() {
+          if counted.accepts(user, date) { counted.observe(user, readings) }
+        }
+      },
+    )
+  }
+
+  history
+}
+
+fn expect_preview_to_come_true(plan: Plan) {
+  expected = even_experiment(plan).checkpoints.map(done => {
+    limits = match done.analysis {
+      some(found) => "{found.boundaries.benefit.to_fixed(3)} {found.boundaries.harm.to_fixed(3)}"
+      none => "- -"
+    }
+
+    "{done.date} {done.users.total()} {limits}"
+  })
+
+  expect preview(plan).lines()[1..].map(row => row.words().list()[1..5].join(" ")) == expected
+}
+
+fn plan_for(planned_users: Int, treatment_share: F64, checkpoints: Size) -> Plan {
+  dates = List.filled_by(checkpoints, index => day(10 + index * 10))
+  Plan { ..sample_plan(), checkpoints: dates, planned_users, treatment_share }
+}
+
+test "any preview is what check records if users arrive evenly" (
+  planned_users: PlannedUsers,
+  treated: Sixteenths,
+  checkpoints: CheckpointCount,
+) {
+  set_time_limit(120s)
+  expect_preview_to_come_true(plan_for(planned_users, F64(treated) / 16.0, checkpoints))
+}
+
+test "a preview is right on both sides of 30 users in either group" {
+  expect_preview_to_come_true(plan_for(each(290, 300), each(0.1, 0.9), 1))
+}
