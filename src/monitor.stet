@@ -11,6 +11,8 @@ import ./split
 // With fewer, a z score is too far from normal for the boundaries to apply.
 pub const min_group_size = 30
 
+pub fn can_test(control: Int, treatment: Int) -> Bool { min(control, treatment) >= min_group_size }
+
 // Everyone who was assigned before the checkpoint, or just those who have finished.
 pub type Population = assigned | finished
 
@@ -38,7 +40,7 @@ pub fn evaluate<E>(
   users = counted.counts()
   read_outcomes(edit counted)
 
-  has_enough = min(users.control, users.treatment) >= min_group_size
+  has_enough = can_test(users.control, users.treatment)
   analysis: Analysis? = if has_enough { analyze(history, counted) } else { none }
   decision = decide(analysis, is_final(plan, history.checkpoints.size + 1, users.total()))
   fingerprint = Fingerprint.of(counted)

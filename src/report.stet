@@ -2,12 +2,12 @@
 import unicode
 import ./cohort { Counts }
 import ./decision { Analysis }
-import ./design { Design }
-import ./monitor { min_group_size }
+import ./design { Design, is_final }
+import ./monitor { can_test, min_group_size }
 import ./plan { Plan }
 import ./record { Record }
 
-// Shows the boundaries that the plan would have if its users arrived evenly.
+// Shows the boundaries that the plan would have if its users arrived evenly, split as planned.
 pub fn preview(plan: Plan) -> Text {
   var rows: List<List<Text>> = [["checkpoint", "date", "users", "benefit z", "harm z", "spent"]]
   var looks = Design.new()
@@ -15,16 +15,23 @@ pub fn preview(plan: Plan) -> Text {
     number = index + 1
     users = plan.planned_users.mul_div(number, plan.checkpoints.size, :up)
       else panic("a share of the users is no more than all of them")
-    boundaries = looks.next(plan, number, users)
-    looks.spend(users, boundaries)
-    rows.push([
-      "{number}",
-      "{date}",
-      "{users}",
-      boundaries.benefit.to_fixed(3),
-      boundaries.harm.to_fixed(3),
-      percent(looks.spent(plan)),
-    ])
+    treatment = (F64(users) * plan.treatment_share).round().to_int_clamped(0, users)
+
+    var row: List<Text> = ["{number}", "{date}", "{users}"]
+    if can_test(users - treatment, treatment) {
+      boundaries = looks.next(plan, number, users)
+      looks.spend(users, boundaries)
+      row += [
+        boundaries.benefit.to_fixed(3),
+        boundaries.harm.to_fixed(3),
+        percent(looks.spent(plan)),
+      ]
+    } else {
+      row += ["-", "-", percent(looks.spent(plan)), "too few users to test"]
+    }
+
+    rows.push(row)
+    if is_final(plan, number, users) { break }
   }
 
   unicode.format_table(rows, [:left, :left, :right, :right, :right, :right])
