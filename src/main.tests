@@ -127,6 +127,14 @@ test "a missing or invalid plan is reported" with scenarios {
   })
 }
 
+test "history doesn't take a mistyped folder for an experiment that hasn't begun" with scenarios {
+  with_experiment(() => {
+    expect run_command("check trial").exit_code == 0
+    expect run_command("history trail")
+      == CommandResult { exit_code: 2, stderr: "seqmon: trail/plan.json: no such file or folder\n" }
+  })
+}
+
 test "check stops for harm to a guardrail, despite a benefit" with scenarios {
   with_experiment(() => {
     write_exports(saved: 1, calls: 1)
