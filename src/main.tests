@@ -135,6 +135,17 @@ test "history doesn't take a mistyped folder for an experiment that hasn't begun
   })
 }
 
+test "every command refuses a path that isn't an experiment's folder" with scenarios {
+  command = each("boundaries", "check", "history")
+  path = each("missing", "missing/trial", "trial/missing", "trial/plan.json", "photos")
+  with_experiment(() => {
+    write_file("photos/cat.jpg", "")
+    result = run_command("{command} {path}")
+    expect (result.exit_code, result.stdout) == (2, "")
+    expect result.stderr.starts_with("seqmon: {path}/")
+  })
+}
+
 test "check stops for harm to a guardrail, despite a benefit" with scenarios {
   with_experiment(() => {
     write_exports(saved: 1, calls: 1)
