@@ -106,7 +106,10 @@ fn load_record(folder: Path) -> Record? {
 }
 
 fn existing_record(folder: Path) -> Record {
-  load_record(folder) else fail Failure.refused("no checkpoint has been recorded in that folder")
+  if load_record(folder) is some(history) { return history }
+
+  _ = read_plan(folder)  // A folder with no plan isn't an experiment, and may have been mistyped.
+  fail Failure.refused("no checkpoint has been recorded in that folder")
 }
 
 fn save_record(folder: Path, history: Record) {
