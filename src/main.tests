@@ -117,6 +117,13 @@ test "every setting in the plan reaches what's printed" with scenarios {
   })
 }
 
+test "a strict false alarm rate isn't printed as zero" with scenarios {
+  with_experiment(() => {
+    write_file("trial/plan.json", json.encode(Plan { ..sample_plan(), false_alarm_rate: 0.00001 }))
+    expect run_command("check trial").stdout.contains("spent: 0.00023% of 0.00100%\n")
+  })
+}
+
 test "a missing or invalid plan is reported" with scenarios {
   with_experiment(() => {
     expect run_command("boundaries other")

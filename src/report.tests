@@ -70,3 +70,6 @@ test "any preview is what check records if users arrive evenly" (
 test "a preview is right on both sides of 30 users in either group" {
   expect_preview_to_come_true(plan_for(each(290, 300), each(0.1, 0.9), 1))
 }
+
+// Rounding can leave a measure that wasn't adjusted with a variance cut like this.
+expect percent(-2e-16) == "0.00%"
