@@ -73,3 +73,17 @@ test "a preview is right on both sides of 30 users in either group" {
 
 // Rounding can leave a measure that wasn't adjusted with a variance cut like this.
 expect percent(-2e-16) == "0.00%"
+
+type Digits = Int where 100 <= it <= 500
+type Exponent = Int where -11 <= it <= -3
+
+test "any false alarm rate is printed to three digits" (digits: Digits, exponent: Exponent) {
+  rate = F64.from_decimal(digits, exponent)
+  plan = Plan { ..plan_for(60, 0.5, 1), false_alarm_rate: rate }
+  words = (preview(plan) + latest(even_experiment(plan))).words().list()
+
+  // The only checkpoint spends it all. The percentages after these three are variance cuts.
+  for printed in words.filter_map(word => word.strip_suffix("%"))[..3] {
+    expect printed.to_float() is some(number) and number.is_near(rate * 100.0, rate * 1e-6)
+  }
+}
