@@ -145,7 +145,8 @@ fn evaluate(folder: Path, plan: Plan, edit history: Record) {
       Refusal(:not_due(date)) => Failure.refused("the next checkpoint isn't due until {date}")
       ImplausibleSplit(found) => Failure.blocked(
         "no verdict: the split of {found.population.name} users is implausible for a treatment"
-          + " share of {report.percent(plan.treatment_share)}: {report.group_sizes(found.users)}"
+          + " share of {report.percent(plan.treatment_share, plan.treatment_share)}:"
+          + " {report.group_sizes(found.users)}"
       )
       LostUsers(lost) => Failure.bad_input(
         "assignments.csv lacks users who were counted at the checkpoint on {lost.date}"

@@ -24,10 +24,10 @@ pub fn preview(plan: Plan) -> Text {
       row += [
         boundaries.benefit.to_fixed(3),
         boundaries.harm.to_fixed(3),
-        percent(looks.spent(plan)),
+        percent(looks.spent(plan), plan.false_alarm_rate),
       ]
     } else {
-      row += ["-", "-", percent(looks.spent(plan)), "too few users to test"]
+      row += ["-", "-", percent(looks.spent(plan), plan.false_alarm_rate), "too few users to test"]
     }
 
     rows.push(row)
@@ -85,8 +85,8 @@ fn results(analysis: Analysis, plan: Plan) -> Text {
   benefit = analysis.boundaries.benefit.to_fixed(3)
   harm = analysis.boundaries.harm.to_fixed(3)
   "Boundaries: benefit if {plan.primary.name} has z >= {benefit}, harm if any z <= {harm}\n"
-    + "False alarm rate spent: {percent(analysis.false_alarm_spent)}"
-    + " of {percent(plan.false_alarm_rate)}\n\n"
+    + "False alarm rate spent: {percent(analysis.false_alarm_spent, plan.false_alarm_rate)}"
+    + " of {percent(plan.false_alarm_rate, plan.false_alarm_rate)}\n\n"
     + unicode.format_table(rows, [:left, :right, :right, :right, :right, :right, :right])
     + "\n"
 }
@@ -110,4 +110,9 @@ pub fn group_sizes(users: Counts) -> Text {
   "{users.control} in control, {users.treatment} in treatment"
 }
 
-pub fn percent(share: F64) -> Text { "{(share * 100.0).to_fixed(2)}%" }
+// Has two decimal places, or enough to show three digits of a share as small as `scale`.
+pub fn percent(share: F64, scale: F64 = 1.0) -> Text {
+  var places = 2
+  while places < 15 and (scale * 100.0 * F64(10).powi(places)).round() < 100.0 { places += 1 }
+  "{(share * 100.0).round_to(places).to_fixed(places)}%"
+}
