@@ -19,6 +19,14 @@ claim before save_record(_, now) {
     and if loaded is some(was) { now.follows(was) } else { now.checkpoints.size == 1 }
 }
 
+// A run saves once, so it can't replace its own checkpoint either.
+claim before save_record(_, _) { save_record never called }
+
+// The record's plan is the one in plan.json, so a changed plan gets no checkpoint.
+claim before save_record(_, now) {
+  last read_plan returned planned and (identical(now.plan, planned) or now.plan == planned)
+}
+
 // The new checkpoint counts the users who were read and had finished the plan's period by its date.
 claim before save_record(_, now) {
   last read_assignments returned roster
@@ -51,6 +59,10 @@ claim before save_record(_, _) {
 // No result is shown until it has been saved.
 claim before report.latest(shown) {
   last save_record(_, saved) returned _ and identical(saved, shown)
+}
+
+claim before report.all(shown) {
+  last load_record returned loaded and identical(loaded, some(shown))
 }
 
 claim never uses files except [files.read, io.lock, save_record]
