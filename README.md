@@ -55,9 +55,12 @@ The means are adjusted, and a positive z always means "better". A difference tha
 | 3 | The split is implausible (exact binomial p < 0.001), so there's no verdict, and nothing is recorded |
 | 4 | The record or the output couldn't be written. `history` shows what was recorded |
 
+A checkpoint of ten million users took 13 to 16 seconds and up to 2.7 GB.
+
 ## What's proved
 
-- A save adds one checkpoint to the record that was loaded, and leaves its plan and its earlier checkpoints as they were. Nothing else writes to a file, and `check` builds its report only from a record that it has saved. Turning a record into JSON and back is only tested.
+- A run saves at most once. That adds one checkpoint to the record that was loaded, and leaves its plan and its earlier checkpoints as they were. Nothing else writes to a file, and a report is built only from a record that was just saved or loaded. Turning a record into JSON and back is only tested.
+- No checkpoint is saved unless the record's plan is the one that was read from plan.json.
 - A record has only the planned checkpoints, in order, with none after a decision to stop or end, and none whose recording date is before its planned one. Reading the clock is only tested.
 - No checkpoint is saved unless both its finished users and all who were assigned before its date pass the split test, at the plan's share. That test's arithmetic is only tested.
 - Every decision in a record agrees with the z scores and boundaries that are saved with it. Harm on any measure means a stop for harm, and the final checkpoint never says to continue. A checkpoint has a result for each of the plan's measures if both groups have 30 users, and otherwise it has none.
@@ -69,7 +72,7 @@ The means are adjusted, and a positive z always means "better". A difference tha
 
 - The false alarm rate. Boundaries are compared with published tables and a million random walks. Experiments with generated plans and uneven checkpoints are compared with a plain model of the chance of each false alarm. Others are simulated with skewed amounts, rare events and uneven splits.
 - The adjusted effects and z scores, against cases that were worked by hand.
-- That a changed plan is refused, and that sound input gets a verdict.
+- That sound input gets a verdict, and that the preview is what `check` records if users arrive evenly.
 - What's printed, and that the record survives crashes, a full disk and two runs at once.
 
 ## What's checked when a record is read
@@ -78,11 +81,13 @@ A record is refused if its checkpoints aren't the planned ones, one follows a st
 
 ## What the false alarm rate rests on
 
-Users have to be independent, group means about normal, and late users about as varied as early ones. Nothing checks those.
+Users have to be independent, group means about normal, and late users about as varied as early ones. Nothing checks those. In 4,000 simulated experiments with five checkpoints and a planned rate of 5%, a spread that doubled with each checkpoint's new users gave 6.4%.
 
 Each checkpoint also has to build on the data of the one before:
 - **Its users are checked.** If the assignments still give the last checkpoint as many users, a 64-bit digest shows whether they're the same ones, in the same groups. If they give it more, because some were logged late, only the sample is checked. Beyond 1,000 users, that can miss a few who were replaced. It misses the loss of 1% of them about once in a thousand times, or less. This guards against a faulty export, and not against someone who sets out to cheat.
 - **A checkpoint that was recorded before fingerprints were kept** is only compared by its group sizes.
-- **Its outcomes aren't checked.** Earlier users' values may be corrected, and the next checkpoint uses the new ones. Replacing many of them amounts to an extra look.
+- **Its outcomes aren't checked.** Earlier users' values may be corrected, and the next checkpoint uses the new ones. Replacing many of them amounts to an extra look: replacing all of them at each of five checkpoints gave 7.3%.
 
-A checkpoint of ten million users took 13 to 16 seconds and up to 2.7 GB.
+## What it can miss
+
+Harm from a rare event is hard to see in the smaller group of an uneven split, however large the experiment is. With 5% treated, four cases of fraud in the treatment and none in the control have a z of only about -2, which doesn't prevent a stop for benefit.
