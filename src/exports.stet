@@ -37,6 +37,7 @@ pub fn read_outcomes(text: Str, measures: [Measure], edit counted: Cohort) {
   columns = measures.map(measure => MeasureColumns {
     value: find_column(rows, measure.name),
     before: if measure.before is some(name) { find_column(rows, name) } else { none },
+    is_yes_no: measure.yes_no,
   })
 
   while rows.next() {
@@ -51,9 +52,13 @@ pub fn read_outcomes(text: Str, measures: [Measure], edit counted: Cohort) {
   }
 }
 
-type MeasureColumns { value: Int, before: Int? }
+type MeasureColumns { value: Int, before: Int?, is_yes_no: Bool }
 
 fn read_reading(rows: csv.Reader, columns: MeasureColumns) -> Reading {
+  if columns.is_yes_no {
+    return Reading { value: read_yes_no(rows, columns.value), before: none }
+  }
+
   value = read_number(rows, columns.value)
   if columns.before is some(column) and not cell(rows, column).is_empty() {
     Reading { value, before: read_number(rows, column) }
@@ -83,6 +88,14 @@ fn read_date(rows: csv.Reader, column: Int) -> time.Date {
 fn read_number(rows: csv.Reader, column: Int) -> F64 {
   if cell(rows, column).to_float() is some(number) and number.abs() <= 1e100 { return number }
   fail bad_cell(rows, column, "a number from -1e100 to 1e100")
+}
+
+fn read_yes_no(rows: csv.Reader, column: Int) -> F64 {
+  if cell(rows, column).to_float() is some(number) and (number == 0.0 or number == 1.0) {
+    return number
+  }
+
+  fail bad_cell(rows, column, "0 or 1")
 }
 
 fn bad_cell(rows: csv.Reader, column: Int, expected: Str) -> BadRow {

@@ -73,6 +73,28 @@ test "a bad outcome is reported with its line" {
     == "line 3: user ann already has a different outcome"
 }
 
+fn load_yes_no(rows: Str) -> Cohort {
+  measure = Measure { name: "fraud", better: :lower, yes_no: true }
+  var counted = read_assignments(assignments).cohort(7, day(10))
+  read_outcomes("user,measured_on,fraud\n" + rows, [measure], edit counted)
+  counted
+}
+
+test "a yes or a no may be written as any number that equals 1 or 0" {
+  (text, value) = each(("1", 1.0), ("1.0", 1.0), ("0", 0.0), ("-0", 0.0))
+  expect load_yes_no("ann,2020-01-09,{text}").outcomes["ann"] == [Reading { value, before: none }]
+}
+
+test "anything else is refused, but only in a row that counts" {
+  text = each("2", "-1", "0.5", "", "yes", "NaN")
+  expect load_yes_no("ann,2020-01-09,{text}") fails BadRow {
+    line: 2,
+    problem: "fraud must be 0 or 1",
+  }
+
+  expect load_yes_no("ann,2020-01-08,{text}\nbo,2020-01-09,{text}\ncy,2020-01-09,{text}") succeeds
+}
+
 test "a missing column is reported" {
   expect problem("", outcomes) == "line 1: there's no column named user"
   expect problem(assignments, outcomes.replace("saved_before", "prior"))

@@ -230,6 +230,7 @@ test "no part of the plan can change after a checkpoint" with scenarios {
     Plan { ..plan, harm_spending: :obrien_fleming },
     Plan { ..plan, primary: Measure { ..plan.primary, better: :lower } },
     Plan { ..plan, guardrails: [] },
+    Plan { ..plan, guardrails: [Measure { ..plan.guardrails[0], yes_no: true }] },
   )
   with_experiment(() => {
     expect run_command("check trial").exit_code == 0

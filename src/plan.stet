@@ -13,7 +13,11 @@ type Positive = Int where it >= 1
 type Rate = F64 where 1e-9 <= it <= 0.5, "must be from 1e-9 to 0.5"
 
 // `name` and `before` are columns of the outcomes. `before` has behavior from before assignment.
-pub data Measure { name: Name, better: Direction, before: Name? = none }
+// A `yes_no` measure is 0 or 1 for each user.
+pub data Measure { name: Name, better: Direction, before: Name? = none, yes_no: Bool = false }
+  where not yes_no or before is none, "a `yes_no` measure can't have a `before` column"
+
+pub Measure is Json { omits_defaults = true }
 
 pub data Plan {
   name: Name,

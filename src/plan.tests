@@ -32,3 +32,18 @@ test "an outcome can't be listed twice, or be used as earlier behavior" {
   expect problem_after("calls", "saved").contains("can't also be")
   expect problem_after("saved_before", each("saved", "calls")).contains("can't also be")
 }
+
+test "a measure isn't yes or no unless the plan says so" {
+  yes_no = each(false, true)
+  plan = Plan.parse(source.replace(`"lower"`, `"lower", "yes_no": ` + "{yes_no}"))
+  expect plan.measures().map(measure => measure.yes_no) == [false, yes_no]
+  expect (plan == sample_plan()) == not yes_no
+}
+
+test "a yes-or-no measure can't have earlier behavior" {
+  message = "a `yes_no` measure can't have a `before` column"
+  expect problem_after(`"higher"`, `"higher", "yes_no": true`) == `"primary": ` + message
+  expect problem_after(`"lower"`, `"lower", "yes_no": true, "before": "old_calls"`)
+    == `"guardrails[0]": ` + message
+  expect problem_after(`"higher"`, `"higher", "yes_no": false`) == "none"
+}
