@@ -178,6 +178,55 @@ test "check stops for harm to a guardrail, despite a benefit" with scenarios {
   })
 }
 
+// Of 300 users, the first 30 are treated and spend 3 more. The first 4 are the only ones defrauded.
+fn write_fraud_experiment() {
+  plan = Plan {
+    name: "limits",
+    checkpoints: [day(10)],
+    planned_users: 300,
+    observation_days: 7,
+    treatment_share: 0.1,
+    primary: Measure { name: "spend", better: :higher },
+    guardrails: [Measure { name: "fraud", better: :lower, yes_no: true }],
+  }
+
+  var assignments = "user,group,assigned_on\n", outcomes = "user,measured_on,spend,fraud\n"
+  for user in 0..300 {
+    (group, lift) = if user < 30 { ("treatment", 3) } else { ("control", 0) }
+    assignments += "u{user},{group},{day(1)}\n"
+    outcomes += "u{user},{day(10)},{user % 10 + lift},{if user < 4 { 1 } else { 0 }}\n"
+  }
+
+  write_file("trial/plan.json", json.encode(plan))
+  write_file("trial/assignments.csv", assignments)
+  write_file("trial/outcomes.csv", outcomes)
+}
+
+test "check stops for a rare harm in a small treatment group" with scenarios {
+  with_experiment(() => {
+    write_fraud_experiment()
+    replace_in("outcomes.csv", "u5,2020-01-10,8,0", "u5,2020-01-10,8,2")
+    expect_refusal(2, "outcomes.csv: line 7: fraud must be 0 or 1")
+
+    write_fraud_experiment()
+    expect run_command("check trial") == CommandResult {
+      stdout: """
+        limits: checkpoint 1 of 1, 2020-01-10
+        Users: 270 in control, 30 in treatment
+        Boundaries: benefit if spend has z >= 1.960, harm if any z <= -2.241
+        False alarm rate spent: 5.00% of 5.00%
+
+        measure  control  treatment  difference  std error  variance cut       z
+        spend     4.5000     7.5000      3.0000     0.5802         0.00%   5.170
+        fraud     0.0000     0.1333      0.1333     0.0631         0.00%  -3.766  harm
+
+        Decision: stop for harm
+
+        """,
+    }
+  })
+}
+
 test "each checkpoint is evaluated once, from its date, and there are no extras" with scenarios {
   with_experiment(() => {
     for (number, ending) in [
