@@ -1,6 +1,8 @@
-// A slow, plain model of a sequential test's false alarms, which shares no code with the real one.
+// Slow, plain models of a sequential test's false alarms and of Fisher's exact test, which share no
+// code with the real ones.
 import math { tau }
 import ./boundaries { Spending }
+import ./cohort { Counts }
 
 // A look at this many users in all, which stops the experiment if z is at least `boundary`.
 pub data Look { users: Int, boundary: F64 }
@@ -46,6 +48,33 @@ pub fn planned_chance(spending: Spending, rate: F64, share: F64) -> F64 {
 // Allows an error of 0.1%, and the chance of reaching a z of 8, where boundaries are capped.
 pub fn is_close(chance: F64, expected: F64) -> Bool {
   chance.is_near(expected, expected * 1e-3 + 1e-14)
+}
+
+// Returns the z of a yes-or-no measure for which higher is better.
+pub fn exact_z(users: Counts, cases: Counts) -> F64 {
+  chances = treated_case_chances(users, cases.total())
+  is_rise = cases.treatment * users.control > cases.control * users.treatment
+  p = if is_rise { chances[cases.treatment..].sum() } else { chances[..cases.treatment + 1].sum() }
+  size = if p >= 0.5 { 0.0 } else { min(z_with_tail(p), 10.0) }
+  if is_rise { size } else { -size }
+}
+
+// Returns the chance of each number of treated cases, by giving one case at a time to a user who
+// has none.
+fn treated_case_chances(users: Counts, cases: Int) -> List<F64> {
+  var chances: List<F64> = [1.0]
+  for given in 0..cases {
+    var next = List.filled(chances.size + 1, 0.0)
+    for treated, chance in chances {
+      share = F64(users.treatment - treated) / F64(users.total() - given)
+      next[treated] += chance * (1.0 - share)
+      next[treated + 1] += chance * share
+    }
+
+    chances = next
+  }
+
+  chances
 }
 
 // Newton's method, which approaches the answer from below.

@@ -1,6 +1,6 @@
 import random
 import ./boundaries { Spending }
-import ./chances { Look, chance_of_stopping, is_close, planned_chance }
+import ./chances { Look, chance_of_stopping, exact_z, is_close, planned_chance }
 import ./cohort { Assignment, Group, Observation, Reading }
 import ./decision { Decision }
 import ./plan { Direction, Measure, Plan }
@@ -189,6 +189,53 @@ test "an experiment that began without fingerprints goes on, and gains one" {
   history.add(Checkpoint { ..look(edit other, even_waves), fingerprint: none })
   expect look(edit history, [(1, 99, 100)]) fails LostUsers { .. }
   expect look(edit history, even_waves).fingerprint is not none
+}
+
+// Records one checkpoint, at which both measures are yes or no, and have the same answers.
+fn expect_exact_scores(users: Counts, cases: Counts) {
+  var history = Record.new(Plan {
+    ..sample_plan(),
+    treatment_share: F64(users.treatment) / F64(users.total()),
+    primary: Measure { name: "signed_up", better: :higher, yes_no: true },
+    guardrails: [Measure { name: "fraud", better: :lower, yes_no: true }],
+  })
+
+  var everyone = List<User>()
+  for (group, size, yeses) in [
+    (Group.control, users.control, cases.control),
+    (Group.treatment, users.treatment, cases.treatment),
+  ] {
+    for index in 0..size {
+      reading = Reading { value: if index < yeses { 1.0 } else { 0.0 }, before: none }
+      everyone.push(User { id: "u{everyone.size}", group, joined: 1, readings: [reading, reading] })
+    }
+  }
+
+  found = look_at(edit history, everyone).analysis else panic("there were enough users")
+  expect found.primary.effect.z.is_near(exact_z(users, cases), 1e-9)
+  expect found.guardrails[0].effect.z.is_near(-exact_z(users, cases), 1e-9)
+}
+
+type GroupSize = Int where 30 <= it <= 400
+
+test "any yes-or-no measure's z says exactly how rarely chance would do that" (
+  control: GroupSize,
+  treatment: GroupSize,
+  control_cases: u16,
+  treatment_cases: u16,
+) {
+  cases = Counts {
+    control: Int(control_cases) % (control + 1),
+    treatment: Int(treatment_cases) % (treatment + 1),
+  }
+
+  expect_exact_scores(Counts { control, treatment }, cases)
+}
+
+test "a yes-or-no measure's z is exact for few cases or many, in either group" {
+  (control, treatment) = each((1900, 100), (100, 1900), (100, 100))
+  cases = Counts { control: each(0, 1, 4, 100), treatment: each(0, 1, 4, 100) }
+  expect_exact_scores(Counts { control, treatment }, cases)
 }
 
 // The rest runs whole experiments with generated plans, and compares them with a plain model.
