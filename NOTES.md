@@ -6,7 +6,6 @@
 - **Should an experiment go on once it has its planned users?** Today that checkpoint is the final one, even if later dates were planned, since the whole false alarm rate has been spent.
 - **May the outcomes of users who have already counted change?** Today they may, so that a late correction doesn't end the experiment. But if many change, the next checkpoint is a fresh look that rule 1 hasn't paid for, as it is if the export always gives each user's latest week. Refusing would need a digest of the outcomes in the record.
 - **Should the boundaries follow each measure's own variance?** Today they follow the number of users, which is usual, but breaks rule 1 if later users vary far more than earlier ones. Following the variance would give each measure its own boundaries.
-- **Should a rare harm in a small treatment group get an exact test?** Today 4 cases among 100 treated users, and none among 1,900 controls, don't show harm, though chance does that under once in 100,000 times. An exact test would need the plan to say which measures are yes or no.
 - **Should an export that looks incomplete be refused?** Today an assignments.csv that's cut short, or has only its header, uses up a checkpoint for good unless it lacks users who have already counted. Refusing outcomes for unassigned users would catch that, but would rule out an outcomes.csv that covers the whole bank.
 - **Should an outcome that's dated in the future be refused?** Today it counts, so an export that gives the period's end as `measured_on` can pass off an unfinished value as a finished one. Refusing would need a day's slack for time zones.
 - **Is a sample enough to recognize earlier users?** Today one user who was logged late leaves only the sample to check, and 100 of 100,000 can then change groups unnoticed about a third of the time. Being sure would mean keeping every id, or refusing late users.

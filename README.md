@@ -34,7 +34,7 @@ The means are adjusted, and a positive z always means "better". A difference tha
 | `checkpoints` | Their dates, in order. Each is due from the start of its day, in UTC | |
 | `planned_users` | The size of both groups together. A checkpoint that reaches it is the final one | |
 | `observation_days` | Whole days after the day of assignment. With 7, a user from the 1st counts from the 9th | |
-| `primary` | The measure to improve: its column's `name`, whether `higher` or `lower` is `better`, and optionally `before`, a column of behavior from before assignment | |
+| `primary` | The measure to improve: its column's `name`, whether `higher` or `lower` is `better`, and optionally either `before`, a column of behavior from before assignment, or [`"yes_no": true`](#yes-or-no-measures) | |
 | `guardrails` | Measures that mustn't get worse, in the same form | none |
 | `treatment_share` | The share of users who should get the treatment | 0.5 |
 | `false_alarm_rate` | The chance of any stop for benefit or harm if the treatment does nothing. Half is for benefit, and half is shared evenly among all the measures for harm | 0.05 |
@@ -57,6 +57,14 @@ The means are adjusted, and a positive z always means "better". A difference tha
 
 A checkpoint of ten million users took 13 to 16 seconds and up to 2.7 GB.
 
+## Yes-or-no measures
+
+Give a measure `"yes_no": true` if it's 0 or 1 for each user, above all if it's a rare harm such as fraud, or the split is uneven. Do that before the first checkpoint, since the plan can't change after it.
+
+An unmarked measure can miss a rare harm in the smaller group, however large the experiment is. With 4 frauds among 30 treated users and none among 270 controls, its z is -2.112, which doesn't prevent a stop for benefit. Marked, its z is -3.766, which is a stop for harm.
+
+A marked measure's z is the normal score whose tail is Fisher's exact one-sided p, so it isn't the difference divided by the standard error. It's 0 if p is 0.5 or more, and at most 10 in size. A counted value other than 0 or 1 is refused. The measure can't have a `before`, so a common outcome that earlier behavior predicts well may be better left unmarked.
+
 ## What's proved
 
 - A run saves at most once. That adds one checkpoint to the record that was loaded, and leaves its plan and its earlier checkpoints as they were. Nothing else writes to a file, and a report is built only from a record that was just saved or loaded. Turning a record into JSON and back is only tested.
@@ -65,13 +73,13 @@ A checkpoint of ten million users took 13 to 16 seconds and up to 2.7 GB.
 - No checkpoint is saved unless both its finished users and all who were assigned before its date pass the split test, at the plan's share. That test's arithmetic is only tested.
 - Every decision in a record agrees with the z scores and boundaries that are saved with it. Harm on any measure means a stop for harm, and the final checkpoint never says to continue. A checkpoint has a result for each of the plan's measures if both groups have 30 users, and otherwise it has none.
 - A saved checkpoint's group sizes count exactly the users who had finished the plan's period by its date, once each. Reading the CSV files is only tested.
-- The analysis estimates each measure from its own readings, one for each of the users that it's given, and in its own direction. That it's given the counted users, with the right columns and rows of outcomes.csv, is only tested.
+- The analysis estimates each measure from its own readings, one for each of the users that it's given, in its own direction, and as yes or no exactly if the plan marks it. That it's given the counted users, with the right columns and rows of outcomes.csv, is only tested.
 - Every new checkpoint has a fingerprint. After one of up to 1,000 users, no other is saved unless the assignments still have every one of them, in the same group. After a larger one, that holds for the sample that was saved. In both cases, neither group may have shrunk. The digest, and how well the sample stands for the rest, are only tested.
 
 ## What's only tested
 
 - The false alarm rate. Boundaries are compared with published tables and a million random walks. Experiments with generated plans and uneven checkpoints are compared with a plain model of the chance of each false alarm. Others are simulated with skewed amounts, rare events and uneven splits.
-- The adjusted effects and z scores, against cases that were worked by hand.
+- The adjusted effects and z scores, against cases that were worked by hand. A yes-or-no measure's z is compared with a plain model, on generated counts.
 - That sound input gets a verdict, and that the preview is what `check` records if users arrive evenly.
 - What's printed, and that the record survives crashes, a full disk and two runs at once.
 
@@ -87,7 +95,3 @@ Each checkpoint also has to build on the data of the one before:
 - **Its users are checked.** If the assignments still give the last checkpoint as many users, a 64-bit digest shows whether they're the same ones, in the same groups. If they give it more, because some were logged late, only the sample is checked. Beyond 1,000 users, that can miss a few who were replaced. It misses the loss of 1% of them about once in a thousand times, or less. This guards against a faulty export, and not against someone who sets out to cheat.
 - **A checkpoint that was recorded before fingerprints were kept** is only compared by its group sizes.
 - **Its outcomes aren't checked.** Earlier users' values may be corrected, and the next checkpoint uses the new ones. Replacing many of them amounts to an extra look: replacing all of them at each of five checkpoints gave 7.3%.
-
-## What it can miss
-
-Harm from a rare event is hard to see in the smaller group of an uneven split, however large the experiment is. With 5% treated, four cases of fraud in the treatment and none in the control have a z of only about -2, which doesn't prevent a stop for benefit.

@@ -21,9 +21,7 @@ pub fn Spending.allowance(self, rate: F64, progress: F64) -> F64 {
   if progress >= 1.0 { return rate }
 
   match self {
-    :obrien_fleming => {
-      2.0 * upper_tail(lowest_z_where(z => upper_tail(z) <= rate / 2.0) / progress.sqrt())
-    }
+    :obrien_fleming => 2.0 * upper_tail(z_with_tail(rate / 2.0, highest_z) / progress.sqrt())
     :pocock => rate * (F64(1).expm1() * progress).log1p()
   }
 }
@@ -55,7 +53,7 @@ pub fn Budget.advance(edit self, users: Int) {
 
 // Returns the lowest boundary for this look that keeps the total spent within `allowance`.
 pub fn Budget.boundary(self, allowance: F64) -> F64 {
-  lowest_z_where(z => @spent + @chance_of_crossing(z) <= allowance)
+  lowest_z_where(highest_z, z => @spent + @chance_of_crossing(z) <= allowance)
 }
 
 // Charges for this look, at which an experiment stops if its z is at least `boundary`.
@@ -122,9 +120,14 @@ fn is_straight(left: Knot, middle: Knot, right: Knot) -> Bool {
     and (middle.chance - (left.chance + right.chance) / 2.0).abs() <= tolerance
 }
 
-// Bisects for the lowest z from 0 that passes, or returns `highest_z` if no lower one does.
-fn lowest_z_where(passes: fn(F64) -> Bool) -> F64 {
-  var low = 0.0, high = highest_z
+// Returns the z from 0 to `limit` that a normal score exceeds with this chance.
+pub fn z_with_tail(chance: F64, limit: F64) -> F64 {
+  lowest_z_where(limit, z => upper_tail(z) <= chance)
+}
+
+// Bisects for the lowest z from 0 that passes, or returns `limit` if no lower one does.
+fn lowest_z_where(limit: F64, passes: fn(F64) -> Bool) -> F64 {
+  var low = 0.0, high = limit
   while high - low > 1e-10 {
     middle = (low + high) / 2.0
     if passes(middle) { high = middle } else { low = middle }

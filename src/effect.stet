@@ -1,7 +1,8 @@
 // Estimates the treatment's effect on one measure, with less noise, by taking out what each user's
 // earlier behavior predicts. The method is known as CUPED.
 import math
-import ./cohort { Observation }
+import ./cohort { Counts, Observation }
+import ./fisher
 import ./plan { Direction }
 
 // The means are adjusted for earlier behavior. `z` is positive if the treatment's is better.
@@ -17,7 +18,11 @@ pub data Effect {
 const rounding_noise = 1e-13
 
 // Each group needs at least two users.
-pub fn estimate(sample: [Observation], better: Direction = :higher) -> Effect {
+pub fn estimate(
+  sample: [Observation],
+  better: Direction = :higher,
+  is_yes_no: Bool = false,
+) -> Effect {
   values = sample.map(user => user.reading.value)
   raw = summarize(values)
   residuals = adjust(values.map(value => value - raw.mean), centered_history(sample))
@@ -40,16 +45,39 @@ pub fn estimate(sample: [Observation], better: Direction = :higher) -> Effect {
     :lower => control.mean - treatment.mean
   }
 
+  z = if is_yes_no {
+    exact_z(sample, better)
+  } else if pooled.variance.sqrt() > noise and error > 0.0 {
+    gain / error
+  } else {
+    0.0
+  }
+
   Effect {
     control_mean: raw.mean + control.mean,
     treatment_mean: raw.mean + treatment.mean,
     standard_error: error,
-    z: if pooled.variance.sqrt() > noise and error > 0.0 { gain / error } else { 0.0 },
+    z,
     variance_removed: if raw.variance.sqrt() > noise {
       1.0 - pooled.variance / raw.variance
     } else {
       0.0
     },
+  }
+}
+
+fn exact_z(sample: [Observation], better: Direction) -> F64 {
+  (yes, no) = (count_with(sample, 1.0), count_with(sample, 0.0))
+  match better {
+    :higher => fisher.z_score(yes, no)
+    :lower => fisher.z_score(no, yes)
+  }
+}
+
+fn count_with(sample: [Observation], value: F64) -> Counts {
+  Counts {
+    control: sample.count(user => user.group is :control and user.reading.value == value),
+    treatment: sample.count(user => user.group is :treatment and user.reading.value == value),
   }
 }
 

@@ -104,16 +104,16 @@ fn check_split(population: Population, users: Counts, treatment_share: F64) {
 fn analyze(history: Record, counted: Cohort) -> Analysis {
   claim if succeeds { has_every_measure(result, history.plan) }
 
-  // Each measure is estimated from its own readings, in its own direction.
+  // Each measure is estimated from its own readings, in its own direction, by its own kind of test.
   claim if succeeds {
     identical(
       result.primary.effect,
-      effect.estimate(counted.sample(0), history.plan.primary.better),
+      effect.estimate(counted.sample(0), history.plan.primary.better, history.plan.primary.yes_no),
     )
       and every index, guardrail in history.plan.guardrails {
         identical(
           result.guardrails[index].effect,
-          effect.estimate(counted.sample(index + 1), guardrail.better),
+          effect.estimate(counted.sample(index + 1), guardrail.better, guardrail.yes_no),
         )
       }
   }
@@ -134,7 +134,7 @@ fn analyze(history: Record, counted: Cohort) -> Analysis {
 
   var findings = List<Finding>()
   for index, measure in plan.measures() {
-    found = effect.estimate(counted.sample(index), measure.better)
+    found = effect.estimate(counted.sample(index), measure.better, measure.yes_no)
     findings.push(Finding { measure: measure.name, effect: found })
   }
 
