@@ -1,3 +1,8 @@
+import ./boundaries { Spending }
+import ./design { Boundaries, Design }
+import ./plan { Plan }
+import ./samples { sample_plan }
+
 // monitor.tests compares the recorded z scores with a plain model. These are the edges.
 fn z_of(control: Size, treatment: Size, bad_control: Size, bad_treatment: Size) -> F64 {
   good = Counts { control: control - bad_control, treatment: treatment - bad_treatment }
@@ -22,4 +27,94 @@ test "it's accurate for ten million users" {
   // The treatment has 2,000 cases too many, and the count is all but normal, with this variance.
   expect z_of(5_000_000, 5_000_000, 2_498_000, 2_502_000)
     .is_near(-1999.5 / F64(625_000).sqrt(), 1e-5)
+}
+
+// The rest works out the chance of a false alarm, by following every count of cases in each group
+// through the checkpoints. A count that reaches this one is taken for an alarm.
+const case_limit = 60
+
+// Returns the chance of each count of cases, once `users` more have joined.
+fn after_joining(chances: [F64], users: Int, rate: F64) -> List<F64> {
+  var next = List.filled(case_limit, 0.0), binomial = (1.0 - rate).pow(F64(users))
+  for added in 0..case_limit {
+    for count in added..case_limit { next[count] += chances[count - added] * binomial }
+    binomial *= F64(users - added) / F64(added + 1) * rate / (1.0 - rate)
+  }
+
+  next
+}
+
+// `wave` joins for each checkpoint. An alarm is a z that's at or beyond that checkpoint's boundary.
+fn chance_of_alarm(wave: Counts, rate: F64, limits: [F64]) -> F64 {
+  // This is indexed by the control's cases, and then the treatment's.
+  var quiet = List.filled(case_limit, List.filled(case_limit, 0.0))
+  quiet[0][0] = 1.0
+  for index, limit in limits {
+    for users in [wave.control, wave.treatment] {
+      quiet = List.filled_by(
+        case_limit,
+        column => after_joining(quiet.map(row => row[column]), users, rate),
+      )
+    }
+
+    (control, treatment) = (wave.control * (index + 1), wave.treatment * (index + 1))
+    for in_control in 0..min(case_limit, control + 1) {
+      for in_treatment in 0..min(case_limit, treatment + 1) {
+        z = z_of(control, treatment, in_control, in_treatment)
+        if z / limit >= 1.0 { quiet[in_control][in_treatment] = 0.0 }
+      }
+    }
+  }
+
+  1.0 - quiet.sum(row => row.sum())
+}
+
+// Of 90,000 users, `treated` in 1,000 are treated, and `cases` are expected to have the event.
+fn expect_planned_alarms(treated: PerMille, cases: F64, false_alarm_rate: F64, spending: Spending) {
+  plan = Plan {
+    ..sample_plan(),
+    planned_users: 90_000,
+    false_alarm_rate,
+    benefit_spending: spending,
+    harm_spending: spending,
+  }
+
+  var looks = Design.new(), limits = List<Boundaries>()
+  for number in 1..=3 {
+    limits.push(looks.next(plan, number, number * 30_000))
+    looks.spend(number * 30_000, limits[number - 1])
+  }
+
+  // The event may be one to avoid or one to hope for.
+  wave = Counts { control: (1000 - treated) * 30, treatment: treated * 30 }
+  for sign in [1.0, -1.0] {
+    (benefit, harm) = (limits.map(at => sign * at.benefit), limits.map(at => sign * at.harm))
+    expect chance_of_alarm(wave, cases / 90_000.0, benefit) <= false_alarm_rate / 2.0
+    expect chance_of_alarm(wave, cases / 90_000.0, harm) <= false_alarm_rate / 4.0
+  }
+}
+
+type PerMille = Int where 1 <= it <= 999
+type Tenths = Int where 1 <= it <= 200
+type RatePercent = Int where 1 <= it <= 50
+
+test "false alarms stay within the plan's rate for the rarest events and most uneven splits" {
+  set_time_limit(120s)
+  expect_planned_alarms(each(1, 10, 500, 999), each(0.1, 4.0, 20.0), 0.05, each(Spending.all))
+}
+
+test "false alarms stay within any plan's rate" (
+  treated: PerMille,
+  cases: Tenths,
+  rate: RatePercent,
+  spending: Spending,
+) {
+  set_time_limit(120s)
+  expect_planned_alarms(treated, F64(cases) / 10.0, F64(rate) / 100.0, spending)
+}
+
+test "the model finds the chance of an alarm that was worked by hand" {
+  // Only two treated cases with none in the control, whose p is 1/6, have a z below -0.9.
+  chance = chance_of_alarm(Counts { control: 2, treatment: 2 }, 0.1, [-0.9])
+  expect chance.is_near(0.1 * 0.1 * 0.9 * 0.9, 1e-12)
 }
