@@ -372,6 +372,67 @@ test "a checkpoint needs the very users whom the last one counted" with scenario
   })
 }
 
+// 60 users join in each of the first `weeks`. The first `corrected` who are treated spend 5 more.
+fn write_weekly_experiment(weeks: Int, corrected: Int = 0) {
+  plan = Plan {
+    name: "limits",
+    checkpoints: [day(10), day(17), day(24)],
+    planned_users: 180,
+    observation_days: 7,
+    primary: Measure { name: "spend", better: :higher },
+    guardrails: [Measure { name: "fraud", better: :lower }],
+  }
+
+  var assignments = "user,group,assigned_on\n", outcomes = "user,measured_on,spend,fraud\n"
+  for user in 0..weeks * 60 {
+    group = if user % 2 == 0 { "control" } else { "treatment" }
+    spend = user % 7 + if user < corrected * 2 { user % 2 * 5 } else { 0 }
+    assignments += "u{user},{group},{day(1 + user / 60 * 7)}\n"
+    outcomes += "u{user},{day(3 + weeks * 7)},{spend},{if user % 20 < 2 { 1 } else { 0 }}\n"
+  }
+
+  write_file("trial/plan.json", json.encode(plan))
+  write_file("trial/assignments.csv", assignments)
+  write_file("trial/outcomes.csv", outcomes)
+}
+
+fn expect_too_many_changes(changed: Int, compared: Int) {
+  expect_refusal(
+    2,
+    "outcomes.csv: {changed} of {compared} sampled users' values have changed since checkpoint 1,"
+      + " on 2020-01-10, and at most 5% may",
+  )
+}
+
+test "rewritten outcomes are refused, and a few corrections are used" with scenarios {
+  rewritten = each(4, 30)
+  with_experiment(() => {
+    write_weekly_experiment(1)
+    expect run_command("check trial").exit_code == 0
+    go_to_day(17)
+    write_weekly_experiment(2, rewritten)
+    expect_too_many_changes(rewritten, 60)
+
+    write_weekly_experiment(2, corrected: 3)
+    expect run_command("check trial") == CommandResult {
+      stdout: """
+        limits: checkpoint 2 of 3, 2020-01-17
+        Users: 60 in control, 60 in treatment
+        Boundaries: benefit if spend has z >= 2.511, harm if any z <= -2.564
+        False alarm rate spent: 2.51% of 5.00%
+
+        measure  control  treatment  difference  std error  variance cut      z
+        spend     3.0000     3.2000      0.2000     0.3969         0.00%  0.504
+        fraud     0.1000     0.1000      0.0000     0.0552         0.00%  0.000
+
+        Decision: continue
+        Next checkpoint: 2020-01-24
+
+        """,
+    }
+  })
+}
+
 test "a record whose decision was edited is neither shown nor continued" with scenarios {
   decision = each("stop_for_benefit", "continue", "inconclusive")
   message = `record.json is damaged: breaks a rule on "plan" and "checkpoints"`
