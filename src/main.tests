@@ -433,6 +433,58 @@ test "rewritten outcomes are refused, and a few corrections are used" with scena
   })
 }
 
+// What an export may do to a row of the sample plan's outcomes. Columns count from 0.
+table Rewrite      | column: Size | was: Str     | now: Str             | is_change: Bool {
+  primary          | 2            | "1"          | "2"                  | true
+  last_digit       | 2            | "1"          | "1.0000000000000002" | true
+  sign             | 2            | "1"          | "-1"                 | true
+  earlier_behavior | 3            | "1"          | "2"                  | true
+  filled_in        | 3            | ""           | "0"                  | true
+  blanked          | 3            | "0"          | ""                   | true
+  guardrail        | 4            | "0"          | "1"                  | true
+  later_date       | 1            | "2020-01-09" | "2020-01-20"         | false
+  decimal_point    | 2            | "1"          | "1.0"                | false
+  negative_zero    | 4            | "0"          | "-0"                 | false
+  earlier_zero     | 3            | "-0.0"       | "0"                  | false
+  wider_blank      | 3            | ""           | " "                  | false
+}
+
+fn write_cells(cells: [(Int, Size, Str)]) {
+  var rows = existing("outcomes.csv").lines().map(line => line.split(',').map(cell => "{cell}"))
+  for (user, column, text) in cells { rows[user + 1][column] = text }
+  write_file("trial/outcomes.csv", rows.map(row => row.join(",")).join("\n"))
+}
+
+// Each rewrite is made to a different one of the 200 users whom the first checkpoint counted.
+fn expect_changes_to_be_counted(rewrites: [Rewrite]) {
+  users = List.filled_by(rewrites.size, index => (index * 37 % 200, rewrites[index]))
+  write_cells(users.map(((user, rewrite)) => (user, rewrite.column, rewrite.was)))
+  counted = existing("outcomes.csv")
+  expect run_command("check trial").exit_code == 0
+
+  go_to_day(20)
+  write_cells(users.map(((user, rewrite)) => (user, rewrite.column, rewrite.now)))
+  changed = rewrites.count(rewrite => rewrite.is_change)
+  if changed > 10 {
+    expect_too_many_changes(changed, 200)
+    write_file("trial/outcomes.csv", counted)
+  }
+
+  expect run_command("check trial").stdout.starts_with("round-ups: checkpoint 2 of 3")
+}
+
+test "each way of changing a number counts, and no way of respelling one does" with scenarios {
+  rewrites = List.filled(each(10, 11), each(Rewrite.all))
+  with_experiment(() => expect_changes_to_be_counted(rewrites))
+}
+
+test "any export is refused exactly if over 5% of the counted users have changed" (
+  rewrites: [Rewrite; 18],
+) with scenarios {
+  set_time_limit(120s)
+  with_experiment(() => expect_changes_to_be_counted(rewrites))
+}
+
 test "a record whose decision was edited is neither shown nor continued" with scenarios {
   decision = each("stop_for_benefit", "continue", "inconclusive")
   message = `record.json is damaged: breaks a rule on "plan" and "checkpoints"`
