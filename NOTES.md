@@ -4,19 +4,21 @@
 - **Should a blocked run be recorded?** The spec says that each run records one of four decisions, and that a bad split blocks any verdict. Today a blocked run shows no results, records nothing and uses up no checkpoint, so a faulty export can be mended. If the split really is off, the experiment stays blocked and has to start again. Chance alone does that at up to 0.2% of checkpoints.
 - **Must a guardrail be shown to be safe, or only not shown to be worse?** Today it's the second, so a drop that's too small to detect doesn't prevent a stop for benefit. The first would need a margin for each guardrail in the plan.
 - **Should an experiment go on once it has its planned users?** Today that checkpoint is the final one, even if later dates were planned, since the whole false alarm rate has been spent.
-- **May the outcomes of users who have already counted change?** Today they may, so that a late correction doesn't end the experiment. But if many change, the next checkpoint is a fresh look that rule 1 hasn't paid for, as it is if the export always gives each user's latest week. Refusing would need a digest of the outcomes in the record.
 - **Should the boundaries follow each measure's own variance?** Today they follow the number of users, which is usual, but breaks rule 1 if later users vary far more than earlier ones. Following the variance would give each measure its own boundaries.
 - **Should an export that looks incomplete be refused?** Today an assignments.csv that's cut short, or has only its header, uses up a checkpoint for good unless it lacks users who have already counted. Refusing outcomes for unassigned users would catch that, but would rule out an outcomes.csv that covers the whole bank.
 - **Should an outcome that's dated in the future be refused?** Today it counts, so an export that gives the period's end as `measured_on` can pass off an unfinished value as a finished one. Refusing would need a day's slack for time zones.
 - **Is a sample enough to recognize earlier users?** Today one user who was logged late leaves only the sample to check, and 100 of 100,000 can then change groups unnoticed about a third of the time. Being sure would mean keeping every id, or refusing late users.
 
 ## Rules that must always hold
-1. If my change does nothing, the chance that I'm ever told to stop for benefit or harm is no more than the plan's false alarm rate, however many checkpoints there are.
+1. If my change does nothing, the chance that I'm ever told to stop for benefit or harm is no more than the plan's false alarm rate, however many checkpoints there are. README.md says what that rests on, and what allowed corrections add.
 2. Each user counts once, and only after their observation period has finished.
 3. A split between the groups that's implausibly far from the plan gets no verdict.
 4. I'm never told that I have a winner while a watched measure shows harm.
 5. A recorded checkpoint is never recomputed, changed or lost.
-6. I get no extra looks: none before its date, none beyond the plan, and none after the experiment has ended.
+6. I get no extra looks: none before its date, none beyond the plan, none after the experiment has ended, and none if over 5% of the last checkpoint's sample have changed.
+7. Marking measures as yes or no never takes my false alarm rate above the plan's, however rare the event or uneven the split.
+8. A refused run leaves my record as it was, and the mended export gets that same checkpoint.
+9. An experiment that an earlier version began shows the same history, and goes on with its plan unchanged.
 
 ## Other rules
 - A late run evaluates the earliest checkpoint that hasn't been recorded, with the users who had finished by its planned date. None can be skipped.
@@ -27,6 +29,7 @@
 - A user who's assigned again to the same group counts from the earlier date. A user in both groups is an error.
 - Outcome rows are ignored if their user is unassigned or unfinished, even with no date, or if they were measured too early. The rest may repeat, but must agree.
 - If the assignments now give either group fewer users at the last recorded checkpoint than it counted, or are found to have replaced or regrouped any of them, that's an error. A user who was logged late, with an earlier date, counts from the next checkpoint.
+- A sampled user who has lost their outcome row is reported as missing, and doesn't count as changed.
 - A user with no earlier behavior counts, with an unadjusted outcome.
 - The standard error is the larger of Welch's and the pooled one. That keeps rare events from raising false alarms, but costs power when the split is uneven.
 - A measure that doesn't vary has a z of 0.

@@ -45,7 +45,7 @@ The means are adjusted, and a positive z always means "better". A difference tha
 
 **outcomes.csv** has `user`, `measured_on` (the date when the row was computed), and the columns that the plan names. Each measure is one number for the user's whole observation period. Every user who has finished needs a row that was measured after they finished, so write 0 for one who did nothing. A `before` cell may be blank.
 
-**record.json** is written by `check`, which adds one checkpoint on each run. Each checkpoint has a fingerprint of its users, which is a digest and a sample of up to about 1,000 ids. Keep the file safe: the command can't stop someone from deleting it, or its last checkpoint, and looking again.
+**record.json** is written by `check`, which adds one checkpoint on each run. Each checkpoint has a fingerprint of its users, which is a digest and a sample of up to about 1,000 ids, each with a digest of that user's outcomes. It lists no amounts, but someone who has the file could find a sampled user's by trying likely values, which is easy for a yes or a no. Keep the file safe: the command can't stop someone from deleting it, or its last checkpoint, and looking again.
 
 | Exit code | Meaning |
 |-|-|
@@ -75,6 +75,7 @@ A marked measure's z is the normal score whose tail is Fisher's exact one-sided 
 - A saved checkpoint's group sizes count exactly the users who had finished the plan's period by its date, once each. Reading the CSV files is only tested.
 - The analysis estimates each measure from its own readings, one for each of the users that it's given, in its own direction, and as yes or no exactly if the plan marks it. That it's given the counted users, with the right columns and rows of outcomes.csv, is only tested.
 - Every new checkpoint has a fingerprint. After one of up to 1,000 users, no other is saved unless the assignments still have every one of them, in the same group. After a larger one, that holds for the sample that was saved. In both cases, neither group may have shrunk. The digest, and how well the sample stands for the rest, are only tested.
+- That fingerprint has a digest of the outcomes that were read for each sampled user. If the checkpoint tested anything, the next is neither analyzed nor saved while over 5% of those digests differ. That a digest differs exactly when the numbers do is only tested.
 
 ## What's only tested
 
@@ -94,4 +95,19 @@ Users have to be independent, group means about normal, and late users about as 
 Each checkpoint also has to build on the data of the one before:
 - **Its users are checked.** If the assignments still give the last checkpoint as many users, a 64-bit digest shows whether they're the same ones, in the same groups. If they give it more, because some were logged late, only the sample is checked. Beyond 1,000 users, that can miss a few who were replaced. It misses the loss of 1% of them about once in a thousand times, or less. This guards against a faulty export, and not against someone who sets out to cheat.
 - **A checkpoint that was recorded before fingerprints were kept** is only compared by its group sizes.
-- **Its outcomes aren't checked.** Earlier users' values may be corrected, and the next checkpoint uses the new ones. Replacing many of them amounts to an extra look: replacing all of them at each of five checkpoints gave 7.3%.
+- **Its outcomes are checked,** as the next section says.
+
+## Corrected outcomes
+
+`check` compares the users in the last checkpoint's sample (everyone, up to 1,000) with the values that it counted for them. A user has changed if any column that the plan names differs, including a `before`. 1 equals 1.0 and -0 equals 0, but a blank isn't 0. If more than 5% have changed, the run is refused until their values are restored. Otherwise the corrections are used. That has limits:
+- **Allowed corrections still add false alarms.** The table has the rates for a planned 5%, from 400,000 simulated experiments with one guardrail. Corrections that favor one group, or are chosen after seeing the results, can add any amount.
+- **It counts users, and not how much they changed.** A few large amounts can decide a result. If nearly everyone has 0 in every column, as with a rare event, even replacing all the outcomes may change under 5%.
+- **Only the last checkpoint is compared,** so another 5% can change each time.
+- **Beyond 1,000 users, the sample only estimates the share,** to within about two percentage points.
+- **Nothing is compared** with a checkpoint that tested nothing, or one that was recorded before outcomes had digests.
+
+| Users whose outcomes are drawn afresh at each checkpoint | 5 checkpoints | 12 | 52 |
+|-|-|-|-|
+| none | 5.0% | 5.0% | 5.0% |
+| a random 5% | 5.3% | 6.1% | 10.6% |
+| all, if that goes unnoticed | 7.1% | 11.2% | 29.1% |

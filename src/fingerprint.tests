@@ -53,3 +53,13 @@ test "a large checkpoint's sample is small, and notices a loss of 1% from any pa
 expect hash_of("", :control) == 0xef46db3751d8e999
 expect hash_of("", :treatment) == 0xd5afba1336a3be4b
 expect fingerprint_of([0, 1, 2]).digest == "a8f06a20fb74db52"
+
+test "users with the same amounts have different digests, which later versions have to match" {
+  var counted = roster_of([0, 1]).cohort(7, day(9))
+  readings = [Reading { value: 12.5, before: 3.0 }, Reading { value: 0.0, before: none }]
+  for user in ["u0", "u1"] {
+    if counted.accepts(user, day(9)) { counted.observe(user, readings) }
+  }
+
+  expect Fingerprint.of(counted).outcomes.values() == ["7afe93db567c232a", "15cf89ab751df629"]
+}

@@ -7,7 +7,8 @@ import system
 import time
 import ./cohort { Cohort, MissingOutcome, Roster }
 import ./exports
-import ./monitor { ChangedUsers, ImplausibleSplit, LostUsers }
+import ./fingerprint { Fingerprint }
+import ./monitor { ChangedOutcomes, ChangedUsers, ImplausibleSplit, LostUsers }
 import ./plan { Plan }
 import ./record { Record, Refusal }
 import ./report
@@ -54,6 +55,16 @@ claim before save_record(_, _) {
   last read_assignments returned roster
     and last load_record returned loaded
     and if loaded is some(was) { monitor.keeps_counted_users(was, roster) }
+}
+
+// It builds on their outcomes too, and keeps digests of its own for the next one to compare.
+claim before save_record(_, now) {
+  last Fingerprint.of(counted) returned _
+    and now.checkpoints.last() is some(done)
+    and done.fingerprint is some(saved)
+    and saved.has_outcomes_of(counted)
+    and last load_record returned loaded
+    and if loaded is some(was) { monitor.keeps_counted_outcomes(was, counted) }
 }
 
 // No result is shown until it has been saved.
@@ -166,6 +177,11 @@ fn evaluate(folder: Path, plan: Plan, edit history: Record) {
       ChangedUsers(changed) => Failure.bad_input(
         "assignments.csv has replaced or regrouped users who were counted at the checkpoint on"
           + " {changed.date}"
+      )
+      ChangedOutcomes(found) => Failure.bad_input(
+        "outcomes.csv: {found.changed} of {found.sampled} sampled users' values have changed since"
+          + " checkpoint {found.number}, on {found.date}, and at most"
+          + " {monitor.max_changed_percent}% may"
       )
       MissingOutcome(missing) => Failure.bad_input(
         "outcomes.csv has no row for user {missing.user} measured after their observation period"

@@ -20,15 +20,17 @@ fn go_to_day(number: Int) {
   scenarios.move_clock(day(number).start_of_day() - Clock.now())
 }
 
-// 200 users join for each checkpoint, in pairs that differ only by what the treatment adds.
-fn write_exports(saved: Int = 0, calls: Int = 0) {
+// 200 users join for each checkpoint, in pairs that differ only by what the treatment adds. It
+// adds nothing for those who joined before `from_day`.
+fn write_exports(saved: Int = 0, calls: Int = 0, from_day: Int = 1) {
   var assignments = "user,group,assigned_on\n"
   var outcomes = "user,measured_on,saved,saved_before,calls\n"
   for pair in 0..300 {
     joined = 1 + pair / 100 * 10
     before = pair % 10
-    for dose, group in ["control", "treatment"] {
-      user = "u{pair * 2 + dose}"
+    for side, group in ["control", "treatment"] {
+      user = "u{pair * 2 + side}"
+      dose = if joined >= from_day { side } else { 0 }
       assignments += "{user},{group},{day(joined)}\n"
       outcomes += "{user},{day(joined + 8)},{before + pair / 10 % 5 + dose * saved},{before},"
         + "{pair % 2 + dose * calls}\n"
@@ -511,6 +513,7 @@ test "history repeats what each check printed, whatever the data says now" with 
     expect run_command("history trial") == first
 
     go_to_day(20)
+    write_exports(saved: 1, from_day: 11)
     second = run_command("check trial").stdout
     expect second.ends_with("Decision: stop for benefit\n")
     expect run_command("history trial").stdout

@@ -11,6 +11,9 @@ import ./split
 // With fewer, a z score is too far from normal for the boundaries to apply.
 pub const min_group_size = 30
 
+// The share of the last checkpoint's sample whose outcomes may have been corrected since.
+pub const max_changed_percent = 5
+
 pub fn can_test(control: Int, treatment: Int) -> Bool { min(control, treatment) >= min_group_size }
 
 // Everyone who was assigned before the checkpoint, or just those who have finished.
@@ -23,6 +26,9 @@ pub data LostUsers { date: time.Date }
 
 // They give it enough, but some of those it counted have been replaced or have changed groups.
 pub data ChangedUsers { date: time.Date }
+
+// Too many of the users in the sample of checkpoint `number` have other outcomes than it counted.
+pub data ChangedOutcomes { number: Int, date: time.Date, changed: Int, sampled: Int }
 
 // Adds the next checkpoint to `history`. Its cutoff is its planned date and not `today`, so waiting
 // for a luckier day gains nothing. Each export is read only once it's needed.
@@ -39,6 +45,7 @@ pub fn evaluate<E>(
   var counted = select_users(history, read_assignments(), date)
   users = counted.counts()
   read_outcomes(edit counted)
+  check_outcomes_kept(history, counted)
 
   has_enough = can_test(users.control, users.treatment)
   analysis: Analysis? = if has_enough { analyze(history, counted) } else { none }
@@ -97,11 +104,35 @@ fn check_nobody_lost(history: Record, roster: Roster) {
   if not is_intact { fail ChangedUsers { date: last.date } }
 }
 
+// If the last checkpoint tested anything, at most one in 20 of its sample has changed since.
+pub spec fn keeps_counted_outcomes(history: Record, counted: Cohort) -> Bool {
+  last = history.checkpoints.last() else return true
+  if last.analysis is not none and last.fingerprint is some(earlier) {
+    earlier.count_changed(counted) * 20 <= earlier.sample.size
+  }
+}
+
+// The boundaries also assume that those users' outcomes stay the same.
+fn check_outcomes_kept(history: Record, counted: Cohort) {
+  claim succeeds == keeps_counted_outcomes(history, counted)
+
+  last = history.checkpoints.last() else return
+  if last.analysis is none { return }
+
+  earlier = last.fingerprint else return
+  (changed, sampled) = (earlier.count_changed(counted), earlier.sample.size)
+  if changed * 100 > sampled * max_changed_percent {
+    fail ChangedOutcomes { number: history.checkpoints.size, date: last.date, changed, sampled }
+  }
+}
+
 fn check_split(population: Population, users: Counts, treatment_share: F64) {
   if not split.is_plausible(users, treatment_share) { fail ImplausibleSplit { population, users } }
 }
 
 fn analyze(history: Record, counted: Cohort) -> Analysis {
+  proved require keeps_counted_outcomes(history, counted)
+
   claim if succeeds { has_every_measure(result, history.plan) }
 
   // Each measure is estimated from its own readings, in its own direction, by its own kind of test.

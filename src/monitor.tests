@@ -191,6 +191,55 @@ test "an experiment that began without fingerprints goes on, and gains one" {
   expect look(edit history, even_waves).fingerprint is not none
 }
 
+test "outcomes aren't compared with a checkpoint that kept none, but are with the next" {
+  var other = Record.new(sample_plan()), history = Record.new(sample_plan())
+  first = look(edit other, even_waves)
+  fingerprint = each(none, first.fingerprint.map(kept => Fingerprint { ..kept, outcomes: Map() }))
+  history.add(Checkpoint { ..first, fingerprint })
+  expect not history.to_json().contains("outcomes")
+
+  history = Record.parse(history.to_json())
+  expect look(edit history, even_waves, saved: 0.01).decision == :keep_going
+  expect look(edit history, even_waves) fails ChangedOutcomes {
+    number: 2,
+    changed: 200,
+    sampled: 400,
+    ..,
+  }
+}
+
+test "outcomes aren't compared with a checkpoint that tested nothing" {
+  waves = [(1, 40, 29), (11, 100, 100)]
+  var history = Record.new(sample_plan())
+  expect look(edit history, waves).analysis is none
+  expect look(edit history, waves, saved: 5.0).decision == :stop_for_benefit
+}
+
+test "a large checkpoint's limit is 5% of its sample, whoever else has changed" {
+  readings = List.filled(2, Reading { value: 0.0, before: none })
+  var users = List.filled_by(4000, index => User {
+    id: "u{index}",
+    group: Group.all[index % 2],
+    joined: 1,
+    readings,
+  })
+
+  var history = Record.new(Plan { ..sample_plan(), planned_users: 9000 })
+  sample = look_at(edit history, users).fingerprint?.sample else panic("it has a fingerprint")
+
+  excess = each(0, 1)
+  kept = Set.of(sample.keys()[sample.size / 20 + excess..])
+  for edit user in users {
+    if not kept.has(user.id) { user.readings[1].value = 1.0 }
+  }
+
+  if excess == 0 {
+    expect look_at(edit history, users) succeeds
+  } else {
+    expect look_at(edit history, users) fails ChangedOutcomes { .. }
+  }
+}
+
 // Records one checkpoint, at which both measures are yes or no, and have the same answers.
 fn expect_exact_scores(users: Counts, cases: Counts) {
   var history = Record.new(Plan {

@@ -56,12 +56,17 @@ expect_text out ' 1.976'
 expect_text out 'Decision: continue'
 
 # The record stays small, yet two of the 200,000 can't swap groups unnoticed.
-[ "$(wc -c < trial/record.json)" -lt 50000 ]
+[ "$(wc -c < trial/record.json)" -lt 80000 ]
 mv trial/assignments.csv assignments
 sed 's/^0,control/0,treatment/; s/^1,treatment/1,control/' assignments > trial/assignments.csv
 expect_exit 2 "$PROGRAM" check trial
 expect_text err 'replaced or regrouped users'
 mv assignments trial/assignments.csv
+
+write_exports 0.5
+expect_exit 2 "$PROGRAM" check trial
+expect_text err 'have changed since checkpoint 1'
+write_exports 0.0125
 
 expect_exit 0 "$PROGRAM" check trial
 expect_text out ' 2.795'
