@@ -350,6 +350,27 @@ test "bad input leaves the record as it was" with scenarios {
   })
 }
 
+test "an export with no users is refused, and the mended one gets its checkpoint" with scenarios {
+  ending = each("\n", "", "\r\n\r\n")
+  with_experiment(() => {
+    for number in 1..=2 {
+      go_to_day(number * 10)
+      write_file("trial/assignments.csv", "user,group,assigned_on{ending}")
+      expect_refusal(2, "assignments.csv has no users")
+      write_exports()
+      expect run_command("check trial").stdout.starts_with("round-ups: checkpoint {number} of 3")
+    }
+  })
+}
+
+test "an export whose users haven't finished still uses up a checkpoint" with scenarios {
+  joined = each(5, 11)
+  with_experiment(() => {
+    write_file("trial/assignments.csv", "user,group,assigned_on\nu0,control,{day(joined)}\n")
+    expect run_command("check trial").stdout.ends_with("continue\nNext checkpoint: 2020-01-20\n")
+  })
+}
+
 test "a checkpoint needs the very users whom the last one counted" with scenarios {
   edits: List<(Text, Text)> = each(
     [("\nu", "\nnew")],
