@@ -36,6 +36,9 @@ claim before save_record(_, now) {
     and split.is_plausible(roster.count_finished(0, done.date), now.plan.treatment_share)
 }
 
+// No checkpoint is used up on an export that has nobody in it.
+claim before save_record(_, _) { last read_assignments returned roster and roster.users.size > 0 }
+
 // It has a fingerprint, which names every one of those users if there are up to 1,000.
 claim before save_record(_, now) {
   last read_assignments returned roster
