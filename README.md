@@ -41,7 +41,7 @@ The means are adjusted, and a positive z always means "better". A difference tha
 | `benefit_spending` | `obrien_fleming` saves most of that for the end, and `pocock` spends it more evenly | `obrien_fleming` |
 | `harm_spending` | The same choice, for harm | `pocock` |
 
-**assignments.csv** has everyone so far, in the columns `user` (an anonymous id), `group` (`control` or `treatment`) and `assigned_on` (a date such as 2026-11-02).
+**assignments.csv** has everyone so far, in the columns `user` (an anonymous id), `group` (`control` or `treatment`) and `assigned_on` (a date such as 2026-11-02). A file with no users is refused. One that's cut short can't always be recognized: if its last row is whole, its split is plausible and it has those who counted before, it uses up a checkpoint with the users that it has. So make sure that the export has finished.
 
 **outcomes.csv** has `user`, `measured_on` (the date when the row was computed), and the columns that the plan names. Each measure is one number for the user's whole observation period. Every user who has finished needs a row that was measured after they finished, so write 0 for one who did nothing. A `before` cell may be blank.
 
@@ -68,7 +68,7 @@ A marked measure's z is the normal score whose tail is Fisher's exact one-sided 
 ## What's proved
 
 - A run saves at most once. That adds one checkpoint to the record that was loaded, and leaves its plan and its earlier checkpoints as they were. Nothing else writes to a file, and a report is built only from a record that was just saved or loaded. Turning a record into JSON and back is only tested.
-- No checkpoint is saved unless the record's plan is the one that was read from plan.json.
+- No checkpoint is saved unless the record's plan is the one that was read from plan.json, and at least one user was read from assignments.csv.
 - A record has only the planned checkpoints, in order, with none after a decision to stop or end, and none whose recording date is before its planned one. Reading the clock is only tested.
 - No checkpoint is saved unless both its finished users and all who were assigned before its date pass the split test, at the plan's share. That test's arithmetic is only tested.
 - Every decision in a record agrees with the z scores and boundaries that are saved with it. Harm on any measure means a stop for harm, and the final checkpoint never says to continue. A checkpoint has a result for each of the plan's measures if both groups have 30 users, and otherwise it has none.

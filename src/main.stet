@@ -37,7 +37,9 @@ claim before save_record(_, now) {
 }
 
 // No checkpoint is used up on an export that has nobody in it.
-claim before save_record(_, _) { last read_assignments returned roster and roster.users.size > 0 }
+claim before save_record(_, _) {
+  last read_assignments returned roster and roster.users.size > 0
+}
 
 // It has a fingerprint, which names every one of those users if there are up to 1,000.
 claim before save_record(_, now) {
@@ -111,7 +113,9 @@ fn read_plan(folder: Path) -> Plan {
 
 fn read_assignments(folder: Path) -> Roster {
   text = read_text("{folder}/assignments.csv")
-  exports.read_assignments(text) catch e { fail Failure.bad_input("assignments.csv: {e}") }
+  roster = exports.read_assignments(text) catch e { fail Failure.bad_input("assignments.csv: {e}") }
+  if roster.users.is_empty() { fail Failure.bad_input("assignments.csv has no users") }
+  roster
 }
 
 fn read_outcomes(folder: Path, plan: Plan, edit counted: Cohort) {
