@@ -456,6 +456,33 @@ test "rewritten outcomes are refused, and a few corrections are used" with scena
   })
 }
 
+test "an outcome from 2099 is refused, unless it's a stranger's" with scenarios {
+  with_experiment(() => {
+    write_weekly_experiment(1)
+    replace_in("outcomes.csv", "u5,2020-01-10", "u5,2099-01-10")
+    expect_refusal(2, "outcomes.csv: line 7: measured_on must be no later than tomorrow in UTC")
+
+    write_weekly_experiment(1)
+    write_file("trial/outcomes.csv", existing("outcomes.csv") + "stranger,2099-01-10,1,0\n")
+    expect run_command("check trial") == CommandResult {
+      stdout: """
+        limits: checkpoint 1 of 3, 2020-01-10
+        Users: 30 in control, 30 in treatment
+        Boundaries: benefit if spend has z >= 3.710, harm if any z <= -2.533
+        False alarm rate spent: 1.14% of 5.00%
+
+        measure  control  treatment  difference  std error  variance cut      z
+        spend     2.8667     2.9333      0.0667     0.5223         0.00%  0.128
+        fraud     0.1000     0.1000      0.0000     0.0788         0.00%  0.000
+
+        Decision: continue
+        Next checkpoint: 2020-01-17
+
+        """,
+    }
+  })
+}
+
 // What an export may do to a row of the sample plan's outcomes. Columns count from 0.
 table Rewrite      | column: Size | was: Str     | now: Str             | is_change: Bool {
   primary          | 2            | "1"          | "2"                  | true
