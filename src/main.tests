@@ -483,6 +483,31 @@ test "an outcome from 2099 is refused, unless it's a stranger's" with scenarios 
   })
 }
 
+// Runs the first checkpoint this long after it was due, with a second row for one user that's dated
+// `ahead` days after the run. Only u0 counts.
+fn expect_only_real_dates(user: Str, minutes_late: Int, ahead: Int) {
+  with_experiment(() => {
+    scenarios.move_clock(1m * minutes_late)
+    date = day(10 + minutes_late / (24 * 60) + ahead)
+    write_file("trial/outcomes.csv", existing("outcomes.csv") + "{user},{date},0,0,0\n")
+    if user == "u0" and ahead > 1 {
+      expect_refusal(2, "outcomes.csv: line 602: measured_on must be no later than tomorrow in UTC")
+    } else {
+      expect run_command("check trial").exit_code == 0
+    }
+  })
+}
+
+test "a counted user's row may be dated up to tomorrow, at either end of the day" with scenarios {
+  expect_only_real_dates(each("u0", "u200", "stranger"), each(0, 24 * 60 - 1), each(1, 2))
+}
+
+test "no later date is accepted, whenever the run is" (minutes_late: u16, ahead: i16)
+    with scenarios {
+  set_time_limit(120s)
+  expect_only_real_dates("u0", minutes_late, ahead)
+}
+
 // What an export may do to a row of the sample plan's outcomes. Columns count from 0.
 table Rewrite      | column: Size | was: Str     | now: Str             | is_change: Bool {
   primary          | 2            | "1"          | "2"                  | true
