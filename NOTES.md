@@ -5,7 +5,6 @@
 - **Must a guardrail be shown to be safe, or only not shown to be worse?** Today it's the second, so a drop that's too small to detect doesn't prevent a stop for benefit. The first would need a margin for each guardrail in the plan.
 - **Should an experiment go on once it has its planned users?** Today that checkpoint is the final one, even if later dates were planned, since the whole false alarm rate has been spent.
 - **Should the boundaries follow each measure's own variance?** Today they follow the number of users, which is usual, but breaks rule 1 if later users vary far more than earlier ones. Following the variance would give each measure its own boundaries.
-- **Should an outcome that's dated in the future be refused?** Today it counts, so an export that gives the period's end as `measured_on` can pass off an unfinished value as a finished one. Refusing would need a day's slack for time zones.
 - **Is a sample enough to recognize earlier users?** Today one user who was logged late leaves only the sample to check, and 100 of 100,000 can then change groups unnoticed about a third of the time. Being sure would mean keeping every id, or refusing late users.
 
 ## Rules that must always hold

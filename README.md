@@ -43,7 +43,7 @@ The means are adjusted, and a positive z always means "better". A difference tha
 
 **assignments.csv** has everyone so far, in the columns `user` (an anonymous id), `group` (`control` or `treatment`) and `assigned_on` (a date such as 2026-11-02). A file with no users is refused. One that's cut short can't always be recognized: if its last row is whole, its split is plausible and it has those who counted before, it uses up a checkpoint with the users that it has. So make sure that the export has finished.
 
-**outcomes.csv** has `user`, `measured_on` (the date when the row was computed), and the columns that the plan names. Each measure is one number for the user's whole observation period. Every user who has finished needs a row that was measured after they finished, so write 0 for one who did nothing. A `before` cell may be blank.
+**outcomes.csv** has `user`, `measured_on` (the date when the row was computed), and the columns that the plan names. Each measure is one number for the user's whole observation period. Every user who has finished needs a row that was measured after they finished, so write 0 for one who did nothing. A counted user's row that's dated later than tomorrow, in UTC, is refused. A `before` cell may be blank.
 
 **record.json** is written by `check`, which adds one checkpoint on each run. Each checkpoint has a fingerprint of its users, which is a digest and a sample of up to about 1,000 ids, each with a digest of that user's outcomes. It lists no amounts, but someone who has the file could find a sampled user's by trying likely values, which is easy for a yes or a no. Keep the file safe: the command can't stop someone from deleting it, or its last checkpoint, and looking again.
 

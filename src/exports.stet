@@ -30,7 +30,7 @@ pub fn read_assignments(text: Str) -> Roster {
 }
 
 // The rest of a row that doesn't count isn't read, since it may not have been filled in yet.
-pub fn read_outcomes(text: Str, measures: [Measure], edit counted: Cohort) {
+pub fn read_outcomes(text: Str, measures: [Measure], today: time.Date, edit counted: Cohort) {
   var rows = csv.named_reader(text, ',')
   user_column = find_column(rows, "user")
   date_column = find_column(rows, "measured_on")
@@ -43,7 +43,7 @@ pub fn read_outcomes(text: Str, measures: [Measure], edit counted: Cohort) {
   while rows.next() {
     user = read_user(rows, user_column)
     if not counted.members.has(user) { continue }
-    if not counted.accepts(user, read_date(rows, date_column)) { continue }
+    if not counted.accepts(user, read_measured_on(rows, date_column, today)) { continue }
 
     readings = columns.map(pair => read_reading(rows, pair))
     counted.observe(user, readings) catch conflict {
@@ -82,6 +82,13 @@ fn read_user(rows: csv.Reader, column: Int) -> Str {
 
 fn read_date(rows: csv.Reader, column: Int) -> time.Date {
   time.Date.parse(cell(rows, column)) else fail bad_cell(rows, column, "a date such as 2027-01-31")
+}
+
+// It may already be tomorrow where the export was made.
+fn read_measured_on(rows: csv.Reader, column: Int, today: time.Date) -> time.Date {
+  date = read_date(rows, column)
+  if time.days_between(today, date) <= 1 { return date }
+  fail bad_cell(rows, column, "no later than tomorrow in UTC")
 }
 
 // The limit keeps sums of squares from overflowing.

@@ -5,7 +5,7 @@ const outcomes = "user,measured_on,saved,saved_before,calls\nann,2020-01-09,12.5
 
 fn load(assignment_text: Str, outcome_text: Str) -> Cohort {
   var counted = read_assignments(assignment_text).cohort(7, day(10))
-  read_outcomes(outcome_text, sample_plan().measures(), edit counted)
+  read_outcomes(outcome_text, sample_plan().measures(), day(16), edit counted)
   counted
 }
 
@@ -26,6 +26,7 @@ test "each measure is read with its own earlier behavior" {
   read_outcomes(
     "user,measured_on,c,old_b,a,old_c,b,old_a\nann,2020-01-09,3,20,1,30,2,10",
     measures,
+    day(16),
     edit counted,
   )
   expect counted.outcomes["ann"]
@@ -76,7 +77,7 @@ test "a bad outcome is reported with its line" {
 fn load_yes_no(rows: Str) -> Cohort {
   measure = Measure { name: "fraud", better: :lower, yes_no: true }
   var counted = read_assignments(assignments).cohort(7, day(10))
-  read_outcomes("user,measured_on,fraud\n" + rows, [measure], edit counted)
+  read_outcomes("user,measured_on,fraud\n" + rows, [measure], day(16), edit counted)
   counted
 }
 

@@ -118,9 +118,9 @@ fn read_assignments(folder: Path) -> Roster {
   roster
 }
 
-fn read_outcomes(folder: Path, plan: Plan, edit counted: Cohort) {
+fn read_outcomes(folder: Path, plan: Plan, today: time.Date, edit counted: Cohort) {
   text = read_text("{folder}/outcomes.csv")
-  exports.read_outcomes(text, plan.measures(), edit counted) catch e {
+  exports.read_outcomes(text, plan.measures(), today, edit counted) catch e {
     fail Failure.bad_input("outcomes.csv: {e}")
   }
 }
@@ -163,11 +163,12 @@ fn record_checkpoint(folder: Path) -> Record {
 }
 
 fn evaluate(folder: Path, plan: Plan, edit history: Record) {
+  today = time.date(Clock.now())
   monitor.evaluate(
     edit history,
-    time.date(Clock.now()),
+    today,
     () => read_assignments(folder),
-    (edit counted) => read_outcomes(folder, plan, edit counted),
+    (edit counted) => read_outcomes(folder, plan, today, edit counted),
   ) catch e {
     fail match e {
       Failure(failure) => failure
