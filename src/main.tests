@@ -574,6 +574,22 @@ test "a record whose decision was edited is neither shown nor continued" with sc
   })
 }
 
+test "a record whose guardrail's z is NaN isn't shown as a stop for benefit" with scenarios {
+  message = `record.json is damaged: "checkpoints[0].analysis.guardrails[0].effect.z":`
+    + " must be a finite number"
+  with_experiment(() => {
+    write_fraud_experiment()
+    expect run_command("check trial").stdout.ends_with("Decision: stop for harm\n")
+    found =
+      Record.parse(existing("record.json")).checkpoints[0].analysis else panic("it was tested")
+    replace_in("record.json", "{found.guardrails[0].effect.z}", `"NaN"`)
+    replace_in("record.json", "stop_for_harm", "stop_for_benefit")
+    expect run_command("history trial")
+      == CommandResult { exit_code: 2, stderr: "seqmon: {message}\n" }
+    expect_refusal(2, message)
+  })
+}
+
 test "history repeats what each check printed, whatever the data says now" with scenarios {
   with_experiment(() => {
     expect run_command("history trial") == CommandResult {
