@@ -86,6 +86,19 @@ test "a record that's cut short or breaks the rules can't be read" {
   expect Record.parse(damaged) fails json.Error { .. }
 }
 
+test "every number in a record has to be finite" {
+  var lines =
+    record_after([:keep_going, each(Decision.all)]).to_json().lines().map(line => "{line}")
+  index = each(0..lines.size)
+  (name, some(rest)) = lines[index].cut_text(": ") else return
+  number = rest.trim_suffix(",")
+  if number.to_float() is none { return }
+
+  damage = each(`"NaN"`, `"Infinity"`, `"-Infinity"`, "1e999", "-1e999", "null")
+  lines[index] = "{name}: {rest.replace(number, damage)}"
+  expect Record.parse(lines.join("\n")) fails json.Error { .. }
+}
+
 fn expect_broken_rule(saved: Str) {
   expect Record.parse(saved) fails json.Error {
     reason: `breaks a rule on "plan" and "checkpoints"`,
