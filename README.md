@@ -86,7 +86,7 @@ A marked measure's z is the normal score whose tail is Fisher's exact one-sided 
 
 ## What's checked when a record is read
 
-A record is refused if its checkpoints aren't the planned ones, one follows a stop, a group shrinks, a split is implausible, a measure is missing, or a decision doesn't agree with its own z scores, boundaries and group sizes. Those figures aren't worked out again, so an edit that keeps them consistent isn't noticed.
+A record is refused if its checkpoints aren't the planned ones, one follows a stop, a group shrinks, a split is implausible, a measure is missing, a figure isn't a finite number, or a decision doesn't agree with its own z scores, boundaries and group sizes. Those figures aren't worked out again, so an edit that keeps them consistent isn't noticed. A new checkpoint's figures are also checked to be finite before it's saved.
 
 ## What the false alarm rate rests on
 

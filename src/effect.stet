@@ -14,6 +14,12 @@ pub data Effect {
   variance_removed: F64,
 }
 
+pub fn Effect.is_finite(self) -> Bool {
+  [@control_mean, @treatment_mean, @standard_error, @z, @variance_removed].all(
+    figure => figure.is_finite()
+  )
+}
+
 // A spread that's less than this share of the values themselves is only rounding.
 const rounding_noise = 1e-13
 

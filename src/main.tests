@@ -575,8 +575,7 @@ test "a record whose decision was edited is neither shown nor continued" with sc
 }
 
 test "a record whose guardrail's z is NaN isn't shown as a stop for benefit" with scenarios {
-  message = `record.json is damaged: "checkpoints[0].analysis.guardrails[0].effect.z":`
-    + " must be a finite number"
+  message = `record.json is damaged: breaks a rule on "checkpoints"`
   with_experiment(() => {
     write_fraud_experiment()
     expect run_command("check trial").stdout.ends_with("Decision: stop for harm\n")

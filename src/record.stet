@@ -18,6 +18,15 @@ pub data Checkpoint {
   fingerprint: Fingerprint? = none,
 }
 
+fn Checkpoint.is_finite(self) -> Bool {
+  found = @analysis else return true
+  [found.boundaries.benefit, found.boundaries.harm, found.false_alarm_spent].all(
+    figure => figure.is_finite()
+  )
+    and found.primary.effect.is_finite()
+    and found.guardrails.all(finding => finding.effect.is_finite())
+}
+
 pub type Record { pub readonly plan: Plan, pub readonly checkpoints: List<Checkpoint> }
   // There are no more checkpoints than were planned.
   claim @checkpoints.size <= @plan.checkpoints.size
@@ -36,6 +45,9 @@ pub type Record { pub readonly plan: Plan, pub readonly checkpoints: List<Checkp
 
   // Each one has a plausible split, and the decision that its own figures call for.
   claim every index in 0..@checkpoints.size { is_justified(@checkpoints[index], @plan, index + 1) }
+
+  // Every figure is a finite number. NaN crosses no boundary, so it would pass for "no harm".
+  claim every done in @checkpoints { done.is_finite() }
 
 Record is Json { is_saved = true }
 
@@ -93,6 +105,7 @@ pub fn Record.due_date(self, today: time.Date) -> time.Date {
 pub fn Record.add(edit self, take checkpoint: Checkpoint) {
   proved require @next_date() == checkpoint.date and checkpoint.date <= checkpoint.recorded_on
   proved require is_justified(checkpoint, @plan, @checkpoints.size + 1)
+  require checkpoint.is_finite()
   require if @checkpoints.last() is some(last) { checkpoint.users.covers(last.users) }
 
   @checkpoints.push(checkpoint)
