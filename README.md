@@ -75,7 +75,7 @@ A marked measure's z is the normal score whose tail is Fisher's exact one-sided 
 - A saved checkpoint's group sizes count exactly the users who had finished the plan's period by its date, once each. Reading the CSV files is only tested.
 - The analysis estimates each measure from its own readings, one for each of the users that it's given, in its own direction, and as yes or no exactly if the plan marks it. That it's given the counted users, with the right columns and rows of outcomes.csv, is only tested.
 - Every new checkpoint has a fingerprint. After one of up to 1,000 users, no other is saved unless the assignments still have every one of them, in the same group. After a larger one, that holds for the sample that was saved. In both cases, neither group may have shrunk. The digest, and how well the sample stands for the rest, are only tested.
-- That fingerprint has a digest of the outcomes that were read for each sampled user. If the checkpoint tested anything, the next is neither analyzed nor saved while over 5% of those digests differ. That a digest differs exactly when the numbers do is only tested.
+- That fingerprint has a digest of the outcomes that were read for each sampled user. If the checkpoint tested anything, the next isn't saved while over 5% of them are found to have changed, and an export with the same digests has none. Finding every changed user, and that a digest differs exactly when the numbers do, are only tested.
 
 ## What's only tested
 

@@ -52,6 +52,9 @@ pub spec fn Fingerprint.has_outcomes_of(self, counted: Cohort) -> Bool {
 
 // Counts the sampled users who now have other readings. One who has none is missing, not changed.
 pub fn Fingerprint.count_changed(self, counted: Cohort) -> Int {
+  // An export that gives them what they had is never taken for a change.
+  claim if @has_outcomes_of(counted) { result == 0 }
+
   @outcomes.count((user, was) => outcome_digest(counted, user) is some(now) and now != was)
 }
 

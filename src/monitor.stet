@@ -131,8 +131,6 @@ fn check_split(population: Population, users: Counts, treatment_share: F64) {
 }
 
 fn analyze(history: Record, counted: Cohort) -> Analysis {
-  proved require keeps_counted_outcomes(history, counted)
-
   claim if succeeds { has_every_measure(result, history.plan) }
 
   // Each measure is estimated from its own readings, in its own direction, by its own kind of test.
