@@ -51,6 +51,8 @@ pub fn evaluate<E>(
   analysis: Analysis? = if has_enough { analyze(history, counted) } else { none }
   decision = decide(analysis, is_final(plan, history.checkpoints.size + 1, users.total()))
   fingerprint = Fingerprint.of(counted)
+
+  // allow(slow-guard): It runs once, and stops a figure that isn't finite from being saved.
   history.add(Checkpoint { date, recorded_on: today, users, analysis, decision, fingerprint })
 }
 
