@@ -1,11 +1,7 @@
 # Notes
 
 ## Open questions
-- **Should a blocked run be recorded?** The spec says that each run records one of four decisions, and that a bad split blocks any verdict. Today a blocked run shows no results, records nothing and uses up no checkpoint, so a faulty export can be mended. If the split really is off, the experiment stays blocked and has to start again. Chance alone does that at up to 0.2% of checkpoints.
-- **Must a guardrail be shown to be safe, or only not shown to be worse?** Today it's the second, so a drop that's too small to detect doesn't prevent a stop for benefit. The first would need a margin for each guardrail in the plan.
-- **Should an experiment go on once it has its planned users?** Today that checkpoint is the final one, even if later dates were planned, since the whole false alarm rate has been spent.
-- **Should the boundaries follow each measure's own variance?** Today they follow the number of users, which is usual, but breaks rule 1 if later users vary far more than earlier ones. Following the variance would give each measure its own boundaries.
-- **Is a sample enough to recognize earlier users?** Today one user who was logged late leaves only the sample to check, and 100 of 100,000 can then change groups unnoticed about a third of the time. Being sure would mean keeping every id, or refusing late users.
+None.
 
 ## Rules that must always hold
 1. If my change does nothing, the chance that I'm ever told to stop for benefit or harm is no more than the plan's false alarm rate, however many checkpoints there are. README.md says what that rests on, and what allowed corrections add.

@@ -55,7 +55,7 @@ The means are adjusted, and a positive z always means "better". A difference tha
 | 3 | The split is implausible (exact binomial p < 0.001), so there's no verdict, and nothing is recorded |
 | 4 | The record or the output couldn't be written. `history` shows what was recorded |
 
-A checkpoint of ten million users took 13 to 16 seconds and up to 2.7 GB.
+A checkpoint of ten million users took 13 to 17 seconds and up to 2.7 GB.
 
 ## Yes-or-no measures
 
@@ -81,6 +81,7 @@ A marked measure's z is the normal score whose tail is Fisher's exact one-sided 
 
 - The false alarm rate. Boundaries are compared with published tables and a million random walks. Experiments with generated plans and uneven checkpoints are compared with a plain model of the chance of each false alarm. Others are simulated with skewed amounts, rare events and uneven splits. For a yes-or-no measure, it's worked out exactly over three checkpoints, with 0.1% to 99.9% treated and up to 20 cases expected.
 - The adjusted effects and z scores, against cases that were worked by hand. A yes-or-no measure's z is compared with a plain model, on generated counts.
+- That a row from the future, or a yes or no that isn't 0 or 1, is refused.
 - That sound input gets a verdict, and that the preview is what `check` records if users arrive evenly.
 - What's printed, and that the record survives crashes, a full disk and two runs at once.
 
@@ -90,10 +91,10 @@ A record is refused if its checkpoints aren't the planned ones, one follows a st
 
 ## What the false alarm rate rests on
 
-Users have to be independent, group means about normal, and late users about as varied as early ones. Nothing checks those. In 4,000 simulated experiments with five checkpoints and a planned rate of 5%, a spread that doubled with each checkpoint's new users gave 6.4%.
+Users have to be independent, group means about normal, and late users about as varied as early ones, since the boundaries follow the number of users and not each measure's variance. For a yes-or-no measure, the means needn't be normal, but the event should stay about as common. Nothing checks those. In 4,000 simulated experiments with five checkpoints and a planned rate of 5%, a spread that doubled with each checkpoint's new users gave 6.4%.
 
 Each checkpoint also has to build on the data of the one before:
-- **Its users are checked.** If the assignments still give the last checkpoint as many users, a 64-bit digest shows whether they're the same ones, in the same groups. If they give it more, because some were logged late, only the sample is checked. Beyond 1,000 users, that can miss a few who were replaced. It misses the loss of 1% of them about once in a thousand times, or less. This guards against a faulty export, and not against someone who sets out to cheat.
+- **Its users are checked.** If the assignments still give the last checkpoint as many users, a 64-bit digest shows whether they're the same ones, in the same groups. If they give it more, because some were logged late, only the sample is checked. Beyond 1,000 users, that can miss a few who were replaced or regrouped: 100 of 100,000 go unnoticed about a third of the time. It misses the loss of 1% of them about once in a thousand times, or less. This guards against a faulty export, and not against someone who sets out to cheat.
 - **A checkpoint that was recorded before fingerprints were kept** is only compared by its group sizes.
 - **Its outcomes are checked,** as the next section says.
 
@@ -111,3 +112,9 @@ Each checkpoint also has to build on the data of the one before:
 | none | 5.0% | 5.0% | 5.0% |
 | a random 5% | 5.3% | 6.1% | 10.6% |
 | all, if that goes unnoticed | 7.1% | 11.2% | 29.1% |
+
+## Other limits
+
+- **A guardrail only has to show no harm.** It isn't shown to be safe, so a drop that's too small to detect doesn't prevent a stop for benefit.
+- **Reaching the planned users is final,** even if later dates were planned, since the whole false alarm rate has been spent.
+- **A blocked run records nothing** and uses up no checkpoint, so a faulty export can be mended. If the split really is off, the experiment stays blocked and has to start again. Chance alone does that at up to 0.2% of checkpoints.
