@@ -1,7 +1,7 @@
 # Notes
 
 ## Open questions
-None.
+- **Which should give way where the ticket's yes-or-no interval breaks rule 11?** Exact calculations found that it does so at false alarm rates below 0.1% or above 40%, and below 5% if the margin is over 0.5. The chance of a wrong win can be 27% in place of 25% at a rate of 50%, and over twice what's allowed at 1e-9. For now rule 11 wins. In just those plans, the guardrail must also be within its margin with (b² + 2)/(2n) added to each arm in place of (b + 1)/(2n). If only the ticket's interval is within it, the wider one is recorded. Otherwise the interval is the ticket's, as it always is at the default rate.
 
 ## Rules that must always hold
 1. If my change does nothing, the chance that I'm ever told to stop for benefit or harm is no more than the plan's false alarm rate, however many checkpoints there are. README.md says what that rests on, and what allowed corrections add.
@@ -13,6 +13,9 @@ None.
 7. Marking measures as yes or no never takes my false alarm rate above the plan's, however rare the event or uneven the split.
 8. A refused run leaves my record as it was, and the mended export gets that same checkpoint.
 9. An experiment that an earlier version began shows the same history, and goes on with its plan unchanged.
+10. I'm never told to stop for benefit unless every guardrail with a margin is within it at that checkpoint.
+11. If a yes-or-no guardrail is really worse by its margin or more, my chance of ever being told to stop for benefit is at most half the false alarm rate, however rare the event or uneven the split.
+12. A margin never hides harm.
 
 ## Other rules
 - A late run evaluates the earliest checkpoint that hasn't been recorded, with the users who had finished by its planned date. None can be skipped.
@@ -27,4 +30,6 @@ None.
 - A user with no earlier behavior counts, with an unadjusted outcome.
 - The standard error is the larger of Welch's and the pooled one. That keeps rare events from raising false alarms, but costs power when the split is uneven.
 - A measure that doesn't vary has a z of 0.
+- A margin of `null` is invalid, and doesn't mean that there's none.
+- An interval's ends get their decimals from its width, as the table's figures do from the standard error. A margin prints in its shortest form.
 - `history` exits with 2 for a folder that has neither a record nor a valid plan.
