@@ -29,9 +29,7 @@ pub fn estimate(
   better: Direction = :higher,
   is_yes_no: Bool = false,
 ) -> Effect {
-  values = sample.map(user => user.reading.value)
-  raw = summarize(values)
-  residuals = adjust(values.map(value => value - raw.mean), centered_history(sample))
+  (raw, residuals) = residuals_of(sample)
 
   var control_residuals = List<F64>(), treatment_residuals = List<F64>()
   for index, user in sample {
@@ -44,7 +42,7 @@ pub fn estimate(
   control = summarize(control_residuals)
   treatment = summarize(treatment_residuals)
   pooled = summarize(residuals)
-  noise = rounding_noise * (raw.mean.abs() + raw.variance.sqrt())
+  noise = raw.noise()
   error = standard_error(control, treatment, pooled)
   gain = match better {
     :higher => treatment.mean - control.mean
@@ -70,6 +68,18 @@ pub fn estimate(
       0.0
     },
   }
+}
+
+pub fn varies_once_adjusted(sample: [Observation]) -> Bool {
+  (raw, residuals) = residuals_of(sample)
+  summarize(residuals).variance.sqrt() > raw.noise()
+}
+
+// Returns a summary of the values as they were read, and what's left of each once it's adjusted.
+fn residuals_of(sample: [Observation]) -> (Summary, List<F64>) {
+  values = sample.map(user => user.reading.value)
+  raw = summarize(values)
+  (raw, adjust(values.map(value => value - raw.mean), centered_history(sample)))
 }
 
 fn exact_z(sample: [Observation], better: Direction) -> F64 {
@@ -113,6 +123,8 @@ fn standard_error(control: Summary, treatment: Summary, pooled: Summary) -> F64 
 }
 
 type Summary { size: F64, mean: F64, variance: F64 }
+
+fn Summary.noise(self) -> F64 { rounding_noise * (@mean.abs() + @variance.sqrt()) }
 
 fn summarize(values: [F64]) -> Summary {
   require values.size >= 2

@@ -1,13 +1,5 @@
 import random
-import ./cohort { Reading }
-
-// The first `controls` users are the control group. Users past the end of `history` have none.
-fn sample_of(controls: Int, values: [F64], history: [F64] = []) -> List<Observation> {
-  List.filled_by(values.size, index => Observation {
-    group: if index < controls { :control } else { :treatment },
-    reading: Reading { value: values[index], before: history.get(index) },
-  })
-}
+import ./samples { sample_of }
 
 test "without useful history, it compares plain means" {
   effect = estimate(sample_of(3, [1.0, 2.0, 3.0, 3.0, 4.0, 5.0], List.filled(each(0, 1, 6), 0.1)))

@@ -1,5 +1,6 @@
 // Values that several modules' tests share.
 import time
+import ./cohort { Observation, Reading }
 import ./plan { Measure, Plan }
 
 // Day 1 is 2020-01-01.
@@ -16,4 +17,12 @@ pub fn sample_plan() -> Plan {
     primary: Measure { name: "saved", better: :higher, before: "saved_before" },
     guardrails: [Measure { name: "calls", better: :lower }],
   }
+}
+
+// The first `controls` users are the control group. Users past the end of `history` have none.
+pub fn sample_of(controls: Int, values: [F64], history: [F64] = []) -> List<Observation> {
+  List.filled_by(values.size, index => Observation {
+    group: if index < controls { :control } else { :treatment },
+    reading: Reading { value: values[index], before: history.get(index) },
+  })
 }

@@ -1,0 +1,30 @@
+// The differences between the groups that are still plausible at a checkpoint.
+import ./cohort { Observation }
+import ./effect { Effect }
+
+// Each end is a difference: the treatment's mean minus the control's.
+pub data Interval { low: F64, high: F64 }
+  where low.is_finite() and high.is_finite() and low <= high, "its ends must be finite and in order"
+
+// A standard error that rests on fewer users can miss a rare, large amount altogether.
+const min_unusual_users = 30
+
+// `found` is the sample's estimate, and `boundary` is the checkpoint's benefit boundary.
+pub fn for_amounts(sample: [Observation], found: Effect, boundary: F64) -> Interval? {
+  if found.standard_error == 0.0 or not has_enough_unusual(sample) { return none }
+
+  // Only a measure that varies has a z other than 0, so few samples have to be adjusted again.
+  if found.z == 0.0 and not effect.varies_once_adjusted(sample) { return none }
+
+  difference = found.treatment_mean - found.control_mean
+  reach = boundary * found.standard_error
+  Interval { low: difference - reach, high: difference + reach }
+}
+
+// Says whether enough users differ from the most common value. If too few do, it's also the most
+// common among the first 59, so the rest needn't be tallied.
+fn has_enough_unusual(sample: [Observation]) -> Bool {
+  first = sample.first_items(2 * min_unusual_users - 1).map(user => user.reading.value)
+  usual = first.max_by(value => first.count(other => other == value)) else return false
+  sample.count(user => user.reading.value != usual) >= min_unusual_users
+}
