@@ -90,7 +90,7 @@ fn exact_z(sample: [Observation], better: Direction) -> F64 {
   }
 }
 
-fn count_with(sample: [Observation], value: F64) -> Counts {
+pub fn count_with(sample: [Observation], value: F64) -> Counts {
   Counts {
     control: sample.count(user => user.group is :control and user.reading.value == value),
     treatment: sample.count(user => user.group is :treatment and user.reading.value == value),

@@ -1,5 +1,5 @@
 // The differences between the groups that are still plausible at a checkpoint.
-import ./cohort { Observation }
+import ./cohort { Counts, Observation }
 import ./effect { Effect }
 
 // Each end is a difference: the treatment's mean minus the control's.
@@ -27,4 +27,28 @@ fn has_enough_unusual(sample: [Observation]) -> Bool {
   first = sample.first_items(2 * min_unusual_users - 1).map(user => user.reading.value)
   usual = first.max_by(value => first.count(other => other == value)) else return false
   sample.count(user => user.reading.value != usual) >= min_unusual_users
+}
+
+// Newcombe's interval for a yes-or-no measure, widened for rare events.
+pub fn for_rates(yes: Counts, no: Counts, boundary: F64) -> Interval {
+  control = wilson(yes.control, no.control, boundary)
+  treatment = wilson(yes.treatment, no.treatment, boundary)
+  difference = treatment.rate - control.rate
+  Interval {
+    low: max(difference - treatment.down.hypot(control.up), -1.0),
+    high: min(difference + treatment.up.hypot(control.down), 1.0),
+  }
+}
+
+// A group's rate, and how far it may be from the true one in each direction.
+type Arms { rate: F64, down: F64, up: F64 }
+
+fn wilson(yes: Int, no: Int, boundary: F64) -> Arms {
+  users = F64(yes + no)
+  rate = F64(yes) / users
+  square = boundary * boundary
+  shift = square * (0.5 - rate) / (users + square)
+  reach = boundary * (rate * F64(no) + square / 4.0).sqrt() / (users + square)
+  widening = (boundary + 1.0) / (2.0 * users)
+  Arms { rate, down: reach - shift + widening, up: reach + shift + widening }
 }

@@ -76,3 +76,62 @@ test "numbers of any accepted size give ends that are finite and apart, or none"
     expect (found.high - found.low).is_finite() and found.low < found.high
   }
 }
+
+fn rates_interval(users: Counts, cases: Counts, boundary: F64) -> Interval {
+  others = Counts {
+    control: users.control - cases.control,
+    treatment: users.treatment - cases.treatment,
+  }
+
+  for_rates(cases, others, boundary)
+}
+
+// A plain model of one arm. It searches from the group's rate toward `end`, for the true rate whose
+// score is the boundary.
+fn model_arm(cases: Int, users: Int, end: F64, boundary: F64) -> F64 {
+  rate = F64(cases) / F64(users)
+  var near = rate, far = end
+  for _ in 0..60 {
+    middle = (near + far) / 2.0
+    error = (middle * (1.0 - middle) / F64(users)).sqrt()
+    if (middle - rate).abs() <= boundary * error { near = middle } else { far = middle }
+  }
+
+  (near - rate).abs() + (boundary + 1.0) / F64(2 * users)
+}
+
+fn expect_modeled_interval(users: Counts, cases: Counts, boundary: F64) {
+  [low, high] = [0.0, 1.0].map(end => {
+    treated = model_arm(cases.treatment, users.treatment, end, boundary)
+    others = model_arm(cases.control, users.control, 1.0 - end, boundary)
+    difference =
+      F64(cases.treatment) / F64(users.treatment) - F64(cases.control) / F64(users.control)
+    (difference + (2.0 * end - 1.0) * (treated * treated + others * others).sqrt()).clamp(-1.0, 1.0)
+  }) else panic("there are two ends")
+
+  expect_ends(rates_interval(users, cases, boundary), low, high)
+}
+
+type GroupSize = Int where 30 <= it <= 10_000_000
+type Hundredths = Int where 60 <= it <= 800
+
+test "any yes-or-no measure's interval agrees with the model" (
+  control: GroupSize,
+  treatment: GroupSize,
+  control_cases: u32,
+  treatment_cases: u32,
+  boundary: Hundredths,
+) {
+  cases = Counts {
+    control: Int(control_cases) % (control + 1),
+    treatment: Int(treatment_cases) % (treatment + 1),
+  }
+
+  expect_modeled_interval(Counts { control, treatment }, cases, F64(boundary) / 100.0)
+}
+
+test "it does so with no cases or nothing else, where an end may be cut" {
+  users = Counts { control: each(30, 5_000_000), treatment: each(30, 5_000_000) }
+  cases = Counts { control: each(0, 1, users.control), treatment: each(0, 1, users.treatment) }
+  expect_modeled_interval(users, cases, each(1.96, 8.0))
+}
