@@ -2,6 +2,7 @@
 import json { Json }
 import ./design { Boundaries }
 import ./effect { Effect }
+import ./interval { Interval }
 
 pub table Decision | words: Str {
   keep_going       | "continue"
@@ -12,14 +13,18 @@ pub table Decision | words: Str {
 
 pub Decision is Json { keep_going as "continue" }
 
-pub data Finding { measure: Text, effect: Effect }
+pub data Finding { measure: Text, effect: Effect, interval: Interval? = none }
 
+// `has_intervals` is false if the checkpoint was recorded before intervals were kept.
 pub data Analysis {
   boundaries: Boundaries,
   false_alarm_spent: F64,
   primary: Finding,
   guardrails: List<Finding>,
+  has_intervals: Bool = false,
 }
+
+pub Analysis is Json { omits_defaults = true }
 
 pub fn Analysis.shows_harm(self, finding: Finding) -> Bool { finding.effect.z <= @boundaries.harm }
 

@@ -1,6 +1,7 @@
 // The differences between the groups that are still plausible at a checkpoint.
 import ./cohort { Counts, Observation }
 import ./effect { Effect }
+import ./plan { Measure }
 
 // Each end is a difference: the treatment's mean minus the control's.
 pub data Interval { low: F64, high: F64 }
@@ -10,7 +11,12 @@ pub data Interval { low: F64, high: F64 }
 const min_unusual_users = 30
 
 // `found` is the sample's estimate, and `boundary` is the checkpoint's benefit boundary.
-pub fn for_amounts(sample: [Observation], found: Effect, boundary: F64) -> Interval? {
+pub fn of(measure: Measure, sample: [Observation], found: Effect, boundary: F64) -> Interval? {
+  if not measure.yes_no { return for_amounts(sample, found, boundary) }
+  for_rates(effect.count_with(sample, 1.0), effect.count_with(sample, 0.0), boundary)
+}
+
+fn for_amounts(sample: [Observation], found: Effect, boundary: F64) -> Interval? {
   if found.standard_error == 0.0 or not has_enough_unusual(sample) { return none }
 
   // Only a measure that varies has a z other than 0, so few samples have to be adjusted again.
@@ -30,7 +36,7 @@ fn has_enough_unusual(sample: [Observation]) -> Bool {
 }
 
 // Newcombe's interval for a yes-or-no measure, widened for rare events.
-pub fn for_rates(yes: Counts, no: Counts, boundary: F64) -> Interval {
+fn for_rates(yes: Counts, no: Counts, boundary: F64) -> Interval {
   control = wilson(yes.control, no.control, boundary)
   treatment = wilson(yes.treatment, no.treatment, boundary)
   difference = treatment.rate - control.rate

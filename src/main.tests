@@ -3,6 +3,7 @@ import json
 import server/scenarios {
   CommandResult, check_all_or_nothing, check_concurrent, read_file, run_command, write_file,
 }
+import ./offers { Column }
 import ./plan { Measure }
 import ./samples { day, sample_plan }
 
@@ -107,6 +108,11 @@ test "every setting in the plan reaches what's printed" with scenarios {
       saved          6.5000     7.5000      1.0000     0.4594         0.00%  2.177
       saved_before   4.5000     4.5000      0.0000     0.4082         0.00%  0.000
 
+      Intervals for the difference, allowing for repeated looks:
+      calls: -1.1807 to -0.8193
+      saved: 0.1719 to 1.8281
+      saved_before: -0.7358 to 0.7358
+
       Decision: stop for benefit
 
       """
@@ -169,6 +175,10 @@ test "check stops for harm to a guardrail, despite a benefit" with scenarios {
         saved     6.5000     7.5000      1.0000     0.2127        78.57%   4.702
         calls     0.5000     1.5000      1.0000     0.1003         0.00%  -9.975  harm
 
+        Intervals for the difference, allowing for repeated looks:
+        saved: 0.2110 to 1.7890
+        calls: 0.6280 to 1.3720
+
         Decision: stop for harm
 
         """,
@@ -221,6 +231,10 @@ test "check stops for a rare harm in a small treatment group" with scenarios {
         measure  control  treatment  difference  std error  variance cut       z
         spend     4.5000     7.5000      3.0000     0.5802         0.00%   5.170
         fraud     0.0000     0.1333      0.1333     0.0631         0.00%  -3.766  harm
+
+        Intervals for the difference, allowing for repeated looks:
+        spend: 1.8628 to 4.1372
+        fraud: 0.0023 to 0.3462
 
         Decision: stop for harm
 
@@ -448,6 +462,10 @@ test "rewritten outcomes are refused, and a few corrections are used" with scena
         spend     3.0000     3.2000      0.2000     0.3969         0.00%  0.504
         fraud     0.1000     0.1000      0.0000     0.0552         0.00%  0.000
 
+        Intervals for the difference, allowing for repeated looks:
+        spend: -0.7967 to 1.1967
+        fraud: none
+
         Decision: continue
         Next checkpoint: 2020-01-24
 
@@ -474,6 +492,10 @@ test "an outcome from 2099 is refused, unless it's a stranger's" with scenarios 
         measure  control  treatment  difference  std error  variance cut      z
         spend     2.8667     2.9333      0.0667     0.5223         0.00%  0.128
         fraud     0.1000     0.1000      0.0000     0.0788         0.00%  0.000
+
+        Intervals for the difference, allowing for repeated looks:
+        spend: -1.8712 to 2.0046
+        fraud: none
 
         Decision: continue
         Next checkpoint: 2020-01-17
@@ -632,5 +654,72 @@ test "a result that can't be recorded isn't shown" with scenarios {
     result = run_command("check trial")
     expect (result.exit_code, result.stdout) == (4, "")
     expect result.stderr.starts_with("seqmon: the checkpoint may not have been recorded")
+  })
+}
+
+// `wave` users join each week. `settings` are the fields of the plan that vary.
+fn write_offers(checkpoints: Size, settings: Str, columns: [Column], wave: Size) {
+  dates = ["2024-01-10", "2024-01-17", "2024-01-24"][..checkpoints].map(date => json.quote(date))
+  write_file(
+    "trial/plan.json",
+    `{"name": "offers", "observation_days": 7, "checkpoints": [`
+      + "{dates.join(",")}], {settings}}",
+  )
+
+  cells = columns.map(column => column.values.words().list())
+  var assignments = "user,group,assigned_on\n"
+  var outcomes = "user,measured_on,{columns.map(column => column.name).join(",")}\n"
+  for user in 0..cells[0].size {
+    assignments += "u{user},{["control", "treatment"][user % 2]},2024-01-0{1 + user / wave * 7}\n"
+    outcomes += "u{user},2024-02-01,{cells.map(values => values[user]).join(",")}\n"
+  }
+
+  write_file("trial/assignments.csv", assignments)
+  write_file("trial/outcomes.csv", outcomes)
+  go_to_day(1493)  // 2024-02-01
+}
+
+const before_intervals: [u8] = embed "golden/before_intervals.json"
+
+test "an experiment that's under way gains intervals, and its history has none" with scenarios {
+  settings = `"planned_users": 180, "primary": {"name": "spend", "better": "higher"},`
+    + `"guardrails": [{"name": "calls", "better": "lower"}]`
+  with_experiment(() => {
+    write_offers(3, settings, offers.under_way, wave: 60)
+    write_file("trial/record.json", before_intervals)
+    first = """
+      offers: checkpoint 1 of 3, 2024-01-10
+      Users: 30 in control, 30 in treatment
+      Boundaries: benefit if spend has z >= 3.710, harm if any z <= -2.533
+      False alarm rate spent: 1.14% of 5.00%
+
+      measure  control  treatment  difference  std error  variance cut       z
+      spend    30.7000    33.7000      3.0000     1.5337         0.00%   1.956
+      calls     0.7333     1.0000      0.2667     0.2097         0.00%  -1.271
+
+      Decision: continue
+
+
+      """
+    second = """
+      offers: checkpoint 2 of 3, 2024-01-17
+      Users: 60 in control, 60 in treatment
+      Boundaries: benefit if spend has z >= 2.511, harm if any z <= -2.564
+      False alarm rate spent: 2.51% of 5.00%
+
+      measure  control  treatment  difference  std error  variance cut       z
+      spend    31.5500    34.1333      2.5833     1.0358         0.00%   2.494
+      calls     0.8500     0.9500      0.1000     0.1411         0.00%  -0.709
+
+      Intervals for the difference, allowing for repeated looks:
+      spend: -0.0179 to 5.1846
+      calls: -0.2544 to 0.4544
+
+      Decision: continue
+      Next checkpoint: 2024-01-24
+
+      """
+    expect run_command("check trial") == CommandResult { stdout: second }
+    expect run_command("history trial") == CommandResult { stdout: first + second }
   })
 }

@@ -5,6 +5,7 @@ import ./decision { Analysis, Finding, decide }
 import ./design { Design, is_final }
 import ./effect
 import ./fingerprint { Fingerprint }
+import ./interval
 import ./record { Checkpoint, Record, has_every_measure }
 import ./split
 
@@ -165,10 +166,18 @@ fn analyze(history: Record, counted: Cohort) -> Analysis {
 
   var findings = List<Finding>()
   for index, measure in plan.measures() {
-    found = effect.estimate(counted.sample(index), measure.better, measure.yes_no)
-    findings.push(Finding { measure: measure.name, effect: found })
+    sample = counted.sample(index)
+    found = effect.estimate(sample, measure.better, measure.yes_no)
+    plausible = interval.of(measure, sample, found, boundaries.benefit)
+    findings.push(Finding { measure: measure.name, effect: found, interval: plausible })
   }
 
   primary = findings.remove(0)
-  Analysis { boundaries, false_alarm_spent: looks.spent(plan), primary, guardrails: findings }
+  Analysis {
+    boundaries,
+    false_alarm_spent: looks.spent(plan),
+    primary,
+    guardrails: findings,
+    has_intervals: true,
+  }
 }

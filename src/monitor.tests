@@ -3,6 +3,7 @@ import ./boundaries { Spending }
 import ./chances { Look, chance_of_stopping, exact_z, is_close, planned_chance }
 import ./cohort { Assignment, Group, Observation, Reading }
 import ./decision { Decision }
+import ./interval { Interval }
 import ./plan { Direction, Measure, Plan }
 import ./samples { day, sample_plan }
 
@@ -376,8 +377,14 @@ fn expect_findings(analysis: Analysis, settings: Settings, finished: [User]) {
   expect findings.size == settings.directions.size
   for index, better in settings.directions {
     sample = finished.map(user => Observation { group: user.group, reading: user.readings[index] })
-    expect findings[index]
-      == Finding { measure: "measure_{index}", effect: effect.estimate(sample, better) }
+    found = effect.estimate(sample, better)
+    difference = found.treatment_mean - found.control_mean
+    reach = analysis.boundaries.benefit * found.standard_error
+    expect findings[index] == Finding {
+      measure: "measure_{index}",
+      effect: found,
+      interval: Interval { low: difference - reach, high: difference + reach },
+    }
   }
 }
 

@@ -1,6 +1,7 @@
 import ./decision { Finding }
 import ./design { Boundaries }
 import ./effect { Effect }
+import ./interval { Interval }
 import ./samples { day, sample_plan }
 
 fn finding_with(measure: Str, z: F64) -> Finding {
@@ -12,7 +13,7 @@ fn finding_with(measure: Str, z: F64) -> Finding {
     variance_removed: 0.0,
   }
 
-  Finding { measure, effect }
+  Finding { measure, effect, interval: Interval { low: z - 3.5, high: z + 3.5 } }
 }
 
 // Each checkpoint has figures that call for its decision. One that stops for harm also has a gain.
@@ -28,6 +29,7 @@ fn record_after(decisions: [Decision]) -> Record {
         if decision is :stop_for_benefit | :stop_for_harm { 3.5 } else { 1.5 },
       ),
       guardrails: [finding_with("calls", if decision is :stop_for_harm { -2.5 } else { 0.5 })],
+      has_intervals: true,
     }
 
     record.add(Checkpoint {
@@ -99,6 +101,15 @@ test "every number in a record has to be finite" {
   expect Record.parse(lines.join("\n")) fails json.Error { .. }
 }
 
+test "an interval's ends have to be in order" {
+  (original, replacement) = each((`"low":-2,`, `"low":5.01,`), (`"high":4}`, `"high":-3.01}`))
+  saved = json.encode(record_after([:keep_going]))
+  expect Record.parse(saved.replace(original, replacement)) fails json.Error {
+    reason: "its ends must be finite and in order",
+    ..,
+  }
+}
+
 fn expect_broken_rule(saved: Str) {
   expect Record.parse(saved) fails json.Error {
     reason: `breaks a rule on "plan" and "checkpoints"`,
@@ -137,7 +148,7 @@ test "figures that don't fit their decision or their plan can't be read" {
 }
 
 test "a guardrail's figures, or the whole analysis, can't be cut out" {
-  (start, end) = each((`{"measure":"calls"`, `]},"decision"`), (`"analysis":`, `"decision"`))
+  (start, end) = each((`{"measure":"calls"`, `],"has_intervals"`), (`"analysis":`, `"decision"`))
   saved = json.encode(record_after([:keep_going]))
   expect_broken_rule(saved.cut_text(start).0 + end + (saved.cut_text(end).1 else ""))
 }

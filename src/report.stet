@@ -3,6 +3,7 @@ import unicode
 import ./cohort { Counts }
 import ./decision { Analysis }
 import ./design { Design, is_final }
+import ./interval { Interval }
 import ./monitor { can_test, min_group_size }
 import ./plan { Plan }
 import ./record { Record }
@@ -51,7 +52,7 @@ fn checkpoint(history: Record, index: Int) -> Text {
   plan = history.plan
   done = history.checkpoints[index]
   details = if done.analysis is some(analysis) {
-    results(analysis, plan)
+    results(analysis, plan) + intervals(analysis)
   } else {
     "Nothing was tested, since each group needs {min_group_size} users.\n"
   }
@@ -91,10 +92,28 @@ fn results(analysis: Analysis, plan: Plan) -> Text {
     + "\n"
 }
 
-// Shows two digits of the standard error, so that a rare event's rate doesn't print as zero.
-fn decimal_places(standard_error: F64) -> Int {
+fn intervals(analysis: Analysis) -> Text {
+  if not analysis.has_intervals { return "" }
+
+  var text = "Intervals for the difference, allowing for repeated looks:\n"
+  for finding in [analysis.primary] + analysis.guardrails {
+    text += "{finding.measure}: {ends(finding.interval)}\n"
+  }
+
+  text + "\n"
+}
+
+fn ends(plausible: Interval?) -> Text {
+  found = plausible else return "none"
+  places = decimal_places(found.high - found.low)
+  "{found.low.to_fixed(places)} to {found.high.to_fixed(places)}"
+}
+
+// Shows two digits of a standard error or a width, so that a rare event's rate doesn't print as
+// zero.
+fn decimal_places(spread: F64) -> Int {
   for places in 4..=12 {
-    if standard_error * F64(10).powi(places) >= 10.0 { return places }
+    if spread * F64(10).powi(places) >= 10.0 { return places }
   }
 
   4

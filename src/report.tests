@@ -87,3 +87,11 @@ test "any false alarm rate is printed to three digits" (digits: Digits, exponent
     expect printed.to_float() is some(number) and number.is_near(rate * 100.0, rate * 1e-6)
   }
 }
+
+expect ends(Interval { low: -0.00012341, high: 0.00012341 }) == "-0.00012 to 0.00012"
+expect ends(Interval { low: 0.00001, high: 0.00003 }) == "0.000010 to 0.000030"
+
+test "a new checkpoint says so if no measure has an interval" {
+  expect latest(even_experiment(plan_for(60, 0.5, 1)))
+    .ends_with("repeated looks:\nsaved: none\ncalls: none\n\nDecision: end inconclusively\n")
+}
