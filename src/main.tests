@@ -296,6 +296,7 @@ test "no part of the plan can change after a checkpoint" with scenarios {
     Plan { ..plan, primary: Measure { ..plan.primary, better: :lower } },
     Plan { ..plan, guardrails: [] },
     Plan { ..plan, guardrails: [Measure { ..plan.guardrails[0], yes_no: true }] },
+    Plan { ..plan, guardrails: [Measure { ..plan.guardrails[0], margin: 1.0 }] },
   )
   with_experiment(() => {
     expect run_command("check trial").exit_code == 0
@@ -721,5 +722,25 @@ test "an experiment that's under way gains intervals, and its history has none" 
       """
     expect run_command("check trial") == CommandResult { stdout: second }
     expect run_command("history trial") == CommandResult { stdout: first + second }
+  })
+}
+
+test "a plan with a margin that isn't allowed is invalid" with scenarios {
+  (measures, message) = each(
+    (
+      `"primary": {"name": "spend", "better": "higher", "margin": 1}`,
+      "the primary measure can't have a `margin`",
+    ),
+    (
+      `"primary": {"name": "spend", "better": "higher"},`
+        + `"guardrails": [{"name": "fraud", "better": "lower", "yes_no": true, "margin": 1}]`,
+      `"guardrails[0]": ` + "a `yes_no` measure's `margin` must be below 1",
+    ),
+  )
+  with_experiment(() => {
+    write_offers(3, `"planned_users": 300, ` + measures, offers.under_way, wave: 60)
+    expect run_command("boundaries trial")
+      == CommandResult { exit_code: 2, stderr: "seqmon: plan.json: {message}\n" }
+    expect_refusal(2, "plan.json: {message}")
   })
 }

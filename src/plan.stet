@@ -7,15 +7,24 @@ pub type Direction = higher | lower
 
 type Name = Text where not it.is_blank(), "can't be blank"
 type Share = F64 where 0.0 < it < 1.0, "must be between 0 and 1"
+type Margin = F64 where it > 0.0 and it.is_finite(), "must be a number above 0"
 type Positive = Int where it >= 1
 
 // The boundaries aren't accurate for a rate far below this range.
 type Rate = F64 where 1e-9 <= it <= 0.5, "must be from 1e-9 to 0.5"
 
 // `name` and `before` are columns of the outcomes. `before` has behavior from before assignment.
-// A `yes_no` measure is 0 or 1 for each user.
-pub data Measure { name: Name, better: Direction, before: Name? = none, yes_no: Bool = false }
-  where not yes_no or before is none, "a `yes_no` measure can't have a `before` column"
+// A `yes_no` measure is 0 or 1 for each user. `margin` is the most that a guardrail may worsen.
+pub data Measure {
+  name: Name,
+  better: Direction,
+  before: Name? = none,
+  yes_no: Bool = false,
+  margin: Margin? = none,
+}
+  where not yes_no or before is none, "a `yes_no` measure can't have a `before` column",
+    if yes_no and margin is some(limit) { limit < 1.0 },
+    "a `yes_no` measure's `margin` must be below 1"
 
 pub Measure is Json { omits_defaults = true }
 
@@ -32,7 +41,8 @@ pub data Plan {
   guardrails: List<Measure> = [],
 }
   where has_own_columns(primary, guardrails),
-    "a measure's column can't also be another measure or a `before` column"
+    "a measure's column can't also be another measure or a `before` column",
+    primary.margin is none, "the primary measure can't have a `margin`"
 
 pub Plan is Json
 
@@ -53,7 +63,19 @@ fn has_own_columns(primary: Measure, guardrails: [Measure]) -> Bool {
 }
 
 // A misspelled field is an error, since its default would otherwise apply unnoticed.
-pub fn Plan.parse(source: [u8]) -> Plan { json.decode_strict<Plan>(source) }
+pub fn Plan.parse(source: [u8]) -> Plan {
+  plan = json.decode_strict<Plan>(source)
+  _ = json.decode<StatedMargins>(source)
+  plan
+}
+
+// A Measure reads null as none, as a `before` may be. These refuse it for a margin, since a script
+// that failed to work one out would otherwise leave its guardrail without one.
+data StatedMargins { primary: StatedMargin, guardrails: List<StatedMargin> = [] }
+data StatedMargin { margin: F64? }
+
+StatedMargins is Json
+StatedMargin is Json { null_is_none = false }
 
 // The primary measure comes first.
 pub fn Plan.measures(self) -> List<Measure> { [@primary] + @guardrails }

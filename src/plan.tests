@@ -47,3 +47,28 @@ test "a yes-or-no measure can't have earlier behavior" {
     == `"guardrails[0]": ` + message
   expect problem_after(`"higher"`, `"higher", "yes_no": false`) == "none"
 }
+
+test "a guardrail may have a margin" {
+  (fields, margin) = each(
+    (`"margin": 250`, 250.0),
+    (`"margin": 1e-9, "before": null`, 1e-9),
+    (`"margin": 0.999, "yes_no": true`, 0.999),
+  )
+  plan = Plan.parse(source.replace(`"lower"`, `"lower", ` + fields))
+  expect plan.measures().map(measure => measure.margin) == [none, some(margin)]
+}
+
+test "a margin has to be a number above 0" {
+  margin = each("0", "-0.0", "-1", "1e999", `"Infinity"`, `"NaN"`, `"1"`, "true", "null")
+  expect problem_after(`"lower"`, `"lower", "margin": ` + margin).contains("margin")
+}
+
+test "a yes-or-no measure's margin has to be below 1" {
+  expect problem_after(`"lower"`, `"lower", "yes_no": true, "margin": ` + each("1", "5"))
+    == `"guardrails[0]": ` + "a `yes_no` measure's `margin` must be below 1"
+}
+
+test "the primary measure can't have a margin" {
+  expect problem_after(`"higher"`, `"higher", "margin": ` + each("1", "0", "null"))
+    .contains("margin")
+}
