@@ -3,6 +3,7 @@ import json { Json }
 import ./design { Boundaries }
 import ./effect { Effect }
 import ./interval { Interval }
+import ./plan { Measure }
 
 pub table Decision | words: Str {
   keep_going       | "continue"
@@ -28,25 +29,46 @@ pub Analysis is Json { omits_defaults = true }
 
 pub fn Analysis.shows_harm(self, finding: Finding) -> Bool { finding.effect.z <= @boundaries.harm }
 
-// `analysis` is none if there were too few users to analyze.
-pub fn decide(analysis: Analysis?, is_final: Bool) -> Decision {
+// Says whether the measure has a margin that it isn't shown to be within.
+pub fn Finding.misses_margin(self, measure: Measure) -> Bool {
+  margin = measure.margin else return false
+  plausible = @interval else return true
+  not plausible.is_within(margin, measure.better)
+}
+
+// Says whether the z scores call for a stop for benefit, which only a margin can then hold back.
+pub fn Analysis.shows_benefit(self) -> Bool {
+  @primary.effect.z >= @boundaries.benefit and not @shows_any_harm()
+}
+
+fn Analysis.shows_any_harm(self) -> Bool {
+  @shows_harm(@primary) or @guardrails.any(finding => @shows_harm(finding))
+}
+
+// `analysis` is none if there were too few users to analyze. `guardrails` are the plan's.
+pub fn decide(analysis: Analysis?, guardrails: [Measure], is_final: Bool) -> Decision {
+  require if analysis is some(found) { found.guardrails.size == guardrails.size }
+
+  // Harm doesn't depend on the margins.
   claim (result is :stop_for_harm) == (analysis is some(found) and is_harmful(found))
   claim (result is :stop_for_benefit)
     == (analysis is some(found)
       and found.primary.effect.z >= found.boundaries.benefit
-      and not is_harmful(found))
+      and not is_harmful(found)
+      and is_within_margins(found, guardrails))
   claim if is_final { result is not :keep_going } else { result is not :inconclusive }
 
   // Whatever the boundaries are, a treatment that did no better than the control never wins.
   claim if result is :stop_for_benefit { analysis is some(found) and found.primary.effect.z > 0.0 }
 
   if analysis is some(found) {
-    if found.shows_harm(found.primary)
-        or found.guardrails.any(finding => found.shows_harm(finding)) {
-      return :stop_for_harm
+    if found.shows_any_harm() { return :stop_for_harm }
+
+    is_held_back = any index, measure in guardrails {
+      found.guardrails[index].misses_margin(measure)
     }
 
-    if found.primary.effect.z >= found.boundaries.benefit { return :stop_for_benefit }
+    if found.shows_benefit() and not is_held_back { return :stop_for_benefit }
   }
 
   if is_final { :inconclusive } else { :keep_going }
@@ -55,4 +77,17 @@ pub fn decide(analysis: Analysis?, is_final: Bool) -> Decision {
 pub spec fn is_harmful(analysis: Analysis) -> Bool {
   analysis.primary.effect.z <= analysis.boundaries.harm
     or any finding in analysis.guardrails { finding.effect.z <= analysis.boundaries.harm }
+}
+
+spec fn is_within_margins(analysis: Analysis, guardrails: [Measure]) -> Bool {
+  every index, measure in guardrails {
+    if measure.margin is some(margin) {
+      analysis.guardrails.get(index)?.interval is some(plausible)
+        and if measure.better is :higher {
+          -plausible.low <= margin
+        } else {
+          plausible.high <= margin
+        }
+    }
+  }
 }

@@ -84,6 +84,7 @@ fn simulate_experiment(
   limits: [Boundaries],
   treatment_share: F64,
 ) -> Decision {
+  guardrails = sample_plan().guardrails
   var saved = List<Observation>(), calls = List<Observation>()
   for index, users in looks {
     while saved.size < users {
@@ -104,7 +105,7 @@ fn simulate_experiment(
       guardrails: [Finding { measure: "calls", effect: estimate(calls, :lower) }],
     }
 
-    decision = decide(analysis, is_final: false)
+    decision = decide(analysis, guardrails, is_final: false)
     if decision is not :keep_going { return decision }
   }
 

@@ -1,11 +1,19 @@
 // The differences between the groups that are still plausible at a checkpoint.
 import ./cohort { Counts, Observation }
 import ./effect { Effect }
-import ./plan { Measure }
+import ./plan { Direction, Measure }
 
 // Each end is a difference: the treatment's mean minus the control's.
 pub data Interval { low: F64, high: F64 }
   where low.is_finite() and high.is_finite() and low <= high, "its ends must be finite and in order"
+
+// Says whether the worse end is worse than zero by no more than the margin.
+pub fn Interval.is_within(self, margin: F64, better: Direction) -> Bool {
+  match better {
+    :higher => @low >= -margin
+    :lower => @high <= margin
+  }
+}
 
 // A standard error that rests on fewer users can miss a rare, large amount altogether.
 const min_unusual_users = 30

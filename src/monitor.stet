@@ -50,7 +50,8 @@ pub fn evaluate<E>(
 
   has_enough = can_test(users.control, users.treatment)
   analysis: Analysis? = if has_enough { analyze(history, counted) } else { none }
-  decision = decide(analysis, is_final(plan, history.checkpoints.size + 1, users.total()))
+  decision =
+    decide(analysis, plan.guardrails, is_final(plan, history.checkpoints.size + 1, users.total()))
   fingerprint = Fingerprint.of(counted)
 
   // allow(slow-guard): It runs once, and stops a figure that isn't finite from being saved.

@@ -56,7 +56,9 @@ Record is Json { is_saved = true }
 pub fn is_justified(done: Checkpoint, plan: Plan, number: Int) -> Bool {
   has_enough = done.users.control >= 30 and done.users.treatment >= 30
   has_more = number < plan.checkpoints.size and done.users.total() < plan.planned_users
-  is_gain = done.analysis is some(found) and found.primary.effect.z >= found.boundaries.benefit
+  is_gain = done.analysis is some(found)
+    and found.primary.effect.z >= found.boundaries.benefit
+    and keeps_margins(found, plan)
   is_harm = done.analysis is some(found)
     and (found.primary.effect.z <= found.boundaries.harm
       or found.guardrails.any(finding => finding.effect.z <= found.boundaries.harm))
@@ -70,6 +72,20 @@ pub fn is_justified(done: Checkpoint, plan: Plan, number: Int) -> Bool {
     :stop_for_benefit => is_gain and not is_harm
     :keep_going => not is_gain and not is_harm and has_more
     :inconclusive => not is_gain and not is_harm and not has_more
+  }
+}
+
+fn keeps_margins(analysis: Analysis, plan: Plan) -> Bool {
+  every index, measure in plan.guardrails {
+    match measure.margin {
+      some(margin) => analysis.guardrails.get(index)?.interval is some(plausible)
+        and if measure.better is :higher {
+          plausible.low >= -margin
+        } else {
+          plausible.high <= margin
+        }
+      none => true
+    }
   }
 }
 

@@ -152,3 +152,24 @@ test "a guardrail's figures, or the whole analysis, can't be cut out" {
   saved = json.encode(record_after([:keep_going]))
   expect_broken_rule(saved.cut_text(start).0 + end + (saved.cut_text(end).1 else ""))
 }
+
+// The interval for `calls` is from -3 to 4.
+fn saved_with_margin(decision: Decision, better: Str, margin: F64) -> Text {
+  json.encode(record_after([:stop_for_benefit]))
+    .replace(`"better":"lower"`, `"better":` + "{json.quote(better)},\"margin\":{margin}")
+    .replace(`"stop_for_benefit"`, json.encode(decision))
+}
+
+test "a decision has to agree with its intervals and margins" {
+  (better, worst) = each(("lower", 4.0), ("higher", 3.0))
+  expect Record.parse(saved_with_margin(:stop_for_benefit, better, worst)) succeeds
+  expect_broken_rule(saved_with_margin(:keep_going, better, worst))
+  expect Record.parse(saved_with_margin(:keep_going, better, worst - 0.01)) succeeds
+  expect_broken_rule(saved_with_margin(:stop_for_benefit, better, worst - 0.01))
+}
+
+test "a win's intervals can't be cut out, if there's a margin" {
+  saved = saved_with_margin(:stop_for_benefit, "lower", 4.0)
+    .replace(`,"interval":{"low":-3,"high":4}`, "")
+  expect_broken_rule(each(saved, saved.replace(`,"has_intervals":true`, "")))
+}

@@ -52,7 +52,7 @@ fn checkpoint(history: Record, index: Int) -> Text {
   plan = history.plan
   done = history.checkpoints[index]
   details = if done.analysis is some(analysis) {
-    results(analysis, plan) + intervals(analysis)
+    results(analysis, plan) + intervals(analysis, plan) + held_back(analysis, plan)
   } else {
     "Nothing was tested, since each group needs {min_group_size} users.\n"
   }
@@ -92,15 +92,38 @@ fn results(analysis: Analysis, plan: Plan) -> Text {
     + "\n"
 }
 
-fn intervals(analysis: Analysis) -> Text {
+fn intervals(analysis: Analysis, plan: Plan) -> Text {
   if not analysis.has_intervals { return "" }
 
   var text = "Intervals for the difference, allowing for repeated looks:\n"
-  for finding in [analysis.primary] + analysis.guardrails {
-    text += "{finding.measure}: {ends(finding.interval)}\n"
+  findings = [analysis.primary] + analysis.guardrails
+  for index, measure in plan.measures() {
+    text += "{measure.name}: {ends(findings[index].interval)}"
+    if measure.margin is some(margin) {
+      verdict = if findings[index].misses_margin(measure) {
+        "not shown to be within"
+      } else {
+        "within"
+      }
+
+      text += ", {verdict} its margin of {margin}"
+    }
+
+    text += "\n"
   }
 
   text + "\n"
+}
+
+fn held_back(analysis: Analysis, plan: Plan) -> Text {
+  if not analysis.shows_benefit() { return "" }
+
+  var names = List<Text>()
+  for index, measure in plan.guardrails {
+    if analysis.guardrails[index].misses_margin(measure) { names.push(measure.name) }
+  }
+
+  if names.is_empty() { "" } else { "Benefit is held back by: {names.join(", ")}\n" }
 }
 
 fn ends(plausible: Interval?) -> Text {
