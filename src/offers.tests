@@ -23,3 +23,116 @@ pub const under_way: List<Column> = [
       """,
   },
 ]
+
+// `logins` is only shown to be within 1 of the control once all 200 users have counted.
+pub const slow_to_clear: List<Column> = [
+  Column {
+    name: "spend",
+    values: """
+      24 35 26 33 26 35 30 44 27 34 28 36 33 30 31 40 25 45 26 40 35 42 33 42 20 36 36 39 26 32 39
+      32 36 38 32 38 38 44 40 40 22 32 26 46 20 41 35 40 31 28 23 47 37 48 25 46 21 35 29 44 21 38
+      30 47 20 44 28 41 22 42 36 33 32 43 28 41 39 46 40 44 32 48 22 41 32 33 35 35 26 31 23 38 29
+      36 38 45 28 36 23 45 29 45 32 34 30 48 21 48 32 28 32 31 31 38 21 32 36 43 23 36 33 36 28 31
+      36 28 40 47 33 46 23 30 22 29 22 43 25 37 22 32 33 45 26 37 25 30 27 42 20 37 31 41 31 39 24
+      29 35 28 30 34 29 31 27 42 32 30 36 41 27 39 29 34 37 35 23 32 34 31 28 46 24 47 29 38 25 42
+      37 34 22 36 34 32 29 43 30 36 28 47 35 36
+      """,
+  },
+  Column {
+    name: "logins",
+    values: """
+      9 8 16 20 22 15 20 11 26 6 22 24 21 13 18 14 11 11 9 13 10 23 8 12 6 22 18 13 18 21 23 10 7
+      22 20 5 16 13 11 17 9 5 22 24 17 5 16 14 8 10 7 5 9 20 19 16 16 20 24 14 16 13 11 16 14 12
+      17 12 17 10 13 25 21 18 22 8 9 11 5 10 23 16 15 19 10 10 16 3 8 10 10 6 5 24 25 19 11 12 22
+      16 17 16 16 13 27 7 6 28 11 6 18 9 10 14 11 26 11 19 25 7 11 8 19 11 13 23 22 6 7 19 12 25 4
+      20 10 6 22 6 4 18 24 16 9 17 6 17 12 7 18 12 8 21 4 21 21 14 17 28 13 18 5 22 24 19 17 12 17
+      24 21 7 13 14 16 10 22 17 18 9 25 16 5 18 5 5 9 18 9 23 21 14 15 8 11 24 8 23 6 8 14 10
+      """,
+  },
+  Column {
+    name: "logins_before",
+    values: """
+      8 10 18 17 24 18 18 10 24 9 25 22 23 16 20 13 12 11 12 16 9 22 10 14 6 22 21 16 17 24 21 7
+      10 21 17 7 15 16 8 14 9 6 25 24 19 8 13 15 6 11 8 7 10 17 21 17 17 21 25 16 15 12 10 16 17
+      15 14 13 17 7 15 25 24 18 24 8 11 13 6 12 20 15 12 16 13 13 14 6 9 13 12 6 6 21 25 16 9 15
+      25 18 19 17 15 16 24 6 5 25 10 7 17 12 8 17 8 25 8 17 23 9 13 11 22 14 11 23 23 5 9 20 15 22
+      5 21 8 8 21 9 5 21 23 13 12 18 9 14 9 10 16 13 11 20 5 24 24 15 15 25 15 20 8 20 23 19 19 9
+      16 23 20 9 15 17 14 11 22 14 17 10 25 13 7 20 5 5 10 19 10 21 19 11 15 7 14 25 10 20 8 5 12
+      10
+      """,
+  },
+  Column {
+    name: "calls",
+    values: """
+      2 1 0 0 0 0 0 1 1 1 2 0 0 1 1 0 2 0 1 1 0 1 1 0 1 0 1 0 0 1 1 0 1 1 1 2 2 1 1 1 0 1 0 0 0 0
+      1 0 2 2 0 2 1 1 1 0 1 1 2 1 1 1 0 0 2 1 2 0 0 1 1 1 2 2 0 0 1 0 2 0 1 2 1 0 1 0 0 0 1 2 2 0
+      2 1 1 1 0 0 0 0 0 0 1 1 2 0 2 2 2 1 2 1 0 0 0 1 0 1 1 0 0 1 1 0 0 0 1 0 0 2 1 0 0 1 0 1 1 0
+      0 0 1 1 1 1 2 1 0 0 0 2 1 2 0 2 1 2 0 0 0 0 0 2 0 2 2 1 1 1 0 2 1 0 1 1 1 2 1 0 0 1 1 1 2 1
+      0 1 1 2 1 2 1 2 2 1 0 2 1 0 1 1
+      """,
+  },
+]
+
+// 29 users have `losses`, and 30 have an unusual number of `cards`.
+pub const rare_events: List<Column> = [
+  Column {
+    name: "spend",
+    values: """
+      21 42 24 44 28 28 24 32 21 34 21 43 29 40 33 30 33 33 40 43 39 42 37 32 23 36 39 40 20 31 31
+      39 30 29 30 35 36 45 24 29 25 32 21 39 38 29 25 38 24 33 29 32 38 46 27 35 35 35 40 34 33 31
+      35 30 24 45 24 44 31 39 40 36 25 31 20 33 35 31 20 34 28 39 37 46 34 43 32 30 29 41 26 36 20
+      40 27 48 20 36 34 35 28 33 20 43 40 37 27 29 30 46 39 36 23 42 25 35 35 29 40 28
+      """,
+  },
+  Column {
+    name: "fraud",
+    values: """
+      0 0 0 0 0 0 0 0 0 0 0 0 0 0 0 0 0 0 0 0 0 0 0 0 0 0 0 0 0 0 0 0 0 0 0 0 0 0 0 0 0 0 0 0 0 0
+      0 0 0 0 0 0 0 0 0 0 0 0 0 0 0 0 0 0 0 0 0 0 0 0 0 0 0 0 0 0 0 0 0 0 0 0 0 0 0 0 0 0 0 0 0 0
+      0 0 0 0 0 0 0 0 0 0 0 0 0 0 0 0 0 0 0 0 0 0 0 0 0 0 0 0
+      """,
+  },
+  Column {
+    name: "active",
+    values: """
+      0 0 1 0 1 1 1 1 1 1 1 1 1 1 1 1 1 1 1 1 1 1 1 1 1 1 1 1 1 1 1 1 1 1 1 1 1 1 1 1 1 1 1 1 1 1
+      1 1 1 1 1 1 1 1 1 1 1 1 1 1 1 1 1 1 1 1 1 1 1 1 1 1 1 1 1 1 1 1 1 1 1 1 1 1 1 1 1 1 1 1 1 1
+      1 1 1 1 1 1 1 1 1 1 1 1 1 1 1 1 1 1 1 1 1 1 1 1 1 1 1 1
+      """,
+  },
+  Column {
+    name: "losses",
+    values: """
+      5 5 5 5 5 5 5 5 5 5 5 5 5 5 5 5 5 5 5 5 5 5 5 5 5 5 5 5 5 0 0 0 0 0 0 0 0 0 0 0 0 0 0 0 0 0
+      0 0 0 0 0 0 0 0 0 0 0 0 0 0 0 0 0 0 0 0 0 0 0 0 0 0 0 0 0 0 0 0 0 0 0 0 0 0 0 0 0 0 0 0 0 0
+      0 0 0 0 0 0 0 0 0 0 0 0 0 0 0 0 0 0 0 0 0 0 0 0 0 0 0 0
+      """,
+  },
+  Column {
+    name: "cards",
+    values: """
+      2 3 4 2 3 4 2 3 4 2 3 4 2 3 4 2 3 4 2 3 4 2 3 4 2 3 4 2 3 4 1 1 1 1 1 1 1 1 1 1 1 1 1 1 1 1
+      1 1 1 1 1 1 1 1 1 1 1 1 1 1 1 1 1 1 1 1 1 1 1 1 1 1 1 1 1 1 1 1 1 1 1 1 1 1 1 1 1 1 1 1 1 1
+      1 1 1 1 1 1 1 1 1 1 1 1 1 1 1 1 1 1 1 1 1 1 1 1 1 1 1 1
+      """,
+  },
+]
+
+// Everyone who was treated joined, and waited longer.
+pub const longer_waits: List<Column> = [
+  Column {
+    name: "joined",
+    values: """
+      0 1 0 1 0 1 0 1 0 1 0 1 0 1 0 1 0 1 0 1 0 1 0 1 0 1 0 1 0 1 0 1 0 1 0 1 0 1 0 1 0 1 0 1 0 1
+      0 1 0 1 0 1 0 1 0 1 0 1 0 1 0 1 0 1 0 1 0 1 0 1 0 1 0 1 0 1 0 1 0 1
+      """,
+  },
+  Column {
+    name: "wait",
+    values: """
+      20 24 16 14 14 18 16 24 15 16 17 24 13 21 14 16 12 21 13 15 18 24 12 21 19 22 20 22 15 22 19
+      23 15 16 16 16 18 23 14 18 15 22 13 22 15 24 17 24 13 14 18 19 12 19 12 24 14 21 11 21 13 15
+      20 14 18 14 17 18 10 22 16 20 14 19 16 15 19 20 15 16
+      """,
+  },
+]
