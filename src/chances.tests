@@ -77,6 +77,51 @@ fn treated_case_chances(users: Counts, cases: Int) -> List<F64> {
   chances
 }
 
+// A count of cases that reaches this one is taken for a stop.
+const case_limit = 60
+
+// Returns the chance that a yes-or-no measure ever stops an experiment, by following every count of
+// cases in each group. `wave` joins for each look, and `rates` are the control's and the
+// treatment's. `stops` is given a look's index, its users and their cases.
+pub fn chance_of_stopping_on_counts(
+  wave: Counts,
+  rates: (F64, F64),
+  looks: Size,
+  stops: fn(Int, Counts, Counts) -> Bool,
+) -> F64 {
+  // This is indexed by the control's cases, and then the treatment's.
+  var quiet = List.filled(case_limit, List.filled(case_limit, 0.0))
+  quiet[0][0] = 1.0
+  for index in 0..looks {
+    for (joining, rate) in [(wave.control, rates.0), (wave.treatment, rates.1)] {
+      quiet = List.filled_by(
+        case_limit,
+        column => after_joining(quiet.map(row => row[column]), joining, rate),
+      )
+    }
+
+    users = Counts { control: wave.control * (index + 1), treatment: wave.treatment * (index + 1) }
+    for control in 0..min(case_limit, users.control + 1) {
+      for treatment in 0..min(case_limit, users.treatment + 1) {
+        if stops(index, users, Counts { control, treatment }) { quiet[control][treatment] = 0.0 }
+      }
+    }
+  }
+
+  1.0 - quiet.sum(row => row.sum())
+}
+
+// Returns the chance of each count of cases, once `users` more have joined.
+fn after_joining(chances: [F64], users: Int, rate: F64) -> List<F64> {
+  var next = List.filled(case_limit, 0.0), binomial = (1.0 - rate).pow(F64(users))
+  for added in 0..case_limit {
+    for count in added..case_limit { next[count] += chances[count - added] * binomial }
+    binomial *= F64(users - added) / F64(added + 1) * rate / (1.0 - rate)
+  }
+
+  next
+}
+
 // Newton's method, which approaches the answer from below.
 fn z_with_tail(chance: F64) -> F64 {
   var z = 0.0

@@ -1,4 +1,5 @@
 import ./boundaries { Spending }
+import ./chances { chance_of_stopping_on_counts }
 import ./design { Boundaries, Design }
 import ./plan { Plan }
 import ./samples { sample_plan }
@@ -29,44 +30,12 @@ test "it's accurate for ten million users" {
     .is_near(-1999.5 / F64(625_000).sqrt(), 1e-5)
 }
 
-// The rest works out the chance of a false alarm, by following every count of cases in each group
-// through the checkpoints. A count that reaches this one is taken for an alarm.
-const case_limit = 60
-
-// Returns the chance of each count of cases, once `users` more have joined.
-fn after_joining(chances: [F64], users: Int, rate: F64) -> List<F64> {
-  var next = List.filled(case_limit, 0.0), binomial = (1.0 - rate).pow(F64(users))
-  for added in 0..case_limit {
-    for count in added..case_limit { next[count] += chances[count - added] * binomial }
-    binomial *= F64(users - added) / F64(added + 1) * rate / (1.0 - rate)
-  }
-
-  next
-}
-
-// `wave` joins for each checkpoint. An alarm is a z that's at or beyond that checkpoint's boundary.
+// The rest works out the chance of a false alarm exactly. `wave` joins for each checkpoint, and an
+// alarm is a z that's at or beyond that checkpoint's boundary.
 fn chance_of_alarm(wave: Counts, rate: F64, limits: [F64]) -> F64 {
-  // This is indexed by the control's cases, and then the treatment's.
-  var quiet = List.filled(case_limit, List.filled(case_limit, 0.0))
-  quiet[0][0] = 1.0
-  for index, limit in limits {
-    for users in [wave.control, wave.treatment] {
-      quiet = List.filled_by(
-        case_limit,
-        column => after_joining(quiet.map(row => row[column]), users, rate),
-      )
-    }
-
-    (control, treatment) = (wave.control * (index + 1), wave.treatment * (index + 1))
-    for in_control in 0..min(case_limit, control + 1) {
-      for in_treatment in 0..min(case_limit, treatment + 1) {
-        z = z_of(control, treatment, in_control, in_treatment)
-        if z / limit >= 1.0 { quiet[in_control][in_treatment] = 0.0 }
-      }
-    }
-  }
-
-  1.0 - quiet.sum(row => row.sum())
+  chance_of_stopping_on_counts(wave, (rate, rate), limits.size, (index, users, cases) => {
+    z_of(users.control, users.treatment, cases.control, cases.treatment) / limits[index] >= 1.0
+  })
 }
 
 // Of 90,000 users, `treated` in 1,000 are treated, and `cases` are expected to have the event.

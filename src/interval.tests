@@ -1,5 +1,9 @@
 import random
-import ./samples { sample_of }
+import ./boundaries { Spending }
+import ./chances { chance_of_stopping_on_counts }
+import ./design { Design }
+import ./plan { Plan }
+import ./samples { sample_of, sample_plan }
 
 // The first half of the users are the control group.
 fn interval_of(values: [F64], history: [F64] = []) -> Interval? {
@@ -134,4 +138,66 @@ test "it does so with no cases or nothing else, where an end may be cut" {
   users = Counts { control: each(30, 5_000_000), treatment: each(30, 5_000_000) }
   cases = Counts { control: each(0, 1, users.control), treatment: each(0, 1, users.treatment) }
   expect_modeled_interval(users, cases, each(1.96, 8.0))
+}
+
+// The rest works out the chance that a guardrail which is worse by exactly its margin is ever shown
+// to be within it. A wrong win needs that, and is rarer still for one that's worse by more.
+fn clears(users: Counts, cases: Counts, rates: (F64, F64), boundary: F64) -> Bool {
+  better: Direction = if rates.1 > rates.0 { :lower } else { :higher }
+  rates_interval(users, cases, boundary).is_within((rates.1 - rates.0).abs(), better)
+}
+
+// Of 90,000 users, `treated` in 1,000 are treated. `cases` are expected in each group, and the
+// event is one to avoid if it's more common in the treatment, and otherwise one to hope for.
+fn expect_few_wrong_wins(
+  treated: PerMille,
+  cases: (F64, F64),
+  false_alarm_rate: F64,
+  spending: Spending,
+) {
+  plan = Plan {
+    ..sample_plan(),
+    planned_users: 90_000,
+    false_alarm_rate,
+    benefit_spending: spending,
+  }
+
+  var looks = Design.new(), limits = List<F64>()
+  for number in 1..=3 {
+    next = looks.next(plan, number, number * 30_000)
+    looks.spend(number * 30_000, next)
+    limits.push(next.benefit)
+  }
+
+  wave = Counts { control: (1000 - treated) * 30, treatment: treated * 30 }
+  rates = (cases.0 / F64(wave.control * 3), cases.1 / F64(wave.treatment * 3))
+  if rates.0 == rates.1 { return }  // A margin is above 0.
+
+  chance = chance_of_stopping_on_counts(wave, rates, 3, (index, users, found) => {
+    clears(users, found, rates, limits[index])
+  })
+
+  expect chance <= false_alarm_rate / 2.0
+}
+
+type PerMille = Int where 1 <= it <= 999
+type Tenths = Int where 0 <= it <= 200
+type RatePercent = Int where 1 <= it <= 50
+
+test "wrong wins stay within half the rate for the rarest events and most uneven splits" {
+  set_time_limit(120s)
+  cases = (each(0.0, 1.3, 20.0), each(0.1, 4.0, 20.0))
+  expect_few_wrong_wins(each(1, 10, 500, 999), cases, 0.05, each(Spending.all))
+}
+
+test "wrong wins stay within half of any plan's rate" (
+  treated: PerMille,
+  control_cases: Tenths,
+  treatment_cases: Tenths,
+  rate: RatePercent,
+  spending: Spending,
+) {
+  set_time_limit(120s)
+  cases = (F64(control_cases) / 10.0, F64(treatment_cases) / 10.0)
+  expect_few_wrong_wins(treated, cases, F64(rate) / 100.0, spending)
 }
