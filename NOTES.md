@@ -1,7 +1,7 @@
 # Notes
 
 ## Open questions
-- **Which should give way where the ticket's yes-or-no interval breaks rule 11?** Exact calculations found that it does so at false alarm rates below 0.1% or above 40%, and below 5% if the margin is over 0.5. The chance of a wrong win can be 27% in place of 25% at a rate of 50%, and over twice what's allowed at 1e-9. For now rule 11 wins. In just those plans, the guardrail must also be within its margin with (b² + 2)/(2n) added to each arm in place of (b + 1)/(2n). If only the ticket's interval is within it, the wider one is recorded. Otherwise the interval is the ticket's, as it always is at the default rate.
+- **Which should give way where the ticket's yes-or-no interval breaks rule 11?** Exact calculations found that it does so at false alarm rates below about 0.1% or above about 40%. A wrong win's chance can be 27% in place of 25% at a rate of 50%, and over twice what's allowed at 1e-9. For now rule 11 wins. At just those rates, a guardrail must also be within its margin with (b² + 2)/(2n) added to each arm in place of (b + 1)/(2n), and if it's only within by the ticket's interval, the wider one is recorded. Every other interval is the ticket's.
 
 ## Rules that must always hold
 1. If my change does nothing, the chance that I'm ever told to stop for benefit or harm is no more than the plan's false alarm rate, however many checkpoints there are. README.md says what that rests on, and what allowed corrections add.

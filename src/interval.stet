@@ -19,9 +19,17 @@ pub fn Interval.is_within(self, margin: F64, better: Direction) -> Bool {
 const min_unusual_users = 30
 
 // `found` is the sample's estimate, and `boundary` is the checkpoint's benefit boundary.
-pub fn of(measure: Measure, sample: [Observation], found: Effect, boundary: F64) -> Interval? {
+pub fn of(
+  measure: Measure,
+  sample: [Observation],
+  found: Effect,
+  boundary: F64,
+  false_alarm_rate: F64,
+) -> Interval? {
   if not measure.yes_no { return for_amounts(sample, found, boundary) }
-  for_rates(effect.count_with(sample, 1.0), effect.count_with(sample, 0.0), boundary)
+
+  (yes, no) = (effect.count_with(sample, 1.0), effect.count_with(sample, 0.0))
+  for_rates(measure, yes, no, boundary, false_alarm_rate)
 }
 
 fn for_amounts(sample: [Observation], found: Effect, boundary: F64) -> Interval? {
@@ -43,10 +51,29 @@ fn has_enough_unusual(sample: [Observation]) -> Bool {
   sample.count(user => user.reading.value != usual) >= min_unusual_users
 }
 
-// Newcombe's interval for a yes-or-no measure, widened for rare events.
-fn for_rates(yes: Counts, no: Counts, boundary: F64) -> Interval {
-  control = wilson(yes.control, no.control, boundary)
-  treatment = wilson(yes.treatment, no.treatment, boundary)
+fn for_rates(
+  measure: Measure,
+  yes: Counts,
+  no: Counts,
+  boundary: F64,
+  false_alarm_rate: F64,
+) -> Interval {
+  usual = newcombe(yes, no, boundary, (boundary + 1.0) / 2.0)
+  margin = measure.margin else return usual
+  if 0.001 <= false_alarm_rate <= 0.4 { return usual }
+
+  // At other rates, the usual interval clears a margin too often when it shouldn't. So a wider one
+  // takes its place if they disagree. See the open question in NOTES.md.
+  wider = newcombe(yes, no, boundary, (boundary * boundary + 2.0) / 2.0)
+  is_doubtful =
+    usual.is_within(margin, measure.better) and not wider.is_within(margin, measure.better)
+  if is_doubtful { wider } else { usual }
+}
+
+// Newcombe's interval, with each arm widened for rare events by `extra_cases`.
+fn newcombe(yes: Counts, no: Counts, boundary: F64, extra_cases: F64) -> Interval {
+  control = wilson(yes.control, no.control, boundary, extra_cases)
+  treatment = wilson(yes.treatment, no.treatment, boundary, extra_cases)
   difference = treatment.rate - control.rate
   Interval {
     low: max(difference - treatment.down.hypot(control.up), -1.0),
@@ -57,12 +84,12 @@ fn for_rates(yes: Counts, no: Counts, boundary: F64) -> Interval {
 // A group's rate, and how far it may be from the true one in each direction.
 type Arms { rate: F64, down: F64, up: F64 }
 
-fn wilson(yes: Int, no: Int, boundary: F64) -> Arms {
+fn wilson(yes: Int, no: Int, boundary: F64, extra_cases: F64) -> Arms {
   users = F64(yes + no)
   rate = F64(yes) / users
   square = boundary * boundary
   shift = square * (0.5 - rate) / (users + square)
   reach = boundary * (rate * F64(no) + square / 4.0).sqrt() / (users + square)
-  widening = (boundary + 1.0) / (2.0 * users)
+  widening = extra_cases / users
   Arms { rate, down: reach - shift + widening, up: reach + shift + widening }
 }

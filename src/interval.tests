@@ -81,13 +81,21 @@ test "numbers of any accepted size give ends that are finite and apart, or none"
   }
 }
 
-fn rates_interval(users: Counts, cases: Counts, boundary: F64) -> Interval {
+const fraud = Measure { name: "fraud", better: :lower, yes_no: true }
+
+fn rates_interval(
+  users: Counts,
+  cases: Counts,
+  boundary: F64,
+  measure: Measure = fraud,
+  false_alarm_rate: F64 = 0.05,
+) -> Interval {
   others = Counts {
     control: users.control - cases.control,
     treatment: users.treatment - cases.treatment,
   }
 
-  for_rates(cases, others, boundary)
+  for_rates(measure, cases, others, boundary, false_alarm_rate)
 }
 
 // A plain model of one arm. It searches from the group's rate toward `end`, for the true rate whose
@@ -140,11 +148,30 @@ test "it does so with no cases or nothing else, where an end may be cut" {
   expect_modeled_interval(users, cases, each(1.96, 8.0))
 }
 
+test "an interval is only widened further if an extreme rate leaves its margin in doubt" {
+  // With no cases, the usual interval reaches 0.0111, and the wider one 0.0154.
+  (users, cases) = (Counts { control: 1000, treatment: 1000 }, Counts { control: 0, treatment: 0 })
+  (rate, is_extreme) = each((0.00099, true), (0.001, false), (0.4, false), (0.41, true))
+  margin: F64? = each(none, some(0.01), some(0.012), some(0.02))
+  widening = if is_extreme and margin == 0.012 { 0.0055 } else { 0.002 }
+  reach = (9.0 / 1009.0 + widening).hypot(widening)
+  found = rates_interval(users, cases, 3.0, Measure { ..fraud, margin }, rate)
+  expect_ends(found, -reach, reach)
+}
+
 // The rest works out the chance that a guardrail which is worse by exactly its margin is ever shown
 // to be within it. A wrong win needs that, and is rarer still for one that's worse by more.
-fn clears(users: Counts, cases: Counts, rates: (F64, F64), boundary: F64) -> Bool {
+fn clears(
+  users: Counts,
+  cases: Counts,
+  rates: (F64, F64),
+  boundary: F64,
+  false_alarm_rate: F64,
+) -> Bool {
   better: Direction = if rates.1 > rates.0 { :lower } else { :higher }
-  rates_interval(users, cases, boundary).is_within((rates.1 - rates.0).abs(), better)
+  margin = (rates.1 - rates.0).abs()
+  measure = Measure { ..fraud, better, margin }
+  rates_interval(users, cases, boundary, measure, false_alarm_rate).is_within(margin, better)
 }
 
 // Of 90,000 users, `treated` in 1,000 are treated. `cases` are expected in each group, and the
@@ -174,7 +201,7 @@ fn expect_few_wrong_wins(
   if rates.0 == rates.1 { return }  // A margin is above 0.
 
   chance = chance_of_stopping_on_counts(wave, rates, 3, (index, users, found) => {
-    clears(users, found, rates, limits[index])
+    clears(users, found, rates, limits[index], false_alarm_rate)
   })
 
   expect chance <= false_alarm_rate / 2.0
@@ -200,4 +227,59 @@ test "wrong wins stay within half of any plan's rate" (
   set_time_limit(120s)
   cases = (F64(control_cases) / 10.0, F64(treatment_cases) / 10.0)
   expect_few_wrong_wins(treated, cases, F64(rate) / 100.0, spending)
+}
+
+// Returns each count of cases that's at all likely, with its chance.
+fn likely_counts(users: Int, rate: F64) -> List<(Int, F64)> {
+  var counts = List<(Int, F64)>(), ln_chance = F64(users) * (-rate).log1p()
+  for cases in 0..=users {
+    if ln_chance > -45.0 { counts.push((cases, ln_chance.exp())) }
+    ln_chance += (F64(users - cases) / F64(cases + 1) * rate / (1.0 - rate)).ln()
+  }
+
+  counts
+}
+
+// With a single checkpoint, the chance can be worked out for many more cases.
+fn expect_few_wrong_wins_at_once(users: Counts, rates: (F64, F64), false_alarm_rate: F64) {
+  var looks = Design.new(), chance = 0.0
+  boundary = looks.next(Plan { ..sample_plan(), false_alarm_rate }, 3, users.total()).benefit
+  treatment_counts = likely_counts(users.treatment, rates.1)
+  for (control, control_chance) in likely_counts(users.control, rates.0) {
+    for (treatment, treatment_chance) in treatment_counts {
+      if clears(users, Counts { control, treatment }, rates, boundary, false_alarm_rate) {
+        chance += control_chance * treatment_chance
+      }
+    }
+  }
+
+  expect chance <= false_alarm_rate / 2.0
+}
+
+test "wrong wins stay within half of the strictest and the loosest rates" {
+  (users, rates) = each(
+    (Counts { control: 10_000, treatment: 500_000 }, (0.005, 0.0055)),
+    (Counts { control: 100, treatment: 10_000 }, (0.013, 0.0001)),
+  )
+  expect_few_wrong_wins_at_once(users, rates, each(1e-9, 1e-5, 0.001, 0.05, 0.4, 0.5))
+}
+
+type Thousandths = Int where 1 <= it <= 100
+type RatePower = Int where -30 <= it <= -1
+
+test "they do so at any rate, whichever group is the small one" (
+  rate: RatePower,
+  control: Thousandths,
+  treatment: Thousandths,
+  is_control_small: Bool,
+) {
+  set_time_limit(120s)
+  users = if is_control_small {
+    Counts { control: 1000, treatment: 30_000 }
+  } else {
+    Counts { control: 30_000, treatment: 1000 }
+  }
+
+  rates = (F64(control) / 1000.0, F64(treatment) / 1000.0 + 0.0001)
+  expect_few_wrong_wins_at_once(users, rates, max(F64(2).powi(rate), 1e-9))
 }

@@ -903,3 +903,20 @@ test "a win that was held back doesn't carry over" with scenarios {
       == first.replace("Next checkpoint: 2020-01-20", "") + second
   })
 }
+
+test "the plan's own rate decides whether a yes-or-no margin needs the wider interval"
+    with scenarios {
+  (rate, ending) = each(
+    (0.4, "within its margin of 0.032\n\nDecision: stop for benefit\n"),
+    (
+      0.5,
+      "not shown to be within its margin of 0.032\n\nBenefit is held back by: fraud\nDecision: end inconclusively\n",
+    ),
+  )
+  settings = `"planned_users": 120, "primary": {"name": "spend", "better": "higher"},`
+    + `"guardrails": [{"name": "fraud", "better": "lower", "yes_no": true, "margin": 0.032}],`
+  with_experiment(() => {
+    write_offers(1, settings + `"false_alarm_rate": ` + "{rate}", offers.rare_events, wave: 120)
+    expect run_command("check trial").stdout.ends_with(", {ending}")
+  })
+}

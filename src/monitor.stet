@@ -169,7 +169,7 @@ fn analyze(history: Record, counted: Cohort) -> Analysis {
   for index, measure in plan.measures() {
     sample = counted.sample(index)
     found = effect.estimate(sample, measure.better, measure.yes_no)
-    plausible = interval.of(measure, sample, found, boundaries.benefit)
+    plausible = interval.of(measure, sample, found, boundaries.benefit, plan.false_alarm_rate)
     findings.push(Finding { measure: measure.name, effect: found, interval: plausible })
   }
 
