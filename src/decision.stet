@@ -61,6 +61,17 @@ pub fn decide(analysis: Analysis?, guardrails: [Measure], is_final: Bool) -> Dec
   // Whatever the boundaries are, a treatment that did no better than the control never wins.
   claim if result is :stop_for_benefit { analysis is some(found) and found.primary.effect.z > 0.0 }
 
+  // After a win, no difference that's still plausible is worse than its guardrail's margin.
+  claim if result is :stop_for_benefit and analysis is some(found) {
+    every index, measure in guardrails {
+      every difference: F64 {
+        if measure.margin is some(margin) and found.guardrails[index].allows(difference) {
+          (if measure.better is :lower { difference } else { -difference }) <= margin
+        }
+      }
+    }
+  }
+
   if analysis is some(found) {
     if found.shows_any_harm() { return :stop_for_harm }
 
@@ -90,4 +101,9 @@ spec fn is_within_margins(analysis: Analysis, guardrails: [Measure]) -> Bool {
         }
     }
   }
+}
+
+// Without an interval, nothing has been ruled out.
+spec fn Finding.allows(self, difference: F64) -> Bool {
+  if @interval is some(plausible) { plausible.low <= difference <= plausible.high }
 }

@@ -151,6 +151,34 @@ fn analyze(history: Record, counted: Cohort) -> Analysis {
       }
   }
 
+  // Its interval comes from those readings and that estimate, at this checkpoint's benefit
+  // boundary.
+  claim if succeeds {
+    result.has_intervals
+      and identical(
+        result.primary.interval,
+        interval.of(
+          history.plan.primary,
+          counted.sample(0),
+          result.primary.effect,
+          result.boundaries.benefit,
+          history.plan.false_alarm_rate,
+        ),
+      )
+      and every index, guardrail in history.plan.guardrails {
+        identical(
+          result.guardrails[index].interval,
+          interval.of(
+            guardrail,
+            counted.sample(index + 1),
+            result.guardrails[index].effect,
+            result.boundaries.benefit,
+            history.plan.false_alarm_rate,
+          ),
+        )
+      }
+  }
+
   plan = history.plan
   users = counted.members.size
 
