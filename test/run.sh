@@ -26,7 +26,7 @@ cat > trial/plan.json <<'END'
   "planned_users": 400000,
   "observation_days": 7,
   "primary": {"name": "saved", "better": "higher", "before": "saved_before"},
-  "guardrails": [{"name": "calls", "better": "lower"}]
+  "guardrails": [{"name": "calls", "better": "lower", "margin": 0.004}]
 }
 END
 expect_exit 0 "$PROGRAM" boundaries trial
@@ -53,6 +53,7 @@ write_exports 0.0125
 expect_exit 0 "$PROGRAM" check trial
 expect_text out 'Users: 100000 in control, 100000 in treatment'
 expect_text out ' 1.976'
+expect_text out 'calls: -0.0066 to 0.0066, not shown to be within its margin of 0.004'
 expect_text out 'Decision: continue'
 
 # The record stays small, yet two of the 200,000 can't swap groups unnoticed.
@@ -70,6 +71,7 @@ write_exports 0.0125
 
 expect_exit 0 "$PROGRAM" check trial
 expect_text out ' 2.795'
+expect_text out 'calls: -0.0031 to 0.0031, within its margin of 0.004'
 expect_text out 'Decision: stop for benefit'
 
 cp trial/record.json recorded
