@@ -19,6 +19,10 @@ measure        control  treatment  difference  std error  variance cut      z
 saved          38.6375    43.8097      5.1722     1.5269        78.94%  3.387
 support_calls   0.2623     0.1266     -0.1357     0.0681         0.00%  1.992
 
+Intervals for the difference, allowing for repeated looks:
+saved: 1.3375 to 9.0068
+support_calls: none
+
 Decision: stop for benefit
 ```
 
@@ -35,7 +39,7 @@ The means are adjusted, and a positive z always means "better". A difference tha
 | `planned_users` | The size of both groups together. A checkpoint that reaches it is the final one | |
 | `observation_days` | Whole days after the day of assignment. With 7, a user from the 1st counts from the 9th | |
 | `primary` | The measure to improve: its column's `name`, whether `higher` or `lower` is `better`, and optionally either `before`, a column of behavior from before assignment, or [`"yes_no": true`](#yes-or-no-measures) | |
-| `guardrails` | Measures that mustn't get worse, in the same form | none |
+| `guardrails` | Measures that mustn't get worse, in the same form, each with an optional [`margin`](#margins) | none |
 | `treatment_share` | The share of users who should get the treatment | 0.5 |
 | `false_alarm_rate` | The chance of any stop for benefit or harm if the treatment does nothing. Half is for benefit, and half is shared evenly among all the measures for harm | 0.05 |
 | `benefit_spending` | `obrien_fleming` saves most of that for the end, and `pocock` spends it more evenly | `obrien_fleming` |
@@ -65,13 +69,54 @@ An unmarked measure can miss a rare harm in the smaller group, however large the
 
 A marked measure's z is the normal score whose tail is Fisher's exact one-sided p, so it isn't the difference divided by the standard error. It's 0 if p is 0.5 or more, and at most 10 in size. A counted value other than 0 or 1 is refused. The measure can't have a `before`, so a common outcome that earlier behavior predicts well may be better left unmarked.
 
+## Intervals
+
+A checkpoint that tests anything records an interval for each measure's difference, treatment minus control. Checkpoints from before intervals were kept show none. With b as the checkpoint's benefit boundary:
+- **An unmarked measure** has its adjusted difference plus or minus b standard errors. It has none if fewer than 30 counted users differ from its most common value, before adjustment, or if it doesn't vary once adjusted.
+- **A yes-or-no measure** always has Newcombe's interval, from each group's Wilson limits at b. Each limit is moved out by (b + 1)/(2n) for a group of n, to allow for rare events, and the ends are cut at -1 and 1.
+
+**What they promise.** At the default rate, there's about a 95% chance that a measure's true difference is inside every one of its intervals, over the whole experiment. Each end has half the false alarm rate. So an interval holds wherever you stop, and early ones are wide. That's for each measure by itself, and not for all of them at once. It rests on [the same things as the false alarm rate](#what-the-false-alarm-rate-rests-on), and corrected outcomes and [skewed amounts](#skewed-amounts) weaken it. Harm has its own boundary, so an interval can leave out 0 without a stop for harm, or include 0 despite one.
+
+## Margins
+
+A guardrail's `margin` is the most that it may worsen, in its own units, as in `{"name": "complaints", "better": "lower", "yes_no": true, "margin": 0.01}`. It's a number above 0. For a yes-or-no measure it's a difference in rates, so 0.01 is one percentage point, and it must be below 1. The primary measure can't have one. Set it before the first checkpoint, since the plan can't change after that.
+
+A guardrail is within its margin if its interval's worse end, unrounded, is worse than zero by no more than the margin. One with no interval isn't. A stop for benefit needs every guardrail that has a margin to be within it at that same checkpoint. Otherwise the experiment continues, or ends inconclusively if the checkpoint is its final one, and if nothing else prevented the stop, the report says `Benefit is held back by:` and names them. Nothing carries over, so the primary has to reach the later boundary too. Harm stops an experiment even within a margin.
+
+If a yes-or-no guardrail is really worse by its margin or more, the chance of ever being told to stop for benefit is at most half the false alarm rate. At rates below 0.1% or above 40%, the usual interval is too narrow for that. So there the guardrail also has to be within its margin with (b² + 2)/(2n) in place of (b + 1)/(2n). If only the usual interval is within it, the wider one is recorded and shown.
+
+### Choosing a margin
+
+Start from the largest harm that you'd accept, and then see whether you have the users to rule it out. For a harmless treatment to clear it four times in five at the final checkpoint, the margin has to be about (b + 0.84) standard errors. `boundaries` shows b, which is about 2 by default. With an even split of N users, a standard error is 2s/√N, where s is the measure's standard deviation once adjusted, or √(p(1 - p)) for a rate of p. So the margin has to be about **5.7s/√N**, and halving it takes four times the users. A rare event needs more, as these exact figures for a b of 2.03 show:
+
+| Smallest attainable margin for a yes or no | 2,000 users | 20,000 | 200,000 |
+|-|-|-|-|
+| that 5% have | 0.030 | 0.0091 | 0.0028 |
+| that 0.1% have | 0.0085 | 0.0016 | 0.00043 |
+
+An uneven split, several margins or a treatment that's slightly worse all need more users still. If the margin that you need is out of reach, plan for more users rather than loosen it. An unmarked measure that under 30 users will have holds every win back, so mark it if it's a yes or no.
+
+### Skewed amounts
+
+An unmarked measure's interval only knows the amounts that it has seen. A group that happens to miss its few largest ones looks both better and steadier than it is, so a margin is cleared too often. The table has the chance of a wrong win, which should be 2.5%, for a cost that's worse by exactly an attainable margin. It's from one-off simulations of five checkpoints, with a primary that always wins.
+
+| The cost | 2,000 users | 20,000 | 2,000, with 10% treated | 20,000, with 10% treated |
+|-|-|-|-|-|
+| is normal | 2.5% | 2.4% | 2.3% | 2.4% |
+| is log-normal with σ = 1, so the top 1% of users have 9% of it | 2.7% | 2.5% | 4.4% | 3.0% |
+| is log-normal with σ = 2, so they have 37% | 6.7% | 3.1% | 20% | 5.7% |
+| is 0 for 95% of users, and otherwise log-normal with σ = 1.5 | 16% | 4.3% | 38% | 12% |
+
+In the skewed rows, the treatment raises every amount in proportion. It's worse if the whole harm is a rare, huge amount: if only one treated user is expected to have it, it's missed about 37% of the time, however large the experiment is. So cap such an amount in the export, and watch whether a user reached the cap as a yes-or-no guardrail.
+
 ## What's proved
 
 - A run saves at most once. That adds one checkpoint to the record that was loaded, and leaves its plan and its earlier checkpoints as they were. Nothing else writes to a file, and a report is built only from a record that was just saved or loaded. Turning a record into JSON and back is only tested.
 - No checkpoint is saved unless the record's plan is the one that was read from plan.json, and at least one user was read from assignments.csv.
 - A record has only the planned checkpoints, in order, with none after a decision to stop or end, and none whose recording date is before its planned one. Reading the clock is only tested.
 - No checkpoint is saved unless both its finished users and all who were assigned before its date pass the split test, at the plan's share. That test's arithmetic is only tested.
-- Every decision in a record agrees with the z scores and boundaries that are saved with it. Harm on any measure means a stop for harm, and the final checkpoint never says to continue. A checkpoint has a result for each of the plan's measures if both groups have 30 users, and otherwise it has none.
+- Every decision in a record agrees with the z scores, boundaries, intervals and margins that are saved with it. Harm on any measure means a stop for harm, whatever the margins are, and the final checkpoint never says to continue. A checkpoint has a result for each of the plan's measures if both groups have 30 users, and otherwise it has none.
+- A checkpoint stops for benefit exactly if the primary reaches its boundary, nothing shows harm, and every guardrail with a margin has an interval at that checkpoint whose worse end is within it. The analysis asks for each interval with that measure's own readings and the checkpoint's benefit boundary. Working out its ends, and whether there is one, is only tested.
 - A saved checkpoint's group sizes count exactly the users who had finished the plan's period by its date, once each. Reading the CSV files is only tested.
 - The analysis estimates each measure from its own readings, one for each of the users that it's given, in its own direction, and as yes or no exactly if the plan marks it. That it's given the counted users, with the right columns and rows of outcomes.csv, is only tested.
 - Every new checkpoint has a fingerprint. After one of up to 1,000 users, no other is saved unless the assignments still have every one of them, in the same group. After a larger one, that holds for the sample that was saved. In both cases, neither group may have shrunk. The digest, and how well the sample stands for the rest, are only tested.
@@ -81,13 +126,16 @@ A marked measure's z is the normal score whose tail is Fisher's exact one-sided 
 
 - The false alarm rate. Boundaries are compared with published tables and a million random walks. Experiments with generated plans and uneven checkpoints are compared with a plain model of the chance of each false alarm. Others are simulated with skewed amounts, rare events and uneven splits. For a yes-or-no measure, it's worked out exactly over three checkpoints, with 0.1% to 99.9% treated and up to 20 cases expected.
 - The adjusted effects and z scores, against cases that were worked by hand. A yes-or-no measure's z is compared with a plain model, on generated counts.
+- The intervals, against cases that were worked out separately, and a yes-or-no measure's against a plain model too. How often an unmarked measure's holds the true difference was only simulated once, for the table above.
+- The chance of a wrong win past a yes-or-no margin. It's worked out exactly over three checkpoints, with 0.1% to 99.9% treated, up to 20 cases expected in each group and rates from 1% to 50%, and for one checkpoint with up to 3,000 cases and rates from 1e-9 to 50%.
+- That a margin which isn't allowed makes the plan invalid.
 - That a row from the future, or a yes or no that isn't 0 or 1, is refused.
 - That sound input gets a verdict, and that the preview is what `check` records if users arrive evenly.
 - What's printed, and that the record survives crashes, a full disk and two runs at once.
 
 ## What's checked when a record is read
 
-A record is refused if its checkpoints aren't the planned ones, one follows a stop, a group shrinks, a split is implausible, a measure is missing, a figure isn't a finite number, or a decision doesn't agree with its own z scores, boundaries and group sizes. Those figures aren't worked out again, so an edit that keeps them consistent isn't noticed. A new checkpoint's figures are also checked to be finite before it's saved.
+A record is refused if its checkpoints aren't the planned ones, one follows a stop, a group shrinks, a split is implausible, a measure is missing, a figure isn't a finite number, an interval's ends aren't finite and in order, or a decision doesn't agree with its own z scores, boundaries, intervals, margins and group sizes. Those figures aren't worked out again, so an edit that keeps them consistent isn't noticed. A new checkpoint's figures are also checked to be finite, and its intervals' ends to be in order, before it's saved.
 
 ## What the false alarm rate rests on
 
@@ -115,6 +163,7 @@ Each checkpoint also has to build on the data of the one before:
 
 ## Other limits
 
-- **A guardrail only has to show no harm.** It isn't shown to be safe, so a drop that's too small to detect doesn't prevent a stop for benefit.
+- **A guardrail without a margin only has to show no harm.** It isn't shown to be safe, so a drop that's too small to detect doesn't prevent a stop for benefit.
+- **An earlier version can't read a record that has intervals,** so upgrade everyone who runs an experiment's checks.
 - **Reaching the planned users is final,** even if later dates were planned, since the whole false alarm rate has been spent.
 - **A blocked run records nothing** and uses up no checkpoint, so a faulty export can be mended. If the split really is off, the experiment stays blocked and has to start again. Chance alone does that at up to 0.2% of checkpoints.
