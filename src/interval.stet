@@ -63,7 +63,7 @@ fn for_rates(
   if 0.001 <= false_alarm_rate <= 0.4 { return usual }
 
   // At other rates, the usual interval clears a margin too often when it shouldn't. So a wider one
-  // takes its place if they disagree. See the open question in NOTES.md.
+  // takes its place if they disagree.
   wider = newcombe(yes, no, boundary, (boundary * boundary + 2.0) / 2.0)
   is_doubtful =
     usual.is_within(margin, measure.better) and not wider.is_within(margin, measure.better)
