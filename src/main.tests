@@ -5,7 +5,7 @@ import server/scenarios {
 }
 import ./offers { Column }
 import ./plan { Measure }
-import ./samples { day, sample_plan }
+import ./samples { day, sample_plan, with_absent_as_zero }
 
 // Starts on the day of the first checkpoint, with a treatment that does nothing.
 fn with_experiment(scene: fn()) {
@@ -297,6 +297,7 @@ test "no part of the plan can change after a checkpoint" with scenarios {
     Plan { ..plan, guardrails: [] },
     Plan { ..plan, guardrails: [Measure { ..plan.guardrails[0], yes_no: true }] },
     Plan { ..plan, guardrails: [Measure { ..plan.guardrails[0], margin: 1.0 }] },
+    with_absent_as_zero(plan),
   )
   with_experiment(() => {
     expect run_command("check trial").exit_code == 0

@@ -1,4 +1,5 @@
 // What a squad commits to before it sees any results.
+import format
 import json { Json }
 import time
 import ./boundaries { Spending }
@@ -39,12 +40,19 @@ pub data Plan {
   harm_spending: Spending = :pocock,
   primary: Measure,
   guardrails: List<Measure> = [],
+  options: format.Flat<Options> = format.Flat(Options {}),
 }
   where has_own_columns(primary, guardrails),
     "a measure's column can't also be another measure or a `before` column",
     primary.margin is none, "the primary measure can't have a `margin`"
 
 pub Plan is Json
+
+// These are written among the plan's own fields, but only if they're on. So a plan that doesn't use
+// them is recorded as it always was.
+pub data Options { absent_as_zero: Bool = false }
+
+pub Options is Json { omits_defaults = true }
 
 type Schedule = List<time.Date>
   where is_schedule(it), "must have one or more dates, each later than the one before"
@@ -79,3 +87,5 @@ StatedMargin is Json { null_is_none = false }
 
 // The primary measure comes first.
 pub fn Plan.measures(self) -> List<Measure> { [@primary] + @guardrails }
+
+pub fn Plan.absent_as_zero(self) -> Bool { @options.value.absent_as_zero }

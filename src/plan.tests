@@ -72,3 +72,16 @@ test "the primary measure can't have a margin" {
   expect problem_after(`"higher"`, `"higher", "margin": ` + each("1", "0", "null"))
     .contains("margin")
 }
+
+test "absent users aren't 0 unless the plan says so" {
+  is_on = each(false, true)
+  plan = Plan.parse(source.replace("600", `600, "absent_as_zero": ` + "{is_on}"))
+  expect plan.absent_as_zero() == is_on
+  expect (plan == sample_plan()) == not is_on
+  expect json.encode(plan).contains("absent_as_zero") == is_on
+}
+
+test "absent_as_zero has to be true or false" {
+  value = each(`"yes"`, `"true"`, "1", "0", "null", "[]", `{}`)
+  expect problem_after("600", `600, "absent_as_zero": ` + value).contains("absent_as_zero")
+}

@@ -1,7 +1,8 @@
 // Values that several modules' tests share.
+import format
 import time
 import ./cohort { Observation, Reading }
-import ./plan { Measure, Plan }
+import ./plan { Measure, Options, Plan }
 
 // Day 1 is 2020-01-01.
 pub fn day(number: Int) -> time.Date {
@@ -17,6 +18,10 @@ pub fn sample_plan() -> Plan {
     primary: Measure { name: "saved", better: :higher, before: "saved_before" },
     guardrails: [Measure { name: "calls", better: :lower }],
   }
+}
+
+pub fn with_absent_as_zero(plan: Plan) -> Plan {
+  Plan { ..plan, options: format.Flat(Options { absent_as_zero: true }) }
 }
 
 // The first `controls` users are the control group. Users past the end of `history` have none.
