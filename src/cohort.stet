@@ -1,5 +1,6 @@
 // Decides which users count at a checkpoint.
 import time
+import ./plan { Measure }
 
 pub type Group = control | treatment
 
@@ -15,6 +16,11 @@ pub data Assignment { group: Group, date: time.Date }
 
 // One user's value for one measure. `before` is none for a user with no earlier behavior.
 pub data Reading { value: F64, before: F64? }
+
+// What's read from a row that has 0 in every column of `measures`.
+pub fn zero_readings(measures: [Measure]) -> List<Reading> {
+  measures.map(measure => Reading { value: 0.0, before: measure.before.map(_ => 0.0) })
+}
 
 pub data Observation { group: Group, reading: Reading }
 
@@ -140,6 +146,22 @@ pub fn Cohort.observe(edit self, user: Str, readings: List<Reading>) {
   claim @days == old @days and identical(@members, old @members)
 
   if @outcomes.get_or_insert(user, readings) != readings { fail Conflict.different_outcomes }
+}
+
+// Gives `zeros` to each member who had no row, and returns how many of them there were.
+pub fn Cohort.fill_absent(edit self, zeros: List<Reading>) -> Counts {
+  var control = 0, treatment = 0
+  for user, member in @members {
+    if @outcomes.has(user) { continue }
+
+    @outcomes[user] = zeros
+    match member.group {
+      :control => control += 1
+      :treatment => treatment += 1
+    }
+  }
+
+  Counts { control, treatment }
 }
 
 // Returns every member's reading of one measure. Leaving out a member who has none could bias the

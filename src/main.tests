@@ -1,8 +1,10 @@
 // These tests run the real main on a simulated machine.
 import json
+import random
 import server/scenarios {
   CommandResult, check_all_or_nothing, check_concurrent, read_file, run_command, write_file,
 }
+import ./decision { Analysis, Decision }
 import ./offers { Column }
 import ./plan { Measure }
 import ./samples { day, sample_plan, with_absent_as_zero }
@@ -920,4 +922,103 @@ test "the plan's own rate decides whether a yes-or-no margin needs the wider int
     write_offers(1, settings + `"false_alarm_rate": ` + "{rate}", offers.rare_events, wave: 120)
     expect run_command("check trial").stdout.ends_with(", {ending}")
   })
+}
+
+// Like `with_experiment`, but the plan counts absent users as 0.
+fn with_sparse_experiment(scene: fn()) {
+  with_experiment(() => {
+    write_file("trial/plan.json", json.encode(with_absent_as_zero(sample_plan())))
+    scene()
+  })
+}
+
+// Gives the first `count` users the same cells, after the id. With none, they have no row.
+fn rewrite_first_rows(count: Size, cells: Str?) {
+  write_exports()
+  lines = existing("outcomes.csv").lines().map(line => "{line}")
+  first: List<Text> = match cells {
+    some(text) => List.filled_by(count, user => "u{user},{text}")
+    none => []
+  }
+
+  write_file("trial/outcomes.csv", ([lines[0]] + first + lines[count + 1..]).join("\n"))
+}
+
+test "with absent_as_zero, losing or gaining a row is a change, unless it's of zeros"
+    with scenarios {
+  (cells, is_change) =
+    each(("0,0,0", false), ("-0,0.0,0", false), ("1,0,0", true), ("0,,0", true), ("0,0,1", true))
+  row = "{day(9)},{cells}"
+  (was, now): (Str?, Str?) = each((some(row[..]), none), (none, some(row[..])))
+  with_sparse_experiment(() => {
+    rewrite_first_rows(11, was)
+    expect run_command("check trial").exit_code == 0
+
+    go_to_day(20)
+    rewrite_first_rows(11, now)
+    if is_change {
+      expect_too_many_changes(11, 200)
+      rewrite_first_rows(11, was)
+    }
+
+    expect run_command("check trial").stdout.starts_with("round-ups: checkpoint 2 of 3")
+  })
+}
+
+type Percent = Int where 0 <= it <= 100
+
+// Runs the same users through "full", which has every row and the field off, and "sparse". About
+// `idle` percent of them have only zeros, and each export leaves out `dropped` percent of those.
+fn expect_same_without_zeros(seed: u8, idle: Percent, dropped: Percent) {
+  plan = Plan {
+    ..sample_plan(),
+    checkpoints: [day(10), day(20)],
+    guardrails: [
+      Measure { name: "calls", better: :lower, before: "saved_before", margin: 2.0 },
+      Measure { name: "fraud", better: :lower, yes_no: true, margin: 0.3 },
+    ],
+  }
+
+  var rng = random.new(seed), assignments = "user,group,assigned_on\n", rows = List<Text>()
+  for user in 0..160 {
+    assignments += "u{user},{["control", "treatment"][user % 2]},{day(1 + user / 80 * 10)}\n"
+    before = ["", "0", "3", "7"][rng.below(4)]
+    cells = "{rng.below(3) * (1 + user % 2)},{before},{rng.below(3)},{rng.below(2)}"
+    rows.push("u{user},{day(20)},{if rng.below(100) < idle { "0,0,0,0" } else { cells }}\n")
+  }
+
+  header = "user,measured_on,saved,saved_before,calls,fraud\n"
+  with_experiment(() => {
+    go_to_day(20)
+    write_file("full/plan.json", json.encode(plan))
+    write_file("sparse/plan.json", json.encode(with_absent_as_zero(plan)))
+    for folder in ["full", "sparse"] { write_file("{folder}/assignments.csv", assignments) }
+    write_file("full/outcomes.csv", header + rows.join(""))
+
+    for _ in 0..2 {
+      kept = rows.filter(row => not (row.ends_with(",0,0,0,0\n") and rng.below(100) < dropped))
+      write_file("sparse/outcomes.csv", header + kept.join(""))
+      expect run_command("check sparse").exit_code == run_command("check full").exit_code
+    }
+
+    expect recorded_results("sparse") == recorded_results("full")
+  })
+}
+
+fn recorded_results(folder: Str) -> List<(Analysis?, Decision, Fingerprint?)> {
+  saved = read_file("{folder}/record.json") else panic("a checkpoint was recorded")
+  Record.parse(saved).checkpoints.map(done => (done.analysis, done.decision, done.fingerprint))
+}
+
+test "leaving out rows of zeros changes no figure, even if no row is left" with scenarios {
+  expect_same_without_zeros(1, idle: each(0, 40, 100), dropped: each(50, 100))
+}
+
+test "any export gives the same results without its rows of zeros" (
+  seed: u8,
+  idle: Percent,
+  dropped: Percent,
+) with scenarios {
+  set_time_limit(120s)
+  expect_same_without_zeros(seed, idle, dropped)
 }

@@ -1,6 +1,6 @@
 // Evaluates an experiment's next checkpoint.
 import time
-import ./cohort { Cohort, Counts, Roster }
+import ./cohort { Cohort, Counts, Roster, zero_readings }
 import ./decision { Analysis, Finding, decide }
 import ./design { Design, is_final }
 import ./effect
@@ -46,6 +46,9 @@ pub fn evaluate<E>(
   var counted = select_users(history, read_assignments(), date)
   users = counted.counts()
   read_outcomes(edit counted)
+
+  // The zeros go in before outcomes are compared, so a row that has been lost is a change.
+  if plan.absent_as_zero() { _ = counted.fill_absent(zero_readings(plan.measures())) }
   check_outcomes_kept(history, counted)
 
   has_enough = can_test(users.control, users.treatment)
