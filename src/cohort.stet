@@ -88,10 +88,13 @@ pub fn Roster.count_finished(self, days: Int, date: time.Date) -> Counts {
 }
 
 // The users who count at one checkpoint, and the outcomes that have been read for them.
+// `seen_early` has those with a row from before they'd finished, which shows that they aren't
+// absent.
 pub type Cohort {
   pub readonly days: Int,
   pub readonly members: Map<Text, Assignment>,
   pub readonly outcomes: Map<Text, List<Reading>>,
+  pub readonly seen_early: Set<Text> = Set(),
 }
 
 pub fn Roster.cohort(self, days: Int, date: time.Date) -> Cohort {
@@ -148,11 +151,13 @@ pub fn Cohort.observe(edit self, user: Str, readings: List<Reading>) {
   if @outcomes.get_or_insert(user, readings) != readings { fail Conflict.different_outcomes }
 }
 
+pub fn Cohort.note_early_row(edit self, user: Str) { _ = @seen_early.add(user) }
+
 // Gives `zeros` to each member who had no row, and returns how many of them there were.
 pub fn Cohort.fill_absent(edit self, zeros: List<Reading>) -> Counts {
   var control = 0, treatment = 0
   for user, member in @members {
-    if @outcomes.has(user) { continue }
+    if @outcomes.has(user) or @seen_early.has(user) { continue }
 
     @outcomes[user] = zeros
     match member.group {

@@ -2,7 +2,7 @@
 import csv
 import system
 import time
-import ./cohort { Assignment, Cohort, Group, Reading, Roster }
+import ./cohort { Assignment, Cohort, Group, Reading, Roster, zero_readings }
 import ./plan { Measure }
 
 pub data BadRow { line: Int, problem: Text }
@@ -29,8 +29,16 @@ pub fn read_assignments(text: Str) -> Roster {
   roster
 }
 
-// The rest of a row that doesn't count isn't read, since it may not have been filled in yet.
-pub fn read_outcomes(text: Str, measures: [Measure], today: time.Date, edit counted: Cohort) {
+// The rest of a row that doesn't count isn't read, since it may not have been filled in yet. But
+// with `absent_as_zero`, one that was measured too early is noted, unless it's a row of zeros and
+// so could have been left out. Otherwise a stale export would turn real amounts into zeros.
+pub fn read_outcomes(
+  text: Str,
+  measures: [Measure],
+  today: time.Date,
+  edit counted: Cohort,
+  absent_as_zero: Bool = false,
+) {
   var rows = csv.named_reader(text, ',')
   user_column = find_column(rows, "user")
   date_column = find_column(rows, "measured_on")
@@ -40,10 +48,14 @@ pub fn read_outcomes(text: Str, measures: [Measure], today: time.Date, edit coun
     is_yes_no: measure.yes_no,
   })
 
+  zeros = zero_readings(measures)
   while rows.next() {
     user = read_user(rows, user_column)
     if not counted.members.has(user) { continue }
-    if not counted.accepts(user, read_measured_on(rows, date_column, today)) { continue }
+    if not counted.accepts(user, read_measured_on(rows, date_column, today)) {
+      if absent_as_zero and not is_row_of(zeros, rows, columns) { counted.note_early_row(user) }
+      continue
+    }
 
     readings = columns.map(pair => read_reading(rows, pair))
     counted.observe(user, readings) catch conflict {
@@ -53,6 +65,11 @@ pub fn read_outcomes(text: Str, measures: [Measure], today: time.Date, edit coun
 }
 
 type MeasureColumns { value: Int, before: Int?, is_yes_no: Bool }
+
+fn is_row_of(readings: [Reading], rows: csv.Reader, columns: [MeasureColumns]) -> Bool {
+  found = columns.map(pair => read_reading(rows, pair)) catch BadRow(_) { return false }
+  found == readings
+}
 
 fn read_reading(rows: csv.Reader, columns: MeasureColumns) -> Reading {
   if columns.is_yes_no {

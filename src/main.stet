@@ -120,7 +120,7 @@ fn read_assignments(folder: Path) -> Roster {
 
 fn read_outcomes(folder: Path, plan: Plan, today: time.Date, edit counted: Cohort) {
   text = read_text("{folder}/outcomes.csv")
-  exports.read_outcomes(text, plan.measures(), today, edit counted) catch e {
+  exports.read_outcomes(text, plan.measures(), today, edit counted, plan.absent_as_zero()) catch e {
     fail Failure.bad_input("outcomes.csv: {e}")
   }
 }

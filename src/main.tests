@@ -965,6 +965,29 @@ test "with absent_as_zero, losing or gaining a row is a change, unless it's of z
   })
 }
 
+test "with absent_as_zero, a user who only has an early row isn't taken for 0" with scenarios {
+  cells = each("5,0,0", "0,5,0", "0,0,1", "0,,0", ",,", "n/a,0,0")
+  with_sparse_experiment(() => {
+    rewrite_first_rows(1, "{day(8)},{cells}")
+    expect_refusal(2, "outcomes.csv has no row for user u0 measured after their observation period")
+
+    write_file("trial/outcomes.csv", existing("outcomes.csv") + "\nu0,{day(9)},0,0,0")
+    expect run_command("check trial").exit_code == 0
+  })
+}
+
+test "with absent_as_zero, an early row of zeros is the same as no row" with scenarios {
+  with_sparse_experiment(() => {
+    rewrite_first_rows(20, none)
+    for name in ["plan.json", "assignments.csv", "outcomes.csv"] {
+      write_file("other/{name}", existing(name))
+    }
+
+    rewrite_first_rows(20, "{day(8)},0,0.0,-0")
+    expect run_command("check trial") == CommandResult { stdout: run_command("check other").stdout }
+  })
+}
+
 type Percent = Int where 0 <= it <= 100
 
 // Runs the same users through "full", which has every row and the field off, and "sparse". About
