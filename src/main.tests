@@ -988,6 +988,33 @@ test "with absent_as_zero, an early row of zeros is the same as no row" with sce
   })
 }
 
+test "check and history say how many users had no row, even if none did" with scenarios {
+  (missing, counts) = each((0, "0 in control, 0 in treatment"), (5, "3 in control, 2 in treatment"))
+  with_sparse_experiment(() => {
+    rewrite_first_rows(missing, none)
+    result = run_command("check trial")
+    expect result.stdout.lines()[1..3]
+      == ["Users: 100 in control, 100 in treatment", "Counted as 0, with no row: {counts}"]
+    expect run_command("history trial") == result
+  })
+}
+
+test "a record's count of absent users has to fit its plan and its users" with scenarios {
+  (original, replacement) = each(
+    (`"absent":{"control":3,"treatment":2},`, ""),
+    (`"absent":{"control":3,`, `"absent":{"control":101,`),
+    (`"treatment":2}`, `"treatment":101}`),
+    (`,"absent_as_zero":true`, ""),
+  )
+  with_sparse_experiment(() => {
+    rewrite_first_rows(5, none)
+    expect run_command("check trial").exit_code == 0
+    saved = existing("record.json").words().list().join("")
+    write_file("trial/record.json", saved.replace(original, replacement))
+    expect_refusal(2, `record.json is damaged: breaks a rule on "plan" and "checkpoints"`)
+  })
+}
+
 type Percent = Int where 0 <= it <= 100
 
 // Runs the same users through "full", which has every row and the field off, and "sparse". About

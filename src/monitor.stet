@@ -48,17 +48,31 @@ pub fn evaluate<E>(
   read_outcomes(edit counted)
 
   // The zeros go in before outcomes are compared, so a row that has been lost is a change.
-  if plan.absent_as_zero() { _ = counted.fill_absent(zero_readings(plan.measures())) }
+  filled: Counts? = if plan.absent_as_zero() {
+    counted.fill_absent(zero_readings(plan.measures()))
+  } else {
+    none
+  }
+
   check_outcomes_kept(history, counted)
 
   has_enough = can_test(users.control, users.treatment)
   analysis: Analysis? = if has_enough { analyze(history, counted) } else { none }
+  absent = if has_enough { filled } else { none }
   decision =
     decide(analysis, plan.guardrails, is_final(plan, history.checkpoints.size + 1, users.total()))
   fingerprint = Fingerprint.of(counted)
 
   // allow(slow-guard): It runs once, and stops a figure that isn't finite from being saved.
-  history.add(Checkpoint { date, recorded_on: today, users, analysis, decision, fingerprint })
+  history.add(Checkpoint {
+    date,
+    recorded_on: today,
+    users,
+    absent,
+    analysis,
+    decision,
+    fingerprint,
+  })
 }
 
 // Returns the users who count on `date`, if the assignments are fit for a verdict.

@@ -8,11 +8,13 @@ import ./plan { Plan }
 import ./split
 
 // `analysis` is none if there were too few users to analyze, and `fingerprint` if the checkpoint
-// was recorded before those were kept.
+// was recorded before those were kept. `absent` counts the users who had no row, if the plan takes
+// them as 0 and there's an analysis.
 pub data Checkpoint {
   date: time.Date,
   recorded_on: time.Date,
   users: Counts,
+  absent: Counts? = none,
   analysis: Analysis?,
   decision: Decision,
   fingerprint: Fingerprint? = none,
@@ -25,6 +27,11 @@ fn Checkpoint.is_finite(self) -> Bool {
   )
     and found.primary.effect.is_finite()
     and found.guardrails.all(finding => finding.effect.is_finite())
+}
+
+fn Checkpoint.accounts_for_absent(self, plan: Plan) -> Bool {
+  is_expected = plan.absent_as_zero() and @analysis is not none
+  if @absent is some(absent) { is_expected and @users.covers(absent) } else { not is_expected }
 }
 
 pub type Record { pub readonly plan: Plan, pub readonly checkpoints: List<Checkpoint> }
@@ -48,6 +55,9 @@ pub type Record { pub readonly plan: Plan, pub readonly checkpoints: List<Checkp
 
   // Every figure is a finite number. NaN crosses no boundary, so it would pass for "no harm".
   claim every done in @checkpoints { done.is_finite() }
+
+  // Exactly those that should say how many of their users had no row do so.
+  claim every done in @checkpoints { done.accounts_for_absent(@plan) }
 
 Record is Json { is_saved = true }
 
@@ -121,6 +131,7 @@ pub fn Record.due_date(self, today: time.Date) -> time.Date {
 pub fn Record.add(edit self, take checkpoint: Checkpoint) {
   proved require @next_date() == checkpoint.date and checkpoint.date <= checkpoint.recorded_on
   proved require is_justified(checkpoint, @plan, @checkpoints.size + 1)
+  proved require checkpoint.accounts_for_absent(@plan)
   require checkpoint.is_finite()
   require if @checkpoints.last() is some(last) { checkpoint.users.covers(last.users) }
 

@@ -59,8 +59,14 @@ fn checkpoint(history: Record, index: Int) -> Text {
 
   "{plan.name}: checkpoint {index + 1} of {plan.checkpoints.size}, {done.date}\n"
     + "Users: {group_sizes(done.users)}\n"
+    + absent_users(done.absent)
     + details
     + "Decision: {done.decision.words}\n"
+}
+
+fn absent_users(absent: Counts?) -> Text {
+  users = absent else return ""
+  "Counted as 0, with no row: {group_sizes(users)}\n"
 }
 
 fn results(analysis: Analysis, plan: Plan) -> Text {
