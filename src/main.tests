@@ -57,7 +57,9 @@ fn expect_refusal(exit_code: Int, message: Str) {
 }
 
 test "boundaries previews the plan" with scenarios {
+  plan = each(sample_plan(), with_absent_as_zero(sample_plan()))
   with_experiment(() => {
+    write_file("trial/plan.json", json.encode(plan))
     expect run_command("boundaries trial") == CommandResult {
       stdout: """
         checkpoint  date        users  benefit z  harm z  spent
@@ -1071,4 +1073,135 @@ test "any export gives the same results without its rows of zeros" (
 ) with scenarios {
   set_time_limit(120s)
   expect_same_without_zeros(seed, idle, dropped)
+}
+
+const first_of_transactions = """
+  round-ups: checkpoint 1 of 2, 2026-03-10
+  Users: 100 in control, 100 in treatment
+  Counted as 0, with no row: 31 in control, 24 in treatment
+  Boundaries: benefit if saved has z >= 2.963, harm if any z <= -2.420
+  False alarm rate spent: 1.70% of 5.00%
+
+  measure    control  treatment  difference  std error  variance cut       z
+  saved      21.3135    26.2065      4.8931     2.1339        58.75%   2.293
+  complaint   0.0400     0.0700      0.0300     0.0323         0.00%  -0.617
+
+  Intervals for the difference, allowing for repeated looks:
+  saved: -1.4289 to 11.2151
+  complaint: -0.1101 to 0.1737, not shown to be within its margin of 0.1
+
+  Decision: continue
+  Next checkpoint: 2026-03-17
+
+  """
+
+// Each group has `size` users, of whom 100 join in the first week. Those who have no row, or only
+// zeros, are left out of the outcomes.
+fn write_transactions(absent_as_zero: Str, size: Size = 200) {
+  write_file(
+    "trial/plan.json",
+    `{"name": "round-ups", "checkpoints": ["2026-03-10", "2026-03-17"], "planned_users": 400,`
+      + `"observation_days": 7, "absent_as_zero": `
+      + absent_as_zero
+      + `, "primary": {"name": "saved", "better": "higher", "before": "saved_before"},`
+      + `"guardrails": [{"name": "complaint", "better": "lower", "yes_no": true, "margin": 0.1}]}`,
+  )
+
+  var assignments = "user,group,assigned_on\n"
+  for group in ["control", "treatment"] {
+    for number in 1..=size {
+      assignments += "{group[..1]}{number},{group},2026-03-0{if number <= 100 { 2 } else { 9 }}\n"
+    }
+  }
+
+  write_file("trial/assignments.csv", assignments)
+  write_sums("2026-03-10", min(size, 100), cells => if cells == "0,0,0" { "-" } else { "{cells}" })
+  go_to_day(2268)  // 2026-03-17
+}
+
+// Exports the first `size` users of each group, after passing their cells through `rewrite`.
+fn write_sums(date: Str, size: Size, rewrite: fn(Str) -> Text) {
+  var outcomes = "user,measured_on,saved,saved_before,complaint\n"
+  for side, group in offers.summed_from_transactions {
+    for index, cells in group.words().list()[..size].map(word => rewrite(word)) {
+      if cells != "-" { outcomes += "{["c", "t"][side]}{index + 1},{date},{cells}\n" }
+    }
+  }
+
+  write_file("trial/outcomes.csv", outcomes)
+}
+
+test "an export that's summed from transactions runs to a win" with scenarios {
+  second = """
+    round-ups: checkpoint 2 of 2, 2026-03-17
+    Users: 200 in control, 200 in treatment
+    Counted as 0, with no row: 41 in control, 33 in treatment
+    Boundaries: benefit if saved has z >= 1.969, harm if any z <= -2.481
+    False alarm rate spent: 5.00% of 5.00%
+
+    measure    control  treatment  difference  std error  variance cut       z
+    saved      22.3924    26.3976      4.0051     1.4196        64.43%   2.821
+    complaint   0.0450     0.0750      0.0300     0.0238         0.00%  -1.053
+
+    Intervals for the difference, allowing for repeated looks:
+    saved: 1.2105 to 6.7998
+    complaint: -0.0287 to 0.0900, within its margin of 0.1
+
+    Decision: stop for benefit
+
+    """
+  with_experiment(() => {
+    write_transactions("true")
+    expect run_command("check trial") == CommandResult { stdout: first_of_transactions }
+
+    // 19 of those who had no row now have a row of zeros.
+    write_sums("2026-03-17", 200, cells => "{cells}")
+    expect run_command("check trial") == CommandResult { stdout: second }
+    expect run_command("history trial") == CommandResult {
+      stdout: first_of_transactions.replace("Next checkpoint: 2026-03-17", "") + second,
+    }
+  })
+}
+
+test "writing its zeros out changes only the count of users with no row" with scenarios {
+  with_experiment(() => {
+    write_transactions("true")
+    write_sums("2026-03-10", 100, cells => if cells == "-" { "0,0,0" } else { "{cells}" })
+    expect run_command("check trial") == CommandResult {
+      stdout: first_of_transactions.replace("31 in control, 24 in", "0 in control, 0 in"),
+    }
+  })
+}
+
+test "it's refused if the field is off or invalid, or an outcome is blank" with scenarios {
+  with_experiment(() => {
+    write_transactions("false")
+    expect_refusal(2, "outcomes.csv has no row for user c6 measured after their observation period")
+
+    write_transactions("true")
+    replace_in("outcomes.csv", "c1,2026-03-10,20,", "c1,2026-03-10,,")
+    expect_refusal(2, "outcomes.csv: line 2: saved must be a number from -1e100 to 1e100")
+
+    write_transactions(`"yes"`)
+    expect run_command("boundaries trial") == CommandResult {
+      exit_code: 2,
+      stderr: "seqmon: plan.json: \"absent_as_zero\": must be true or false\n",
+    }
+  })
+}
+
+test "a checkpoint that tests nothing doesn't say who had no row" with scenarios {
+  with_experiment(() => {
+    write_transactions("true", size: 20)
+    expect run_command("check trial") == CommandResult {
+      stdout: """
+        round-ups: checkpoint 1 of 2, 2026-03-10
+        Users: 20 in control, 20 in treatment
+        Nothing was tested, since each group needs 30 users.
+        Decision: continue
+        Next checkpoint: 2026-03-17
+
+        """,
+    }
+  })
 }

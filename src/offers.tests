@@ -136,3 +136,41 @@ pub const longer_waits: List<Column> = [
       """,
   },
 ]
+
+// Each word is one user's `saved`, `saved_before` and `complaint`, or - if they have no row. The
+// first text is the control group, and the second the treatment.
+pub const summed_from_transactions: List<Text> = [
+  """
+    20,30,0 57,49,0 5,10,0 57,51,0 2,12,0 0,0,0 13,,0 71,55,0 15,,0 0,33,0 40,22,0 33,31,1 29,41,0
+    67,54,0 52,42,0 - - 21,40,0 1,11,0 25,22,1 5,25,0 31,16,0 - 1,11,0 - 73,60,0 0,0,0 62,0,1 -
+    0,0,0 34,34,0 46,59,0 36,35,0 19,16,0 1,10,0 51,60,0 64,46,0 - 37,40,0 45,49,0 - 63,,0 -
+    13,0,0 0,0,0 - 0,17,0 0,0,0 22,25,0 17,21,0 54,42,0 8,15,0 21,22,0 1,,0 71,57,0 - 0,0,0
+    16,23,0 - 22,32,0 22,12,0 - 10,14,0 5,15,0 40,,0 56,55,0 60,54,0 - 26,42,1 46,,0 71,54,0 0,0,0
+    15,0,0 - 24,13,0 9,,0 44,51,0 23,42,0 28,21,0 - 0,0,0 2,18,0 - 40,20,0 26,18,0 - 0,0,0 1,14,0
+    20,31,0 20,,0 33,38,0 21,40,0 0,0,0 - - 58,48,0 25,31,0 - 20,38,0 - 50,44,0 64,54,0 56,57,0
+    32,43,0 0,0,0 30,42,0 23,41,0 38,46,0 11,,0 40,42,0 11,18,1 - 77,58,0 45,51,0 34,35,0 - 50,,0
+    28,35,0 61,59,0 4,14,0 35,41,0 56,57,0 10,16,0 31,49,0 - 10,26,0 30,27,1 7,21,0 1,0,0 - 3,10,0
+    53,59,0 14,13,0 55,48,0 0,0,0 5,11,0 - 15,8,0 - 58,41,0 4,15,0 35,34,0 62,46,0 27,41,0 -
+    32,18,1 19,25,1 - 78,60,0 0,0,0 - 1,,0 9,5,0 43,25,0 7,9,0 16,9,0 - - 32,0,0 - 25,15,0 74,60,0
+    38,,0 - 0,0,0 - 56,56,0 0,0,0 1,20,0 58,57,0 54,46,0 16,29,0 40,32,1 31,,0 62,45,0 - 24,42,0 -
+    4,19,0 0,0,0 - 41,,0 12,9,0 - 27,15,0 27,7,0 - 25,35,0 0,0,0 - 60,44,0 49,41,0 65,52,0 6,21,0
+    0,0,0 21,18,0 32,29,0 0,0,0 27,30,0 9,20,0
+    """,
+  """
+    - 38,47,0 64,46,0 - 42,49,0 57,59,0 40,,0 0,8,0 0,0,0 - 28,17,0 66,56,0 - 62,58,0 0,0,0 5,14,0
+    - 20,31,0 51,50,1 - 0,0,0 14,29,0 42,50,0 34,20,0 50,48,0 - 42,48,0 39,26,0 56,37,0 68,0,0
+    8,14,0 15,28,0 39,54,0 44,38,0 48,30,0 0,0,0 47,28,0 35,47,0 41,20,0 - - 49,39,0 20,7,0
+    24,10,0 62,,0 24,20,0 3,14,0 80,,0 53,31,0 - 0,0,0 37,47,0 54,53,0 34,34,0 52,,0 1,5,0 44,31,0
+    - 35,13,0 0,0,0 48,32,1 48,28,0 0,0,0 42,44,0 0,18,1 37,32,0 - 0,27,0 39,,0 - 41,,0 2,9,0
+    1,15,1 25,28,0 35,18,0 77,53,0 80,57,0 31,10,0 22,33,0 - 56,46,0 1,16,0 - 56,48,0 73,0,0
+    1,13,0 28,31,0 27,0,0 1,12,1 0,0,0 1,8,1 39,,0 31,44,0 35,47,0 5,18,0 61,,0 22,30,0 28,22,1
+    0,0,0 26,29,0 71,57,0 28,44,1 0,58,0 59,36,1 39,17,0 45,59,0 57,45,0 58,50,0 42,24,0 64,47,0
+    0,37,0 23,26,0 - 14,15,0 1,9,0 40,50,0 43,46,0 75,51,0 20,8,0 52,50,0 61,38,0 - 0,0,0 44,20,0
+    36,15,0 10,19,1 11,16,0 58,48,0 0,0,0 23,19,1 - 17,,0 - 52,38,0 0,0,0 63,42,0 65,57,0 53,31,0
+    33,23,0 37,38,0 45,28,1 57,0,1 59,41,0 35,,0 - 1,10,0 34,17,0 21,37,0 - 72,54,1 1,7,1 - 0,0,0
+    - 63,46,0 46,52,0 50,40,0 10,10,0 0,0,0 6,11,0 - 48,32,0 53,58,0 0,37,0 20,,0 - 48,47,0
+    65,52,0 - 54,59,0 34,0,0 - - 0,0,0 0,9,0 29,41,0 0,0,0 77,,0 37,41,0 62,41,0 39,54,0 - 28,14,0
+    8,19,0 - 19,29,0 18,,0 67,45,0 0,0,0 22,33,0 7,5,0 44,29,0 21,0,0 - 51,38,0 0,10,0 - 13,7,0
+    62,53,0 -
+    """,
+]
