@@ -82,6 +82,21 @@ expect_exit 0 "$PROGRAM" history trial
 expect_text out 'checkpoint 1 of 2'
 expect_text out 'checkpoint 2 of 2'
 
+# One user in 50 has only zeros. Leaving their rows out changes nothing but the count of them.
+mkdir full sparse
+sed 's/"observation_days": 7,/& "absent_as_zero": true,/' trial/plan.json > sparse/plan.json
+cp trial/plan.json trial/assignments.csv full
+cp trial/assignments.csv sparse
+sed 's/,0.0125,0,0$/,0,0,0/' trial/outcomes.csv > full/outcomes.csv
+grep -v ',0,0,0$' full/outcomes.csv > sparse/outcomes.csv
+for absent in 2000 4000; do
+  expect_exit 0 "$PROGRAM" check full
+  mv out written_out
+  expect_exit 0 "$PROGRAM" check sparse
+  grep -vx "Counted as 0, with no row: $absent in control, $absent in treatment" out | cmp - written_out
+  expect_text out 'Counted as 0'
+done
+
 expect_exit 2 "$PROGRAM" boundaries missing
 expect_text err 'no such file or folder'
 
