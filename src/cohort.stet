@@ -19,6 +19,12 @@ pub data Reading { value: F64, before: F64? }
 
 // What's read from a row that has 0 in every column of `measures`.
 pub fn zero_readings(measures: [Measure]) -> List<Reading> {
+  claim result.size == measures.size
+  claim every index, measure in measures {
+    result[index].value == 0.0
+      and result[index].before == if measure.before is none { none } else { some(0.0) }
+  }
+
   measures.map(measure => Reading { value: 0.0, before: measure.before.map(_ => 0.0) })
 }
 
@@ -153,20 +159,35 @@ pub fn Cohort.observe(edit self, user: Str, readings: List<Reading>) {
 
 pub fn Cohort.note_early_row(edit self, user: Str) { _ = @seen_early.add(user) }
 
-// Gives `zeros` to each member who had no row, and returns how many of them there were.
-pub fn Cohort.fill_absent(edit self, zeros: List<Reading>) -> Counts {
-  var control = 0, treatment = 0
-  for user, member in @members {
-    if @outcomes.has(user) or @seen_early.has(user) { continue }
+fn Cohort.has_no_row(self, user: Str) -> Bool {
+  not @outcomes.has(user) and not @seen_early.has(user)
+}
 
-    @outcomes[user] = zeros
-    match member.group {
-      :control => control += 1
-      :treatment => treatment += 1
+pub fn Cohort.count_absent(self) -> Counts {
+  claim @counts().covers(result)
+
+  Counts {
+    control: @members.count((user, member) => member.group is :control and @has_no_row(user)),
+    treatment: @members.count((user, member) => member.group is :treatment and @has_no_row(user)),
+  }
+}
+
+// Gives `zeros` to each member who had no row.
+pub fn Cohort.fill_absent(edit self, zeros: List<Reading>) {
+  // They all get them. Nobody else does, and no outcome that was read is replaced.
+  claim every user: Text {
+    if @members.has(user) and not (old @outcomes).has(user) and not @seen_early.has(user) {
+      identical(@outcomes.get(user), some(zeros))
+    } else {
+      identical(@outcomes.get(user), (old @outcomes).get(user))
     }
   }
 
-  Counts { control, treatment }
+  claim @days == old @days and identical(@members, old @members)
+
+  for user, _ in @members {
+    if @has_no_row(user) { @outcomes[user] = zeros }
+  }
 }
 
 // Returns every member's reading of one measure. Leaving out a member who has none could bias the

@@ -48,7 +48,9 @@ test "only members who have no outcome are given zeros" {
   rows = [("ann", Group.control, 1), ("bo", :treatment, 1), ("cy", :treatment, 1)]
   var cohort = roster_of(rows + [("di", :control, 19)]).cohort(7, day(20))
   cohort.observe("ann", readings_of(5.0))
-  expect cohort.fill_absent(readings_of(0.0)) == Counts { control: 0, treatment: 2 }
+  expect cohort.count_absent() == Counts { control: 0, treatment: 2 }
+
+  cohort.fill_absent(readings_of(0.0))
   expect cohort.sample(0).map(user => user.reading.value) == [5.0, 0.0, 0.0]
   expect cohort.outcomes.size == 3
 }

@@ -41,24 +41,23 @@ pub fn evaluate<E>(
 ) {
   claim if fails { identical(history, old history) } else { history.follows(old history) }
 
+  // Nobody is counted as 0 unless the plan says so.
+  claim if not (old history).plan.absent_as_zero() { Cohort.fill_absent never called }
+
   plan = history.plan
   date = history.due_date(today)
   var counted = select_users(history, read_assignments(), date)
   users = counted.counts()
   read_outcomes(edit counted)
 
-  // The zeros go in before outcomes are compared, so a row that has been lost is a change.
-  filled: Counts? = if plan.absent_as_zero() {
-    counted.fill_absent(zero_readings(plan.measures()))
-  } else {
-    none
-  }
+  has_enough = can_test(users.control, users.treatment)
+  absent: Counts? = if plan.absent_as_zero() and has_enough { counted.count_absent() } else { none }
 
+  // The zeros go in before outcomes are compared, so a row that has been lost is a change.
+  if plan.absent_as_zero() { counted.fill_absent(zero_readings(plan.measures())) }
   check_outcomes_kept(history, counted)
 
-  has_enough = can_test(users.control, users.treatment)
   analysis: Analysis? = if has_enough { analyze(history, counted) } else { none }
-  absent = if has_enough { filled } else { none }
   decision =
     decide(analysis, plan.guardrails, is_final(plan, history.checkpoints.size + 1, users.total()))
   fingerprint = Fingerprint.of(counted)
