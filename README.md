@@ -44,10 +44,11 @@ The means are adjusted, and a positive z always means "better". A difference tha
 | `false_alarm_rate` | The chance of any stop for benefit or harm if the treatment does nothing. Half is for benefit, and half is shared evenly among all the measures for harm | 0.05 |
 | `benefit_spending` | `obrien_fleming` saves most of that for the end, and `pocock` spends it more evenly | `obrien_fleming` |
 | `harm_spending` | The same choice, for harm | `pocock` |
+| `absent_as_zero` | Whether a finished user with no row in the outcomes [counts as 0](#users-with-no-row). Only for an export that leaves out nothing but rows of zeros | `false` |
 
 **assignments.csv** has everyone so far, in the columns `user` (an anonymous id), `group` (`control` or `treatment`) and `assigned_on` (a date such as 2026-11-02). A file with no users is refused. One that's cut short can't always be recognized: if its last row is whole, its split is plausible and it has those who counted before, it uses up a checkpoint with the users that it has. So make sure that the export has finished.
 
-**outcomes.csv** has `user`, `measured_on` (the date when the row was computed), and the columns that the plan names. Each measure is one number for the user's whole observation period. Every user who has finished needs a row that was measured after they finished, so write 0 for one who did nothing. A counted user's row that's dated later than tomorrow, in UTC, is refused. A `before` cell may be blank.
+**outcomes.csv** has `user`, `measured_on` (the date when the row was computed), and the columns that the plan names. Each measure is one number for the user's whole observation period. Every user who has finished needs a row that was measured after they finished, so write 0 for one who did nothing, or set [`absent_as_zero`](#users-with-no-row). A counted user's row that's dated later than tomorrow, in UTC, is refused. A `before` cell may be blank.
 
 **record.json** is written by `check`, which adds one checkpoint on each run. Each checkpoint has a fingerprint of its users, which is a digest and a sample of up to about 1,000 ids, each with a digest of that user's outcomes. It lists no amounts, but someone who has the file could find a sampled user's by trying likely values, which is easy for a yes or a no. Keep the file safe: the command can't stop someone from deleting it, or its last checkpoint, and looking again.
 
@@ -60,6 +61,21 @@ The means are adjusted, and a positive z always means "better". A difference tha
 | 4 | The record or the output couldn't be written. `history` shows what was recorded |
 
 A checkpoint of ten million users took 13 to 17 seconds and up to 2.7 GB.
+
+## Users with no row
+
+With `"absent_as_zero": true` in the plan, a finished user who has no row in outcomes.csv counts as 0 in every column that the plan names, including each `before` and each yes or no. The estimates, intervals and decision are the same as if those rows of zeros had been written out. Set it before the first checkpoint, since the plan can't change after that. Each checkpoint that tests anything records how many such users it counted:
+
+```
+Users: 100 in control, 100 in treatment
+Counted as 0, with no row: 31 in control, 24 in treatment
+```
+
+**It's only for an export that leaves out nothing but rows of zeros.** A user who did nothing during the experiment still needs a row if they did something before it. A row that's missing for any other reason looks just the same, so an export that's cut short, is last week's, spells its ids differently or has only its headings can be counted as zeros. That uses up the checkpoint and can give a wrong decision, and the next one is refused if the real values differ for over 5% of the sample. So make sure that the export is whole before you run `check`.
+
+- Rows that are there are read as usual. A blank outcome is refused, and a blank `before` isn't 0.
+- A user whose only rows were measured before they finished isn't absent, and the run is refused as it is without the field. Early rows of zeros are the exception, and are the same as no row.
+- For [corrected outcomes](#corrected-outcomes), no row is the same as a row of zeros. So a user who loses or gains any other row has changed.
 
 ## Yes-or-no measures
 
@@ -121,6 +137,7 @@ In the skewed rows, the treatment raises every amount in proportion. It's worse 
 - The analysis estimates each measure from its own readings, one for each of the users that it's given, in its own direction, and as yes or no exactly if the plan marks it. That it's given the counted users, with the right columns and rows of outcomes.csv, is only tested.
 - Every new checkpoint has a fingerprint. After one of up to 1,000 users, no other is saved unless the assignments still have every one of them, in the same group. After a larger one, that holds for the sample that was saved. In both cases, neither group may have shrunk. The digest, and how well the sample stands for the rest, are only tested.
 - That fingerprint has a digest of the outcomes that were read for each sampled user. If the checkpoint tested anything, the next isn't saved while over 5% of them are found to have changed, and an export with the same digests has none. Finding every changed user, and that a digest differs exactly when the numbers do, are only tested.
+- Nobody is given zeros unless the plan has `absent_as_zero`. The step that gives them does so for exactly the counted users who have neither an outcome nor an early row on note, and replaces no outcome that was read. A checkpoint has a count of users with no row exactly if the plan has the field and it tested anything, and that count is no more than its users in either group. Noting early rows, and that the count is right, are only tested.
 
 ## What's only tested
 
@@ -128,14 +145,15 @@ In the skewed rows, the treatment raises every amount in proportion. It's worse 
 - The adjusted effects and z scores, against cases that were worked by hand. A yes-or-no measure's z is compared with a plain model, on generated counts.
 - The intervals, against cases that were worked out separately, and a yes-or-no measure's against a plain model too. How often an unmarked measure's holds the true difference was only simulated once, for the table above.
 - The chance of a wrong win past a yes-or-no margin. It's worked out exactly over three checkpoints, with 0.1% to 99.9% treated, up to 20 cases expected in each group and rates from 1% to 50%, and for one checkpoint with up to 3,000 cases and rates from 1e-9 to 50%.
-- That a margin which isn't allowed makes the plan invalid.
+- That leaving out rows of zeros changes no estimate, interval or decision, on generated exports.
+- That a margin or an `absent_as_zero` which isn't allowed makes the plan invalid.
 - That a row from the future, or a yes or no that isn't 0 or 1, is refused.
 - That sound input gets a verdict, and that the preview is what `check` records if users arrive evenly.
 - What's printed, and that the record survives crashes, a full disk and two runs at once.
 
 ## What's checked when a record is read
 
-A record is refused if its checkpoints aren't the planned ones, one follows a stop, a group shrinks, a split is implausible, a measure is missing, a figure isn't a finite number, an interval's ends aren't finite and in order, or a decision doesn't agree with its own z scores, boundaries, intervals, margins and group sizes. Those figures aren't worked out again, so an edit that keeps them consistent isn't noticed. A new checkpoint's figures are also checked to be finite, and its intervals' ends to be in order, before it's saved.
+A record is refused if its checkpoints aren't the planned ones, one follows a stop, a group shrinks, a split is implausible, a measure is missing, a count of users with no row is missing, unexpected or larger than its group, a figure isn't a finite number, an interval's ends aren't finite and in order, or a decision doesn't agree with its own z scores, boundaries, intervals, margins and group sizes. Those figures aren't worked out again, so an edit that keeps them consistent isn't noticed. A new checkpoint's figures are also checked to be finite, and its intervals' ends to be in order, before it's saved.
 
 ## What the false alarm rate rests on
 
@@ -164,6 +182,6 @@ Each checkpoint also has to build on the data of the one before:
 ## Other limits
 
 - **A guardrail without a margin only has to show no harm.** It isn't shown to be safe, so a drop that's too small to detect doesn't prevent a stop for benefit.
-- **An earlier version can't read a record that has intervals,** so upgrade everyone who runs an experiment's checks.
+- **An earlier version can't read a record that has intervals or `absent_as_zero`,** so upgrade everyone who runs an experiment's checks.
 - **Reaching the planned users is final,** even if later dates were planned, since the whole false alarm rate has been spent.
 - **A blocked run records nothing** and uses up no checkpoint, so a faulty export can be mended. If the split really is off, the experiment stays blocked and has to start again. Chance alone does that at up to 0.2% of checkpoints.
