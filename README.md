@@ -127,17 +127,29 @@ In the skewed rows, the treatment raises every amount in proportion. It's worse 
 
 ## What's proved
 
-- A run saves at most once. That adds one checkpoint to the record that was loaded, and leaves its plan and its earlier checkpoints as they were. Nothing else writes to a file, and a report is built only from a record that was just saved or loaded. Turning a record into JSON and back is only tested.
-- No checkpoint is saved unless the record's plan is the one that was read from plan.json, and at least one user was read from assignments.csv.
-- A record has only the planned checkpoints, in order, with none after a decision to stop or end, and none whose recording date is before its planned one. Reading the clock is only tested.
-- No checkpoint is saved unless both its finished users and all who were assigned before its date pass the split test, at the plan's share. That test's arithmetic is only tested.
-- Every decision in a record agrees with the z scores, boundaries, intervals and margins that are saved with it. Harm on any measure means a stop for harm, whatever the margins are, and the final checkpoint never says to continue. A checkpoint has a result for each of the plan's measures if both groups have 30 users, and otherwise it has none.
-- A checkpoint stops for benefit exactly if the primary reaches its boundary, nothing shows harm, and every guardrail with a margin has an interval at that checkpoint whose worse end is within it. The analysis asks for each interval with that measure's own readings and the checkpoint's benefit boundary. Working out its ends, and whether there is one, is only tested.
-- A saved checkpoint's group sizes count exactly the users who had finished the plan's period by its date, once each. Reading the CSV files is only tested.
-- The analysis estimates each measure from its own readings, one for each of the users that it's given, in its own direction, and as yes or no exactly if the plan marks it. That it's given the counted users, with the right columns and rows of outcomes.csv, is only tested.
-- Every new checkpoint has a fingerprint. After one of up to 1,000 users, no other is saved unless the assignments still have every one of them, in the same group. After a larger one, that holds for the sample that was saved. In both cases, neither group may have shrunk. The digest, and how well the sample stands for the rest, are only tested.
-- That fingerprint has a digest of the outcomes that were read for each sampled user. If the checkpoint tested anything, the next isn't saved while over 5% of them are found to have changed, and an export with the same digests has none. Finding every changed user, and that a digest differs exactly when the numbers do, are only tested.
-- Nobody is given zeros unless the plan has `absent_as_zero`. The step that gives them does so for exactly the counted users who have neither an outcome nor an early row on note, and replaces no outcome that was read. A checkpoint has a count of users with no row exactly if the plan has the field and it tested anything, and that count is no more than its users in either group. Noting early rows, and that the count is right, are only tested.
+The proofs cover what's done with the input once it has been read, and with the figures once they've been worked out. **Reading the files and the clock, writing the record as JSON, and all the statistics are [only tested](#whats-only-tested).** The statistics are the split test, boundaries, estimates, z scores (including their signs) and intervals.
+
+**The record**
+- A run adds at most one checkpoint to the record, and leaves its plan and earlier checkpoints as they were. It writes nothing else, and shows no result that hasn't been saved.
+- A record has only the planned checkpoints, in order. None is recorded before its date, or after a decision to stop or end.
+- No checkpoint is saved if plan.json differs from the record's plan, or if the assignments have no users.
+
+**Who counts**
+- A checkpoint's group sizes count exactly the users who had finished by its date, once each.
+- No checkpoint is saved unless the split test passes, both for those users and for all who were assigned before its date.
+- No checkpoint is saved if either group of the last one has shrunk, or if anyone in its sample is gone or has changed groups. Up to 1,000 users, a new checkpoint's sample is everyone. Noticing changes outside the sample is only tested.
+- After a checkpoint that tested anything, the next isn't saved while over 5% of its sample are found to have different outcomes. Finding them is only tested.
+
+**Decisions**
+- A checkpoint has a result for every measure if both groups have at least 30 users, and otherwise for none.
+- It stops for harm exactly if some measure's z reaches the harm boundary, whatever the margins are.
+- It stops for benefit exactly if the primary's z reaches the benefit boundary, nothing shows harm, and every guardrail with a margin has an interval whose worse end is within it.
+- Otherwise it continues, or ends inconclusively if it's the final one.
+- The statistics for each measure are given one value for each user, that measure's settings from the plan and, for its interval, the checkpoint's benefit boundary. That those values come from the right users, rows and columns, and that the figures are saved unchanged, are only tested.
+
+**Users with no row**
+- Missing rows are filled in only if the plan has `absent_as_zero`, and only for counted users. That never replaces an outcome that was read, and skips anyone who was found to have a row from before they finished. Finding those rows, and that everyone else with no row ends up as 0, are only tested.
+- A checkpoint records how many users had no row exactly if the plan has `absent_as_zero` and it tested anything. That those numbers are right is only tested.
 
 ## What's only tested
 
