@@ -1205,3 +1205,97 @@ test "a checkpoint that tests nothing doesn't say who had no row" with scenarios
     }
   })
 }
+
+// Exports the users of the first `weeks`, with `prefix` before each id.
+fn write_complaints(weeks: Size, prefix: Str = "") {
+  var outcomes = "user,measured_on,saved,complained\n"
+  for week, users in offers.growing_complaints[..weeks] {
+    for index, cells in users.words().list() {
+      user = "{prefix}{["a", "b"][week]}{index}"
+      if cells != "-" { outcomes += "{user},2026-03-{10 + week * 7},{cells}\n" }
+    }
+  }
+
+  write_file("trial/outcomes.csv", outcomes)
+}
+
+fn expect_stale(needed: Str) {
+  expect_refusal(
+    2,
+    "outcomes.csv may be out of date: users with no row count as 0 only if some counted user has a"
+      + " row whose measured_on is {needed} or later",
+  )
+}
+
+test "an empty, mismatched or stale export is refused, and the fresh one finds the harm"
+    with scenarios {
+  first = """
+    round-ups: checkpoint 1 of 3, 2026-03-10
+    Users: 100 in control, 100 in treatment
+    Counted as 0, with no row: 24 in control, 22 in treatment
+    Boundaries: benefit if saved has z >= 3.710, harm if any z <= -2.533
+    False alarm rate spent: 1.14% of 5.00%
+
+    measure     control  treatment  difference  std error  variance cut       z
+    saved       21.2800    40.8500     19.5700     3.3175         0.00%   5.899
+    complained   0.0500     0.1400      0.0900     0.0416         0.00%  -1.949
+
+    Intervals for the difference, allowing for repeated looks:
+    saved: 7.2612 to 31.8788
+    complained: -0.1127 to 0.2952, not shown to be within its margin of 0.15
+
+    Benefit is held back by: complained
+    Decision: continue
+    Next checkpoint: 2026-03-17
+
+    """
+  second = """
+    round-ups: checkpoint 2 of 3, 2026-03-17
+    Users: 200 in control, 200 in treatment
+    Counted as 0, with no row: 48 in control, 44 in treatment
+    Boundaries: benefit if saved has z >= 2.511, harm if any z <= -2.564
+    False alarm rate spent: 2.51% of 5.00%
+
+    measure     control  treatment  difference  std error  variance cut       z
+    saved       21.5950    41.1300     19.5350     2.3561         0.00%   8.291
+    complained   0.0500     0.1400      0.0900     0.0294         0.00%  -2.940  harm
+
+    Intervals for the difference, allowing for repeated looks:
+    saved: 13.6178 to 25.4522
+    complained: 0.0034 to 0.1789, not shown to be within its margin of 0.15
+
+    Decision: stop for harm
+
+    """
+  var assignments = "user,group,assigned_on\n"
+  for (wave, date) in [("a", "2026-03-02"), ("b", "2026-03-09")] {
+    for index in 0..200 {
+      assignments += "{wave}{index},{["control", "treatment"][index % 2]},{date}\n"
+    }
+  }
+
+  with_experiment(() => {
+    write_file(
+      "trial/plan.json",
+      `{"name": "round-ups", "checkpoints": ["2026-03-10", "2026-03-17", "2026-03-24"],`
+        + `"planned_users": 600, "observation_days": 7, "absent_as_zero": true,`
+        + `"primary": {"name": "saved", "better": "higher"},`
+        + `"guardrails": [{"name": "complained", "better": "lower", "yes_no": true, "margin": 0.15}]}`,
+    )
+    write_file("trial/assignments.csv", assignments)
+    go_to_day(2268)  // 2026-03-17
+
+    write_complaints(weeks: 0)
+    expect_stale("2026-03-10")
+    write_complaints(weeks: 1, prefix: "id-")
+    expect_stale("2026-03-10")
+    write_complaints(weeks: 1)
+    expect run_command("check trial") == CommandResult { stdout: first }
+
+    expect_stale("2026-03-17")
+    write_complaints(weeks: 0)
+    expect_stale("2026-03-17")
+    write_complaints(weeks: 2)
+    expect run_command("check trial") == CommandResult { stdout: second }
+  })
+}

@@ -174,3 +174,32 @@ pub const summed_from_transactions: List<Text> = [
     62,53,0 -
     """,
 ]
+
+// Each word is one user's `saved` and `complained`, or - if they have no row. Each text is a week's
+// users, who are in the control and the treatment by turns.
+pub const growing_complaints: List<Text> = [
+  """
+    25,1 54,1 16,1 60,1 40,1 44,1 0,1 0,1 15,1 39,1 11,0 60,1 45,0 53,1 - 0,1 13,0 49,1 43,0 69,1
+    33,0 52,1 - 0,1 21,0 41,1 26,0 48,1 11,0 51,0 - - 27,0 47,0 20,0 54,0 28,0 75,0 - - 33,0 40,0
+    48,0 56,0 34,0 67,0 - - 25,0 46,0 25,0 65,0 27,0 40,0 - - 45,0 54,0 10,0 53,0 46,0 54,0 - -
+    42,0 47,0 36,0 62,0 48,0 53,0 - - 37,0 63,0 20,0 49,0 29,0 51,0 - - 12,0 40,0 12,0 64,0 50,0
+    52,0 - - 43,0 69,0 40,0 56,0 19,0 47,0 - - 14,0 61,0 22,0 75,0 50,0 63,0 - - 27,0 46,0 32,0
+    62,0 47,0 55,0 - - 50,0 70,0 22,0 55,0 16,0 38,0 - - 24,0 52,0 47,0 74,0 25,0 42,0 - - 31,0
+    46,0 28,0 64,0 11,0 37,0 - - 32,0 40,0 28,0 55,0 11,0 55,0 - - 28,0 55,0 19,0 61,0 49,0 39,0 -
+    - 28,0 74,0 22,0 63,0 28,0 43,0 - - 26,0 59,0 48,0 45,0 31,0 71,0 - - 10,0 58,0 12,0 64,0 20,0
+    58,0 - - 33,0 53,0 46,0 41,0 38,0 48,0 - - 37,0 48,0 17,0 38,0 13,0 38,0 - - 20,0 73,0 19,0
+    73,0 12,0 69,0 - -
+    """,
+  """
+    41,1 72,1 25,1 55,1 12,1 42,1 0,1 0,1 43,1 53,1 36,0 47,1 40,0 47,1 - 0,1 25,0 63,1 36,0 66,1
+    12,0 49,1 - 0,1 36,0 63,1 25,0 62,1 23,0 66,0 - - 22,0 37,0 12,0 51,0 26,0 50,0 - - 43,0 48,0
+    24,0 61,0 26,0 44,0 - - 30,0 38,0 30,0 71,0 17,0 71,0 - - 35,0 37,0 41,0 59,0 15,0 62,0 - -
+    23,0 71,0 20,0 56,0 28,0 65,0 - - 30,0 61,0 43,0 48,0 27,0 56,0 - - 35,0 66,0 14,0 52,0 50,0
+    47,0 - - 12,0 60,0 49,0 43,0 27,0 38,0 - - 20,0 75,0 39,0 71,0 40,0 60,0 - - 34,0 48,0 10,0
+    48,0 20,0 35,0 - - 49,0 51,0 17,0 60,0 34,0 49,0 - - 45,0 38,0 22,0 45,0 48,0 56,0 - - 45,0
+    65,0 43,0 63,0 11,0 40,0 - - 12,0 73,0 17,0 66,0 45,0 51,0 - - 48,0 43,0 12,0 58,0 15,0 68,0 -
+    - 10,0 54,0 32,0 39,0 15,0 69,0 - - 39,0 59,0 23,0 54,0 34,0 49,0 - - 41,0 60,0 16,0 39,0 17,0
+    74,0 - - 33,0 67,0 37,0 61,0 38,0 39,0 - - 50,0 47,0 50,0 54,0 40,0 62,0 - - 17,0 70,0 20,0
+    58,0 20,0 46,0 - -
+    """,
+]
