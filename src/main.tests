@@ -1299,3 +1299,75 @@ test "an empty, mismatched or stale export is refused, and the fresh one finds t
     expect run_command("check trial") == CommandResult { stdout: second }
   })
 }
+
+type Joined = Int where 1 <= it <= 14
+type Measured = Int where 8 <= it <= 21
+type Row = absent | zeros(Measured) | amounts(Measured)
+data Customer { joined: Joined, row: Row }
+
+fn Customer.measured(self) -> Int {
+  match @row {
+    :absent => 0
+    :zeros(number) | :amounts(number) => number
+  }
+}
+
+// Checks these users on day 20, and compares that with a plain model of who may count as 0.
+fn expect_zeros_only_once_measured(everyone: [Customer]) {
+  var assignments = "user,group,assigned_on\n"
+  var outcomes = "user,measured_on,saved,saved_before,calls\nstranger,{day(20)},1,1,1\n"
+  var sizes = [0, 0], latest = 0, needed = 0, has_only_early_amounts = false
+  for index, user in everyone {
+    assignments += "u{index},{["control", "treatment"][index % 2]},{day(user.joined)}\n"
+    if user.row is not :absent {
+      outcomes += "u{index},{day(user.measured())},{if user.row is :zeros(_) { 0 } else { 5 }},0,0\n"
+    }
+
+    finished = user.joined + 8
+    if finished > 20 { continue }
+    sizes[index % 2] += 1
+    latest = max(latest, user.measured())
+    if user.measured() >= finished { continue }
+    if user.row is :amounts(_) {
+      has_only_early_amounts = true
+    } else {
+      needed = max(needed, finished)
+    }
+  }
+
+  plan = with_absent_as_zero(Plan { ..sample_plan(), checkpoints: [day(20)] })
+  with_experiment(() => {
+    write_file("trial/plan.json", json.encode(plan))
+    write_file("trial/assignments.csv", assignments)
+    write_file("trial/outcomes.csv", outcomes)
+    go_to_day(20)
+    if min(sizes[0], sizes[1]) < 30 {
+      expect run_command("check trial").stdout.contains("Nothing was tested")
+    } else if latest < needed {
+      expect_stale("{day(needed)}")
+    } else if has_only_early_amounts {
+      expect run_command("check trial").stderr
+        .ends_with("measured after their observation period\n")
+    } else {
+      expect run_command("check trial").exit_code == 0
+    }
+  })
+}
+
+test "in any export, nobody counts as 0 without a measurement from after they finished" (
+  others: [Customer; 4],
+  have_rows: Bool,
+) with scenarios {
+  set_time_limit(120s)
+  usual = Customer { joined: 1, row: if have_rows { :amounts(9) } else { :absent } }
+  expect_zeros_only_once_measured(List.filled(58, usual) + others[..])
+}
+
+test "one counted user's row will do, from the day that the last absent user finishes"
+    with scenarios {
+  (joined, measured) = (Joined(each(1, 12, 13)), Measured(each(17, 18, 21)))
+  witness = Customer { joined, row: each(:zeros(measured), :amounts(measured)) }
+  absent = [3, 10, 5].map(number => Customer { joined: Joined(number), row: :absent })
+  usual = Customer { joined: 1, row: :amounts(9) }
+  expect_zeros_only_once_measured([witness] + absent[..] + List.filled(each(55, 58), usual))
+}
