@@ -1,7 +1,7 @@
 # Notes
 
 ## Open questions
-- **With `absent_as_zero`, should a user whose only rows were measured too early count as 0?** For now they don't, unless those rows are all zeros. Such a user does have a row, and did something, so a stale export would turn their real amounts into zeros. The run is refused as it is with the field off. That's the one exception to rule 13: if a user's amounts went back to 0 after an early row, either write their row of zeros or drop the early row.
+None.
 
 ## Rules that must always hold
 1. If my change does nothing, the chance that I'm ever told to stop for benefit or harm is no more than the plan's false alarm rate, however many checkpoints there are. README.md says what that rests on, and what allowed corrections add.
@@ -16,8 +16,9 @@
 10. I'm never told to stop for benefit unless every guardrail with a margin is within it at that checkpoint.
 11. If a yes-or-no guardrail is really worse by its margin or more, my chance of ever being told to stop for benefit is at most half the false alarm rate, however rare the event or uneven the split.
 12. A margin never hides harm.
-13. With `absent_as_zero` on, leaving out rows of zeros gives me the same estimates, intervals and decision as writing them out.
+13. With `absent_as_zero` on, leaving out rows of zeros never changes an estimate, interval or decision that I'm given. It can get the run refused.
 14. With `absent_as_zero` off, nobody is counted as 0 for having no row, and neither the report nor the record mentions it.
+15. Nobody counts as 0 unless the outcomes show a measurement from after they finished.
 
 ## Other rules
 - A late run evaluates the earliest checkpoint that hasn't been recorded, with the users who had finished by its planned date. None can be skipped.
@@ -29,6 +30,7 @@
 - Outcome rows are ignored if their user is unassigned or unfinished, even with no date, or if they were measured too early. The rest may repeat, but must agree.
 - If the assignments now give either group fewer users at the last recorded checkpoint than it counted, or are found to have replaced or regrouped any of them, that's an error. A user who was logged late, with an earlier date, counts from the next checkpoint.
 - A sampled user who has lost their outcome row is reported as missing, and doesn't count as changed. But with `absent_as_zero`, no row is the same as a row of zeros, so losing or gaining any other row is a change.
+- An export that's out of date is reported as that, even if it also has changed outcomes, or users with only early rows.
 - A user with no earlier behavior counts, with an unadjusted outcome.
 - The standard error is the larger of Welch's and the pooled one. That keeps rare events from raising false alarms, but costs power when the split is uneven.
 - A measure that doesn't vary has a z of 0.

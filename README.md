@@ -64,17 +64,19 @@ A checkpoint of ten million users took 13 to 17 seconds and up to 2.7 GB.
 
 ## Users with no row
 
-With `"absent_as_zero": true` in the plan, a finished user who has no row in outcomes.csv counts as 0 in every column that the plan names, including each `before` and each yes or no. The estimates, intervals and decision are the same as if those rows of zeros had been written out. Set it before the first checkpoint, since the plan can't change after that. Each checkpoint that tests anything records how many such users it counted:
+With `"absent_as_zero": true` in the plan, a finished user who has no row in outcomes.csv counts as 0 in every column that the plan names, including each `before` and each yes or no. Any estimates, intervals and decision are the same as if those rows of zeros had been written out. Set it before the first checkpoint, since the plan can't change after that. Each checkpoint that tests anything records how many such users it counted:
 
 ```
 Users: 100 in control, 100 in treatment
 Counted as 0, with no row: 31 in control, 24 in treatment
 ```
 
-**It's only for an export that leaves out nothing but rows of zeros.** A user who did nothing during the experiment still needs a row if they did something before it. A row that's missing for any other reason looks just the same, so an export that's cut short, is last week's, spells its ids differently or has only its headings can be counted as zeros. That uses up the checkpoint and can give a wrong decision, and the next one is refused if the real values differ for over 5% of the sample. So make sure that the export is whole before you run `check`.
+**The export has to show that it's recent enough.** A user with no row counts as 0 only if some counted user has a row whose `measured_on` would be late enough for the absent user too. Any such row will do, even one of zeros, so write one if nobody did anything. Otherwise the run is refused, and names the earliest date that would do for every absent user. That stops last week's export, and one with only its headings or no id that matches. A checkpoint that tests nothing needs no such row.
+
+**It's only for an export that leaves out nothing but rows of zeros.** A user who did nothing during the experiment still needs a row if they did something before it. A row that's missing for any other reason looks just the same. So once an export has one recent row, the rest can be counted as zeros if it's cut short, was only partly refreshed or spells some ids differently. That uses up the checkpoint and can give a wrong decision, and the next one is refused if the real values differ for over 5% of the sample. So make sure that the export is whole before you run `check`.
 
 - Rows that are there are read as usual. A blank outcome is refused, and a blank `before` isn't 0.
-- A user whose only rows were measured before they finished isn't absent, and the run is refused as it is without the field. Early rows of zeros are the exception, and are the same as no row.
+- A user whose only rows were measured before they finished isn't absent, and the run is refused as it is without the field, even if those rows are blank. Early rows of zeros are the exception, and are the same as no row.
 - For [corrected outcomes](#corrected-outcomes), no row is the same as a row of zeros. So a user who loses or gains any other row has changed.
 
 ## Yes-or-no measures
@@ -149,6 +151,7 @@ The proofs cover what's done with the input once it has been read, and with the 
 
 **Users with no row**
 - Missing rows are filled in only if the plan has `absent_as_zero`, and only for counted users. That never replaces an outcome that was read, and skips anyone who was found to have a row from before they finished. Finding those rows, and that everyone else with no row ends up as 0, are only tested.
+- A checkpoint that tests anything fills in no row unless the latest `measured_on` that was found is after every such user's period. That it's the latest in a counted user's row, and the date that a refusal names, are only tested.
 - A checkpoint records how many users had no row exactly if the plan has `absent_as_zero` and it tested anything. That those numbers are right is only tested.
 
 ## What's only tested

@@ -37,6 +37,9 @@ pub table Conflict   | message: Str {
 
 pub data MissingOutcome { user: Text }
 
+// Nothing was measured on or after `needed`, when the last of the users with no row finished.
+pub data StaleOutcomes { needed: time.Date }
+
 // The period is the day of assignment and `days` whole days after it, so even a user who was
 // assigned just before midnight has been observed for long enough when `date` begins.
 pub fn Assignment.is_finished(self, days: Int, date: time.Date) -> Bool {
@@ -95,12 +98,13 @@ pub fn Roster.count_finished(self, days: Int, date: time.Date) -> Counts {
 
 // The users who count at one checkpoint, and the outcomes that have been read for them.
 // `seen_early` has those with a row from before they'd finished, which shows that they aren't
-// absent.
+// absent. `last_measured` is the latest date in any member's row.
 pub type Cohort {
   pub readonly days: Int,
   pub readonly members: Map<Text, Assignment>,
   pub readonly outcomes: Map<Text, List<Reading>>,
   pub readonly seen_early: Set<Text> = Set(),
+  pub readonly last_measured: time.Date? = none,
 }
 
 pub fn Roster.cohort(self, days: Int, date: time.Date) -> Cohort {
@@ -159,8 +163,36 @@ pub fn Cohort.observe(edit self, user: Str, readings: List<Reading>) {
 
 pub fn Cohort.note_early_row(edit self, user: Str) { _ = @seen_early.add(user) }
 
+pub fn Cohort.note_measurement(edit self, date: time.Date) {
+  @last_measured = max(date, @last_measured else date)
+}
+
 fn Cohort.has_no_row(self, user: Str) -> Bool {
   not @outcomes.has(user) and not @seen_early.has(user)
+}
+
+// Something was measured after the period of every member who has no row.
+pub spec fn Cohort.is_fresh(self) -> Bool {
+  every user, member in @members {
+    @outcomes.has(user)
+      or @seen_early.has(user)
+      or (@last_measured is some(date) and member.ends_before(@days, date))
+  }
+}
+
+// An export from before a user finished may have no row for them, whatever they did.
+pub fn Cohort.check_fresh(self) {
+  claim succeeds == @is_fresh()
+
+  var last_joined: time.Date? = none
+  for user, member in @members {
+    if @last_measured is some(date) and member.is_finished(@days, date) { continue }
+    if @has_no_row(user) { last_joined = max(member.date, last_joined else member.date) }
+  }
+
+  joined = last_joined else return
+  needed = joined.plus_days(@days + 1) else panic("a member finished by the checkpoint's date")
+  fail StaleOutcomes { needed }
 }
 
 pub fn Cohort.count_absent(self) -> Counts {

@@ -52,7 +52,10 @@ pub fn read_outcomes(
   while rows.next() {
     user = read_user(rows, user_column)
     if not counted.members.has(user) { continue }
-    if not counted.accepts(user, read_measured_on(rows, date_column, today)) {
+
+    measured_on = read_measured_on(rows, date_column, today)
+    counted.note_measurement(measured_on)
+    if not counted.accepts(user, measured_on) {
       if absent_as_zero and not is_row_of(zeros, rows, columns) { counted.note_early_row(user) }
       continue
     }

@@ -5,7 +5,7 @@ import cli
 import io
 import system
 import time
-import ./cohort { Cohort, MissingOutcome, Roster }
+import ./cohort { Cohort, MissingOutcome, Roster, StaleOutcomes }
 import ./exports
 import ./fingerprint { Fingerprint }
 import ./monitor { ChangedOutcomes, ChangedUsers, ImplausibleSplit, LostUsers }
@@ -193,6 +193,10 @@ fn evaluate(folder: Path, plan: Plan, edit history: Record) {
       )
       MissingOutcome(missing) => Failure.bad_input(
         "outcomes.csv has no row for user {missing.user} measured after their observation period"
+      )
+      StaleOutcomes(stale) => Failure.bad_input(
+        "outcomes.csv may be out of date: users with no row count as 0 only if some counted user"
+          + " has a row whose measured_on is {stale.needed} or later"
       )
     }
   }

@@ -1047,10 +1047,22 @@ fn expect_same_without_zeros(seed: u8, idle: Percent, dropped: Percent) {
     for folder in ["full", "sparse"] { write_file("{folder}/assignments.csv", assignments) }
     write_file("full/outcomes.csv", header + rows.join(""))
 
-    for _ in 0..2 {
+    for weeks in 1..=2 {
       kept = rows.filter(row => not (row.ends_with(",0,0,0,0\n") and rng.below(100) < dropped))
       write_file("sparse/outcomes.csv", header + kept.join(""))
-      expect run_command("check sparse").exit_code == run_command("check full").exit_code
+      exit_code = run_command("check full").exit_code
+
+      // With no counted user's row left, it's refused until one is put back.
+      if exit_code == 0 and not rows[..weeks * 80].any(row => kept.has(row)) {
+        expect run_command("check sparse") == CommandResult {
+          exit_code: 2,
+          stderr: "seqmon: {stale_message("{day(weeks * 10 - 1)}")}\n",
+        }
+
+        write_file("sparse/outcomes.csv", header + rows[0] + kept.join(""))
+      }
+
+      expect run_command("check sparse").exit_code == exit_code
     }
 
     expect recorded_results("sparse") == recorded_results("full")
@@ -1062,7 +1074,7 @@ fn recorded_results(folder: Str) -> List<(Analysis?, Decision, Fingerprint?)> {
   Record.parse(saved).checkpoints.map(done => (done.analysis, done.decision, done.fingerprint))
 }
 
-test "leaving out rows of zeros changes no figure, even if no row is left" with scenarios {
+test "leaving out rows of zeros changes no figure, even if only one row is left" with scenarios {
   expect_same_without_zeros(1, idle: each(0, 40, 100), dropped: each(50, 100))
 }
 
@@ -1219,13 +1231,12 @@ fn write_complaints(weeks: Size, prefix: Str = "") {
   write_file("trial/outcomes.csv", outcomes)
 }
 
-fn expect_stale(needed: Str) {
-  expect_refusal(
-    2,
-    "outcomes.csv may be out of date: users with no row count as 0 only if some counted user has a"
-      + " row whose measured_on is {needed} or later",
-  )
+fn stale_message(needed: Str) -> Text {
+  "outcomes.csv may be out of date: users with no row count as 0 only if some counted user has a"
+    + " row whose measured_on is {needed} or later"
 }
+
+fn expect_stale(needed: Str) { expect_refusal(2, stale_message(needed)) }
 
 test "an empty, mismatched or stale export is refused, and the fresh one finds the harm"
     with scenarios {

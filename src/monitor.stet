@@ -44,6 +44,11 @@ pub fn evaluate<E>(
   // Nobody is counted as 0 unless the plan says so.
   claim if not (old history).plan.absent_as_zero() { Cohort.fill_absent never called }
 
+  // Nor, at a checkpoint that tests anything, unless something was measured after they finished.
+  claim before Cohort.fill_absent(filled, _) {
+    filled.is_fresh() or filled.counts().control < 30 or filled.counts().treatment < 30
+  }
+
   plan = history.plan
   date = history.due_date(today)
   var counted = select_users(history, read_assignments(), date)
@@ -51,7 +56,11 @@ pub fn evaluate<E>(
   read_outcomes(edit counted)
 
   has_enough = can_test(users.control, users.treatment)
-  absent: Counts? = if plan.absent_as_zero() and has_enough { counted.count_absent() } else { none }
+  var absent: Counts? = none
+  if plan.absent_as_zero() and has_enough {
+    counted.check_fresh()
+    absent = counted.count_absent()
+  }
 
   // The zeros go in before outcomes are compared, so a row that has been lost is a change.
   if plan.absent_as_zero() { counted.fill_absent(zero_readings(plan.measures())) }
