@@ -1,9 +1,12 @@
 // These tests run the real main on a simulated machine.
+import file_details
+import io
 import json
 import random
 import server/scenarios {
   CommandResult, check_all_or_nothing, check_concurrent, read_file, run_command, write_file,
 }
+import sim
 import ./decision { Analysis, Decision }
 import ./offers { Column }
 import ./plan { Measure }
@@ -1381,4 +1384,41 @@ test "one counted user's row will do, from the day that the last absent user fin
   absent = [3, 10, 5].map(number => Customer { joined: Joined(number), row: :absent })
   usual = Customer { joined: 1, row: :amounts(9) }
   expect_zeros_only_once_measured([witness] + absent[..] + List.filled(each(55, 58), usual))
+}
+
+// Runs `check current`, and calls `intrude` just before that file operation. Returns none if the
+// run has fewer.
+fn check_with_intrusion(operation: Int, intrude: concurrent fn()) -> CommandResult? {
+  (result, intrusion) =
+    sim.pause_at_file_operation(operation, 1m, () => run_command("check current"), _ => intrude())
+  intrusion.map(_ => result)
+}
+
+fn copy_trial(folder: Str) {
+  for name in ["plan.json", "assignments.csv", "outcomes.csv", "record.json"] {
+    if read_file("trial/{name}") is some(text) { write_file("{folder}/{name}", text) }
+  }
+}
+
+fn point_current_at(folder: Path) {
+  io.remove("current")
+  file_details.make_symlink(folder, "current")
+}
+
+test "a link that's switched during a run costs an ended experiment nothing" with scenarios {
+  operation = each(1..=12)
+  with_experiment(() => {
+    copy_trial("large")
+    expect run_command("check trial").exit_code == 0
+    go_to_day(20)
+    write_exports(saved: 1, from_day: 11)
+    expect run_command("check trial").stdout.ends_with("Decision: stop for benefit\n")
+    ended = existing("record.json")
+
+    point_current_at("large")
+    result = check_with_intrusion(operation, () => point_current_at("trial"))
+      else panic("a run has that many")
+    expect existing("record.json") == ended
+    expect result.stdout.is_empty() == (read_file("large/record.json") is none)
+  })
 }
