@@ -1394,9 +1394,9 @@ fn check_with_intrusion(operation: Int, intrude: concurrent fn()) -> CommandResu
   intrusion.map(_ => result)
 }
 
-fn copy_trial(folder: Str) {
+fn copy_folder(from: Str, to: Str) {
   for name in ["plan.json", "assignments.csv", "outcomes.csv", "record.json"] {
-    if read_file("trial/{name}") is some(text) { write_file("{folder}/{name}", text) }
+    if read_file("{from}/{name}") is some(text) { write_file("{to}/{name}", text) }
   }
 }
 
@@ -1408,7 +1408,7 @@ fn point_current_at(folder: Path) {
 test "a link that's switched during a run costs an ended experiment nothing" with scenarios {
   operation = each(1..=12)
   with_experiment(() => {
-    copy_trial("large")
+    copy_folder("trial", "large")
     expect run_command("check trial").exit_code == 0
     go_to_day(20)
     write_exports(saved: 1, from_day: 11)
@@ -1420,5 +1420,128 @@ test "a link that's switched during a run costs an ended experiment nothing" wit
       else panic("a run has that many")
     expect existing("record.json") == ended
     expect result.stdout.is_empty() == (read_file("large/record.json") is none)
+  })
+}
+
+// Gives "trial" the second checkpoint's exports, and a first checkpoint if it `has_begun`.
+fn prepare_weekly_trial(has_begun: Bool) {
+  write_weekly_experiment(2)
+  go_to_day(17)
+  if has_begun { expect run_command("check trial").exit_code == 0 }
+}
+
+// Makes each of a folder's files a link to one that's below it, which needn't exist.
+fn link_files(folder: Path) {
+  io.make_folders("{folder}/kept")
+  for name in ["plan.json", "assignments.csv", "outcomes.csv", "record.json"] {
+    if io.exists("{folder}/{name}") { io.rename("{folder}/{name}", "{folder}/kept/{name}") }
+    file_details.make_symlink("kept/{name}", "{folder}/{name}")
+  }
+}
+
+fn record_in(folder: Path) -> Text? {
+  io.read_text("{folder}/record.json") catch io.Error { reason: :missing, .. } { none }
+}
+
+// What a run printed, and the records that two experiments had afterward.
+data Aftermath { result: CommandResult, mine: Text?, theirs: Text? }
+
+type Move = switch_link | rename_folders
+
+// The other experiment has the same plan and record, so only its outcomes tell them apart.
+test "whenever its path moves, a run saves what it read where it read it, or exits with 4"
+    with scenarios {
+  set_time_limit(120s)
+  (move, has_begun, has_links) = (each(Move.all), each(false, true), each(false, true))
+  with_experiment(() => {
+    prepare_weekly_trial(has_begun)
+    found = record_in("trial")
+    copy_folder("trial", "original")
+    write_weekly_experiment(2, corrected: 3)
+    copy_folder("trial", "other")
+
+    for folder in ["original", "other"] { copy_folder(folder, "{folder}-alone") }
+    (first, second) = (run_command("check original-alone"), run_command("check other-alone"))
+    expect first != second
+    moved = "seqmon: nothing was recorded, since the folder was moved or replaced during the run\n"
+    allowed = [
+      Aftermath { result: first, mine: record_in("original-alone"), theirs: found },
+      Aftermath { result: second, mine: found, theirs: record_in("other-alone") },
+      Aftermath {
+        result: CommandResult { exit_code: 4, stderr: moved },
+        mine: found,
+        theirs: found,
+      },
+    ]
+
+    for operation in 1..1000 {
+      (mine, theirs, spare): (Path, Path, Path) = ("mine", "theirs", "spare")
+      for folder in [mine, theirs, spare] { io.remove_tree(folder) }
+      copy_folder("original", "mine")
+      copy_folder("other", "theirs")
+      if has_links {
+        for folder in [mine, theirs] { link_files(folder) }
+      }
+
+      point_current_at(mine)
+      result = check_with_intrusion(operation, () => match move {
+        :switch_link => point_current_at(theirs)
+        :rename_folders => {
+          io.rename(mine, spare)
+          io.rename(theirs, mine)
+        }
+      }) else return
+
+      now = if move is :switch_link { (mine, theirs) } else { (spare, mine) }
+      expect allowed.has(Aftermath { result, mine: record_in(now.0), theirs: record_in(now.1) })
+    }
+
+    panic("a run has fewer file operations than that")
+  })
+}
+
+test "a record that's copied in or removed during a run stays that way" with scenarios {
+  set_time_limit(120s)
+  (has_begun, is_removed) = each((false, false), (true, false), (true, true))
+  has_links = each(false, true)
+  with_experiment(() => {
+    prepare_weekly_trial(has_begun)
+    copy_folder("trial", "original")
+    go_to_day(24)
+    while run_command("check trial").exit_code == 0 {}
+    ended = existing("record.json")
+
+    changed = "seqmon: nothing was recorded, since record.json was changed during the run\n"
+    file: Path = if has_links { "mine/kept/record.json" } else { "mine/record.json" }
+    var refusals = 0, overwritten = List<Int>()
+    for operation in 1..1000 {
+      io.remove_tree("mine")
+      copy_folder("original", "mine")
+      if has_links { link_files("mine") }
+
+      point_current_at("mine")
+      result = check_with_intrusion(operation, () => {
+        if is_removed { io.remove(file) } else { io.save(file, ended) }
+      }) else break
+
+      if result.exit_code == 4 {
+        expect result == CommandResult { exit_code: 4, stderr: changed }
+        refusals += 1
+      }
+
+      // If it was removed before it was read, the experiment begins again.
+      is_kept = match record_in("mine") {
+        some(text) if is_removed =>
+          result.exit_code == 0 and Record.parse(text).checkpoints.size == 1
+        some(text) => text == ended
+        none => is_removed
+      }
+
+      if not is_kept { overwritten.push(operation) }
+    }
+
+    // Only the instant before an existing record is replaced can't be guarded.
+    expect overwritten.size <= if has_begun { 1 } else { 0 }
+    expect refusals > 0
   })
 }
