@@ -8,7 +8,7 @@ None.
 2. Each user counts once, and only after their observation period has finished.
 3. A split between the groups that's implausibly far from the plan gets no verdict.
 4. I'm never told that I have a winner while a watched measure shows harm.
-5. A recorded checkpoint is never recomputed, changed or lost.
+5. A recorded checkpoint is never recomputed, changed or lost, in any experiment. A run saves only in the experiment that it read, and only if the record there is as it found it. README.md names the moments that can't be guarded.
 6. I get no extra looks: none before its date, none beyond the plan, none after the experiment has ended, and none if over 5% of the last checkpoint's sample have changed.
 7. Marking measures as yes or no never takes my false alarm rate above the plan's, however rare the event or uneven the split.
 8. A refused run leaves my record as it was, and the mended export gets that same checkpoint.
@@ -23,6 +23,7 @@ None.
 ## Other rules
 - A late run evaluates the earliest checkpoint that hasn't been recorded, with the users who had finished by its planned date. None can be skipped.
 - No result is shown until it has been saved.
+- A record that's rewritten with the same bytes during a run hasn't changed.
 - The false alarm rate is spent by the share of the planned users who have counted. The final checkpoint spends what's left, even if fewer came.
 - With under 30 users in either group, a checkpoint is used up but tests and spends nothing. It continues, or ends inconclusively if it's the final one. The preview marks such checkpoints.
 - The split is tested among the users who have finished, and among all who were assigned before the checkpoint's date. Either can block a verdict.

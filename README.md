@@ -58,9 +58,19 @@ The means are adjusted, and a positive z always means "better". A difference tha
 | 1 | No checkpoint is due, the experiment has ended, or there's no history to show |
 | 2 | The arguments or files are invalid |
 | 3 | The split is implausible (exact binomial p < 0.001), so there's no verdict, and nothing is recorded |
-| 4 | The record or the output couldn't be written. `history` shows what was recorded |
+| 4 | The record or the output couldn't be written, or [the folder or its record changed](#changes-during-a-run) during the run. `history` shows what was recorded |
 
 A checkpoint of ten million users took 13 to 17 seconds and up to 2.7 GB.
+
+A file may be a link to another one in the folder, and the folder may be reached by a link. A link out of the folder is refused.
+
+## Changes during a run
+
+`check` holds the folder open, and saves only in the one that it read. If its path has come to mean another folder, because a link was switched or folders were renamed, or if record.json has been changed, added or removed, the run shows no result, changes no record and exits with 4. A move during the save itself may come too late for that, and then the checkpoint is recorded in the folder that was read. Runs of `check` on one folder take turns.
+
+Other programs don't wait for a run, so **these moments can't be guarded:**
+- **The instant between a run's last look at record.json and replacing it.** A record that's copied in just then is overwritten, and one that's removed comes back. A first checkpoint has no such moment, unless record.json is a link, or the disk has neither hard links nor a rename that refuses to replace. So don't restore or sync a record while `check` is running.
+- **While a file that's a link or a pipe is being read or saved.** That has to go by the folder's path, which is checked before and after. A path that's switched to another folder and back in between isn't noticed.
 
 ## Users with no row
 
@@ -132,7 +142,7 @@ In the skewed rows, the treatment raises every amount in proportion. It's worse 
 The proofs cover what's done with the input once it has been read, and with the figures once they've been worked out. **Reading the files and the clock, writing the record as JSON, and all the statistics are [only tested](#whats-only-tested).** The statistics are the split test, boundaries, estimates, z scores (including their signs) and intervals.
 
 **The record**
-- A run adds at most one checkpoint to the record, and leaves its plan and earlier checkpoints as they were. It writes nothing else, and shows no result that hasn't been saved.
+- A run saves at most once. What it saves is the record that it loaded with one more checkpoint, and with its plan and earlier checkpoints as they were. It writes nothing else, and shows no result that hasn't been saved. That the save goes to the folder that was read, and only replaces the record that was loaded, is only tested.
 - A record has only the planned checkpoints, in order. None is recorded before its date, or after a decision to stop or end.
 - No checkpoint is saved if plan.json differs from the record's plan, or if the assignments have no users.
 
@@ -165,6 +175,7 @@ The proofs cover what's done with the input once it has been read, and with the 
 - That a row from the future, or a yes or no that isn't 0 or 1, is refused.
 - That sound input gets a verdict, and that the preview is what `check` records if users arrive evenly.
 - What's printed, and that the record survives crashes, a full disk and two runs at once.
+- [Changes during a run](#changes-during-a-run), by switching a link, renaming folders, and copying in or removing a record before each of a run's file operations.
 
 ## What's checked when a record is read
 

@@ -1,6 +1,6 @@
 // seqmon COMMAND FOLDER
 //
-// Monitors the experiment whose files are in FOLDER. Only this module reads files or the clock.
+// Monitors the experiment whose files are in FOLDER. Only this module reads the clock.
 import cli
 import io
 import system
@@ -8,6 +8,7 @@ import time
 import ./cohort { Cohort, MissingOutcome, Roster, StaleOutcomes }
 import ./exports
 import ./fingerprint { Fingerprint }
+import ./folder { File, Folder, Intrusion }
 import ./monitor { ChangedOutcomes, ChangedUsers, ImplausibleSplit, LostUsers }
 import ./plan { Plan }
 import ./record { Record, Refusal }
@@ -15,21 +16,26 @@ import ./report
 import ./split
 
 // A save adds one checkpoint to the record that was loaded, and changes nothing else in it.
-claim before save_record(_, now) {
+claim before save_record(_, _, now) {
   last load_record returned loaded
-    and if loaded is some(was) { now.follows(was) } else { now.checkpoints.size == 1 }
+    and if loaded is some(was) { now.follows(was.history) } else { now.checkpoints.size == 1 }
+}
+
+// The save is given what was loaded, to tell whether the file has changed since.
+claim before save_record(_, found, _) {
+  last load_record returned loaded and identical(found, loaded)
 }
 
 // A run saves once, so it can't replace its own checkpoint either.
-claim before save_record(_, _) { save_record never called }
+claim before save_record(_, _, _) { save_record never called }
 
 // The record's plan is the one in plan.json, so a changed plan gets no checkpoint.
-claim before save_record(_, now) {
+claim before save_record(_, _, now) {
   last read_plan returned planned and (identical(now.plan, planned) or now.plan == planned)
 }
 
 // The new checkpoint counts the users who were read and had finished the plan's period by its date.
-claim before save_record(_, now) {
+claim before save_record(_, _, now) {
   last read_assignments returned roster
     and now.checkpoints.last() is some(done)
     and done.users.is_count_of(roster, now.plan.observation_days, done.date)
@@ -37,12 +43,12 @@ claim before save_record(_, now) {
 }
 
 // No checkpoint is used up on an export that has nobody in it.
-claim before save_record(_, _) {
+claim before save_record(_, _, _) {
   last read_assignments returned roster and roster.users.size > 0
 }
 
 // It has a fingerprint, which names every one of those users if there are up to 1,000.
-claim before save_record(_, now) {
+claim before save_record(_, _, now) {
   last read_assignments returned roster
     and now.checkpoints.last() is some(done)
     and done.fingerprint is some(counted)
@@ -56,32 +62,32 @@ claim before save_record(_, now) {
 }
 
 // It builds on the users of the one before.
-claim before save_record(_, _) {
+claim before save_record(_, _, _) {
   last read_assignments returned roster
     and last load_record returned loaded
-    and if loaded is some(was) { monitor.keeps_counted_users(was, roster) }
+    and if loaded is some(was) { monitor.keeps_counted_users(was.history, roster) }
 }
 
 // It builds on their outcomes too, and keeps digests of its own for the next one to compare.
-claim before save_record(_, now) {
+claim before save_record(_, _, now) {
   last Fingerprint.of(counted) returned _
     and now.checkpoints.last() is some(done)
     and done.fingerprint is some(saved)
     and saved.has_outcomes_of(counted)
     and last load_record returned loaded
-    and if loaded is some(was) { monitor.keeps_counted_outcomes(was, counted) }
+    and if loaded is some(was) { monitor.keeps_counted_outcomes(was.history, counted) }
 }
 
 // No result is shown until it has been saved.
 claim before report.latest(shown) {
-  last save_record(_, saved) returned _ and identical(saved, shown)
+  last save_record(_, _, saved) returned _ and identical(saved, shown)
 }
 
 claim before report.all(shown) {
-  last load_record returned loaded and identical(loaded, some(shown))
+  last load_record returned loaded and loaded is some(was) and identical(was.history, shown)
 }
 
-claim never uses files except [files.read, io.lock, save_record]
+claim never uses files except [files.read, Folder.hold, save_record]
 
 // Monitors an experiment at its planned checkpoints. FOLDER has its plan.json, assignments.csv and
 // outcomes.csv, and decisions are kept there in record.json.
@@ -102,67 +108,71 @@ table exit_code(failure: Failure) -> u8 {
   :write_failed(_) => 4
 }
 
-fn read_text(path: Path) -> Text {
-  io.read_text(path) catch e { fail Failure.bad_input("{e.unquoted()}") }
+fn read_text(folder: Folder, file: File) -> Text {
+  folder.read_text(file) catch io.Error(e) { fail Failure.bad_input("{e.unquoted()}") }
 }
 
-fn read_plan(folder: Path) -> Plan {
-  text = read_text("{folder}/plan.json")
+fn read_plan(folder: Folder) -> Plan {
+  text = read_text(folder, :plan)
   Plan.parse(text) catch e { fail Failure.bad_input("plan.json: {e}") }
 }
 
-fn read_assignments(folder: Path) -> Roster {
-  text = read_text("{folder}/assignments.csv")
+fn read_assignments(folder: Folder) -> Roster {
+  text = read_text(folder, :assignments)
   roster = exports.read_assignments(text) catch e { fail Failure.bad_input("assignments.csv: {e}") }
   if roster.users.is_empty() { fail Failure.bad_input("assignments.csv has no users") }
   roster
 }
 
-fn read_outcomes(folder: Path, plan: Plan, today: time.Date, edit counted: Cohort) {
-  text = read_text("{folder}/outcomes.csv")
+fn read_outcomes(folder: Folder, plan: Plan, today: time.Date, edit counted: Cohort) {
+  text = read_text(folder, :outcomes)
   exports.read_outcomes(text, plan.measures(), today, edit counted, plan.absent_as_zero()) catch e {
     fail Failure.bad_input("outcomes.csv: {e}")
   }
 }
 
+data Saved { bytes: List<u8>, history: Record }
+
 // Returns none before the first checkpoint.
-fn load_record(folder: Path) -> Record? {
-  saved = io.read("{folder}/record.json") catch e {
+fn load_record(folder: Folder) -> Saved? {
+  bytes = folder.read(:record) catch io.Error(e) {
     if e.reason is :missing { return none }
     fail Failure.bad_input("{e.unquoted()}")
   }
 
-  Record.parse(saved) catch e { fail Failure.bad_input("record.json is damaged: {e}") }
+  history = Record.parse(bytes) catch e { fail Failure.bad_input("record.json is damaged: {e}") }
+  Saved { bytes, history }
 }
 
-fn existing_record(folder: Path) -> Record {
-  if load_record(folder) is some(history) { return history }
+fn existing_record(folder: Folder) -> Record {
+  if load_record(folder) is some(found) { return found.history }
 
   _ = read_plan(folder)  // A folder with no plan isn't an experiment, and may have been mistyped.
   fail Failure.refused("no checkpoint has been recorded in that folder")
 }
 
-fn save_record(folder: Path, history: Record) {
-  io.save("{folder}/record.json", history.to_json()) catch e {
+fn save_record(folder: Folder, found: Saved?, history: Record) {
+  folder.replace_record(found?.bytes, history.to_json()) catch io.Error(e) {
     fail Failure.write_failed("the checkpoint may not have been recorded: {e.unquoted()}")
   }
 }
 
 // No result is shown until it has been saved, so nobody gets a look that isn't on the record.
-fn record_checkpoint(folder: Path) -> Record {
-  _lock = io.lock("{folder}/") catch e { fail Failure.bad_input("{e.unquoted()}") }
+fn record_checkpoint(path: Path) -> Record {
+  folder = Folder.hold(path) catch e { fail Failure.bad_input("{e.unquoted()}") }
   plan = read_plan(folder)
-  var history = load_record(folder) else Record.new(plan)
+  found = load_record(folder)
+  var history = found?.history else Record.new(plan)
   if history.plan != plan {
     fail Failure.bad_input("plan.json has changed: restore the plan that's in record.json")
   }
 
   evaluate(folder, plan, edit history)
-  save_record(folder, history)
+  save_record(folder, found, history)
   history
 }
 
-fn evaluate(folder: Path, plan: Plan, edit history: Record) {
+fn evaluate(folder: Folder, plan: Plan, edit history: Record) {
   today = time.date(Clock.now())
   monitor.evaluate(
     edit history,
@@ -172,6 +182,7 @@ fn evaluate(folder: Path, plan: Plan, edit history: Record) {
   ) catch e {
     fail match e {
       Failure(failure) => failure
+      Intrusion(intrusion) => fail intrusion
       Refusal(:ended) => Failure.refused("the experiment has ended, and allows no more checkpoints")
       Refusal(:not_due(date)) => Failure.refused("the next checkpoint isn't due until {date}")
       ImplausibleSplit(found) => Failure.blocked(
@@ -204,9 +215,16 @@ fn evaluate(folder: Path, plan: Plan, edit history: Record) {
 
 fn run(command: Command) {
   output = match command {
-    :boundaries(folder) => report.preview(read_plan(folder.path()))
+    :boundaries(folder) => report.preview(read_plan(Folder.at(folder.path())))
     :check(folder) => report.latest(record_checkpoint(folder.path()))
-    :history(folder) => report.all(existing_record(folder.path()))
+    :history(folder) => report.all(existing_record(Folder.at(folder.path())))
+  } catch Intrusion(intrusion) {
+    reason = match intrusion {
+      :moved => "the folder was moved or replaced"
+      :changed => "record.json was changed"
+    }
+
+    fail Failure.write_failed("nothing was recorded, since {reason} during the run")
   }
 
   io.with_stdout(add => add(output)) catch e {

@@ -1435,7 +1435,7 @@ fn link_files(folder: Path) {
   io.make_folders("{folder}/kept")
   for name in ["plan.json", "assignments.csv", "outcomes.csv", "record.json"] {
     if io.exists("{folder}/{name}") { io.rename("{folder}/{name}", "{folder}/kept/{name}") }
-    file_details.make_symlink("kept/{name}", "{folder}/{name}")
+    file_details.make_symlink_below(io.Folder.open_to_edit(folder), name, "kept/{name}")
   }
 }
 
@@ -1500,10 +1500,56 @@ test "whenever its path moves, a run saves what it read where it read it, or exi
   })
 }
 
+test "a result that was shown survives a power cut" with scenarios {
+  with_experiment(() => {
+    prepare_weekly_trial(has_begun: each(false, true))
+    copy_folder("trial", "mine")
+    io.sync_tree("mine")
+    io.sync_parent("mine")
+    shown = run_command("check mine").stdout
+    scenarios.main_host().edit_disk(disk => disk.restart(each(0..10)))
+    expect not shown.is_empty() and run_command("history mine").stdout.ends_with(shown)
+  })
+}
+
+test "a disk that can't sync folders still takes a checkpoint" with scenarios {
+  with_experiment(() => {
+    scenarios.main_host().edit_disk(disk => { disk.can_sync_folders = false })
+    expect run_command("check trial").exit_code == 0
+  })
+}
+
+test "a record or a folder that's read-only isn't saved to" with scenarios {
+  with_experiment(() => {
+    prepare_weekly_trial(has_begun: true)
+    if each(false, true) {
+      file_details.chmod("trial", 0o555)
+    } else {
+      file_details.chmod("trial/record.json", 0o444)
+    }
+
+    expect_refusal(
+      4,
+      "the checkpoint may not have been recorded: trial/record.json: access is denied",
+    )
+  })
+}
+
+// The file operations from the start of a run's last look at the record up to its rename are
+// `unguarded`. A first record needs no such look, unless it's saved through a link.
+table Race        | has_begun: Bool | is_removed: Bool | has_links: Bool | unguarded: Size {
+  first           | false           | false            | false           | 0
+  copied          | true            | false            | false           | 3
+  removed         | true            | true             | false           | 3
+  first_by_link   | false           | false            | true            | 4
+  copied_by_link  | true            | false            | true            | 5
+  removed_by_link | true            | true             | true            | 4
+}
+
 test "a record that's copied in or removed during a run stays that way" with scenarios {
   set_time_limit(120s)
-  (has_begun, is_removed) = each((false, false), (true, false), (true, true))
-  has_links = each(false, true)
+  race = each(Race.all)
+  (has_begun, is_removed, has_links) = (race.has_begun, race.is_removed, race.has_links)
   with_experiment(() => {
     prepare_weekly_trial(has_begun)
     copy_folder("trial", "original")
@@ -1513,7 +1559,7 @@ test "a record that's copied in or removed during a run stays that way" with sce
 
     changed = "seqmon: nothing was recorded, since record.json was changed during the run\n"
     file: Path = if has_links { "mine/kept/record.json" } else { "mine/record.json" }
-    var refusals = 0, overwritten = List<Int>()
+    var last_refusal = 0, overwritten = List<Int>()
     for operation in 1..1000 {
       io.remove_tree("mine")
       copy_folder("original", "mine")
@@ -1521,12 +1567,12 @@ test "a record that's copied in or removed during a run stays that way" with sce
 
       point_current_at("mine")
       result = check_with_intrusion(operation, () => {
-        if is_removed { io.remove(file) } else { io.save(file, ended) }
+        if is_removed { io.remove(file) } else { write_file("{file}", ended) }
       }) else break
 
       if result.exit_code == 4 {
         expect result == CommandResult { exit_code: 4, stderr: changed }
-        refusals += 1
+        last_refusal = operation
       }
 
       // If it was removed before it was read, the experiment begins again.
@@ -1540,8 +1586,7 @@ test "a record that's copied in or removed during a run stays that way" with sce
       if not is_kept { overwritten.push(operation) }
     }
 
-    // Only the instant before an existing record is replaced can't be guarded.
-    expect overwritten.size <= if has_begun { 1 } else { 0 }
-    expect refusals > 0
+    expect last_refusal > 0
+    expect overwritten == List.filled_by(race.unguarded, index => last_refusal + 1 + index)
   })
 }

@@ -97,6 +97,38 @@ for absent in 2000 4000; do
   expect_text out 'Counted as 0'
 done
 
+# A link within the folder is followed and kept, however it's spelled. One that leads out isn't.
+mkdir linked
+cp full/plan.json full/assignments.csv linked
+ln -s ../full/outcomes.csv linked/outcomes.csv
+expect_exit 2 "$PROGRAM" check linked
+expect_text err 'access is denied'
+cp full/outcomes.csv linked/latest.csv
+ln -sf "$PWD/linked/latest.csv" linked/outcomes.csv
+ln -s ../linked/kept.json linked/record.json
+expect_exit 0 "$PROGRAM" check linked
+expect_exit 0 "$PROGRAM" check linked
+[ -L linked/record.json ]
+cmp out written_out
+
+# The outcomes are a pipe, so the command $1 runs when the check has read everything else.
+mkdir large
+cp full/plan.json full/assignments.csv large
+mkfifo large/outcomes.csv
+expect_refusal_after() {
+  ln -sfn large current
+  timeout 60 sh -c "exec > large/outcomes.csv; $1; cat full/outcomes.csv" &
+  expect_exit 4 "$PROGRAM" check current
+  wait
+  [ ! -s out ]
+  cmp recorded trial/record.json
+}
+
+expect_refusal_after 'ln -sfn trial current'
+[ ! -e large/record.json ]
+expect_refusal_after 'cp recorded large/record.json'
+cmp recorded large/record.json
+
 expect_exit 2 "$PROGRAM" boundaries missing
 expect_text err 'no such file or folder'
 
