@@ -1590,3 +1590,40 @@ test "a record that's copied in or removed during a run stays that way" with sce
     expect overwritten == List.filled_by(race.unguarded, index => last_refusal + 1 + index)
   })
 }
+
+// Joins two exports. The second begins at user 20, and has `saved` and `fees` swapped if it
+// `is_reordered`.
+fn write_joined_exports(is_reordered: Bool) {
+  write_file(
+    "trial/plan.json",
+    `{"name": "overdraft", "checkpoints": ["2026-03-10"], "planned_users": 200,`
+      + `"observation_days": 7, "primary": {"name": "saved", "better": "higher"},`
+      + `"guardrails": [{"name": "fees", "better": "lower"}, {"name": "calls", "better": "lower"}]}`,
+  )
+
+  cells = offers.higher_fees.map(column => column.values.words().list())
+  var assignments = "user,group,assigned_on\n", outcomes = ""
+  for user in 0..200 {
+    order = if is_reordered and user >= 20 { [1, 0, 2] } else { [0, 1, 2] }
+    if user is 0 | 20 {
+      outcomes += "user,measured_on,{order.map(at => offers.higher_fees[at].name).join(",")}\n"
+    }
+
+    assignments += "u{user},{["control", "treatment"][user % 2]},2026-03-02\n"
+    outcomes += "u{user},2026-03-10,{order.map(at => cells[at][user]).join(",")}\n"
+  }
+
+  write_file("trial/assignments.csv", assignments)
+  write_file("trial/outcomes.csv", outcomes)
+  go_to_day(2261)  // 2026-03-10
+}
+
+test "exports that are joined with their columns in different orders are refused" with scenarios {
+  with_experiment(() => {
+    write_joined_exports(is_reordered: true)
+    expect_refusal(2, "outcomes.csv: line 22: these headings differ from the first line's")
+
+    write_joined_exports(is_reordered: false)
+    expect run_command("check trial").stdout.ends_with("Decision: stop for harm\n")
+  })
+}
