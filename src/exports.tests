@@ -107,3 +107,66 @@ test "damaged text is read or refused, without a panic" (position: u8, replaceme
   _ = problem(assignments[..at] + replacement + assignments[at + 1..], outcomes)
   _ = problem(assignments, outcomes[..at] + replacement + outcomes[at + 1..])
 }
+
+type Position = Int where 0 <= it <= 5
+type Difference = swapped(Position, Position) | renamed | added | dropped
+type Spelling = plain | spaced | quoted
+
+// Joins ann's export to cy's, which has the same columns until `differences` are made.
+fn expect_join(differences: [Difference], spelling: Spelling, has_mark: Bool) {
+  first: List<(Text, Text)> = [
+    ("saved", "1"),
+    ("user", "cy"),
+    ("calls", "2"),
+    ("measured_on", "2020-01-09"),
+    ("saved_before", "3"),
+    ("region", ""),
+  ]
+  var second = copy first
+  for difference in differences {
+    if difference is :swapped(a, b) { second.swap(a, b) }
+  }
+
+  if differences.has(:renamed) {
+    for edit column in second {
+      if column.0 == "calls" { column.0 = "fees" }
+    }
+  }
+
+  if differences.has(:added) { second.push(("age", "4")) }
+  if differences.has(:dropped) { second.retain(column => column.0 != "region") }
+
+  headings = second.map(((name, _)) => match spelling {
+    :plain => name
+    :spaced => " {name}  "
+    :quoted => `"` + name + `"`
+  })
+
+  text = "saved,user,calls,measured_on,saved_before,region\n7,ann,8,2020-01-09,9,\n"
+    + "{if has_mark { "\u{feff}" } else { "" }}{headings.join(",")}\r\n"
+    + second.map(column => column.1).join(",")
+  roster = assignments + "cy,control,2020-01-01\n"
+  if second == first {
+    expect load(roster, text).outcomes["cy"]
+      == [Reading { value: 1.0, before: 3.0 }, Reading { value: 2.0, before: none }]
+  } else {
+    expect problem(roster, text).starts_with("line 3: ")
+  }
+}
+
+test "any joined export is read by its own headings, or refused at their line" (
+  differences: List<Difference>,
+  spelling: Spelling,
+  has_mark: Bool,
+) {
+  expect_join(differences, spelling, has_mark)
+}
+
+test "headings are recognized in every position and spelling" {
+  difference = Difference.swapped(Position(each(0..6)), Position(each(0..6)))
+  expect_join([difference], each(Spelling.all), each(false, true))
+}
+
+test "a line with only one of user and measured_on isn't headings" {
+  expect problem(assignments, outcomes + each("user,,1,2,3", "cy,measured_on,1,2,3")) == "none"
+}
