@@ -29,6 +29,7 @@ None.
 - The split is tested among the users who have finished, and among all who were assigned before the checkpoint's date. Either can block a verdict.
 - A user who's assigned again to the same group counts from the earlier date. A user in both groups is an error.
 - Outcome rows are ignored if their user is unassigned or unfinished, even with no date, or if they were measured too early. The rest may repeat, but must agree.
+- In the outcomes, a byte-order mark before a line's opening quote is ignored. A line of headings with too many or too few cells is refused as any such row is.
 - If the assignments now give either group fewer users at the last recorded checkpoint than it counted, or are found to have replaced or regrouped any of them, that's an error. A user who was logged late, with an earlier date, counts from the next checkpoint.
 - A sampled user who has lost their outcome row is reported as missing, and doesn't count as changed. But with `absent_as_zero`, no row is the same as a row of zeros, so losing or gaining any other row is a change.
 - An export that's out of date is reported as that, even if it also has changed outcomes, or users with only early rows.

@@ -50,6 +50,8 @@ The means are adjusted, and a positive z always means "better". A difference tha
 
 **outcomes.csv** has `user`, `measured_on` (the date when the row was computed), and the columns that the plan names. Each measure is one number for the user's whole observation period. Every user who has finished needs a row that was measured after they finished, so write 0 for one who did nothing, or set [`absent_as_zero`](#users-with-no-row). A counted user's row that's dated later than tomorrow, in UTC, is refused. A `before` cell may be blank.
 
+Exports of outcomes may be joined end to end. A later line is one of headings if it has both `user` and `measured_on` among its cells, ignoring spaces around them and a leading byte-order mark. It's skipped if it has the first line's headings in the same order, and otherwise the file is refused. **An export that's cut inside its last number, or joined without its headings, can't be recognized.**
+
 **record.json** is written by `check`, which adds one checkpoint on each run. Each checkpoint has a fingerprint of its users, which is a digest and a sample of up to about 1,000 ids, each with a digest of that user's outcomes. It lists no amounts, but someone who has the file could find a sampled user's by trying likely values, which is easy for a yes or a no. Keep the file safe: the command can't stop someone from deleting it, or its last checkpoint, and looking again.
 
 | Exit code | Meaning |
@@ -172,7 +174,7 @@ The proofs cover what's done with the input once it has been read, and with the 
 - The chance of a wrong win past a yes-or-no margin. It's worked out exactly over three checkpoints, with 0.1% to 99.9% treated, up to 20 cases expected in each group and rates from 1% to 50%, and for one checkpoint with up to 3,000 cases and rates from 1e-9 to 50%.
 - That leaving out rows of zeros changes no estimate, interval or decision, on generated exports.
 - That a margin or an `absent_as_zero` which isn't allowed makes the plan invalid.
-- That a row from the future, or a yes or no that isn't 0 or 1, is refused.
+- That a row from the future, a yes or no that isn't 0 or 1, or a later line of different headings is refused.
 - That sound input gets a verdict, and that the preview is what `check` records if users arrive evenly.
 - What's printed, and that the record survives crashes, a full disk and two runs at once.
 - [Changes during a run](#changes-during-a-run), by switching a link, renaming folders, and copying in or removing a record before each of a run's file operations.

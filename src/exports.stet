@@ -11,6 +11,8 @@ BadRow is Shown {
   fn text(self) -> LogLine { "line {@line}: {system.unquoted_line(@problem)}" }
 }
 
+const byte_order_mark = "\u{feff}"
+
 pub fn read_assignments(text: Str) -> Roster {
   var rows = csv.named_reader(text, ','), roster = Roster.new()
   user_column = find_column(rows, "user")
@@ -39,7 +41,8 @@ pub fn read_outcomes(
   edit counted: Cohort,
   absent_as_zero: Bool = false,
 ) {
-  var rows = csv.named_reader(text, ',')
+  mended = without_marks_before_quotes(text)
+  var rows = csv.named_reader(mended else text, ',')
   user_column = find_column(rows, "user")
   date_column = find_column(rows, "measured_on")
   columns = measures.map(measure => MeasureColumns {
@@ -50,6 +53,11 @@ pub fn read_outcomes(
 
   zeros = zero_readings(measures)
   while rows.next() {
+    if has_heading(rows, "measured_on") and has_heading(rows, "user") {
+      if rows.row.map(name => bare(name)) == rows.names.map(name => bare(name)) { continue }
+      fail BadRow { line: rows.line, problem: "these headings differ from the first line's" }
+    }
+
     user = read_user(rows, user_column)
     if not counted.members.has(user) { continue }
 
@@ -66,6 +74,19 @@ pub fn read_outcomes(
     }
   }
 }
+
+// A joined export may begin with a byte-order mark and a quoted heading, which is only valid CSV at
+// the start of a file. Returns none if there's no such line, to save copying the text.
+fn without_marks_before_quotes(text: Str) -> Text? {
+  marked = "\n{byte_order_mark}\""
+  if text.contains(marked) { text.replace(marked, "\n\"") } else { none }
+}
+
+fn has_heading(rows: csv.Reader, name: Str) -> Bool {
+  rows.row.any(text => text.size >= name.size and bare(text) == name)
+}
+
+fn bare(heading: Str) -> Str { heading.trim().trim_prefix(byte_order_mark).trim() }
 
 type MeasureColumns { value: Int, before: Int?, is_yes_no: Bool }
 

@@ -47,12 +47,25 @@ test "a user who hasn't finished may have a row with no date yet" {
   expect problem(assignments, outcomes + "bo,,,,") == "none"
 }
 
-test "the row of an unfinished or unassigned user is ignored, whatever it holds" (
-  cells: [Text; 4],
-) {
+fn expect_ignored_unless_headings(cells: [Text]) {
   quoted = cells.map(text => `"` + text.replace(`"`, `""`) + `"`)
   row = each("bo,", "cy,") + quoted.join(",")
-  expect load(assignments, outcomes + row).outcomes == load(assignments, outcomes).outcomes
+  if ["user", "measured_on"].all(name => cells.any(text => text.trim() == name)) {
+    expect problem(assignments, outcomes + row)
+      == "line 3: these headings differ from the first line's"
+  } else {
+    expect load(assignments, outcomes + row).outcomes == load(assignments, outcomes).outcomes
+  }
+}
+
+test "the row of an unfinished or unassigned user is ignored, whatever else it holds" (
+  cells: [Text; 4],
+) {
+  expect_ignored_unless_headings(cells)
+}
+
+test "but not if it has both user and measured_on" {
+  expect_ignored_unless_headings(["", "user", "1", " measured_on"])
 }
 
 test "a bad assignment is reported with its line" {
@@ -149,8 +162,11 @@ fn expect_join(differences: [Difference], spelling: Spelling, has_mark: Bool) {
   if second == first {
     expect load(roster, text).outcomes["cy"]
       == [Reading { value: 1.0, before: 3.0 }, Reading { value: 2.0, before: none }]
+  } else if second.size == first.size {
+    expect problem(roster, text) == "line 3: these headings differ from the first line's"
   } else {
-    expect problem(roster, text).starts_with("line 3: ")
+    expect problem(roster, text)
+      == "a row has a different number of cells than the header, on line 3"
   }
 }
 
