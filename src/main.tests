@@ -1627,3 +1627,20 @@ test "exports that are joined with their columns in different orders are refused
     expect run_command("check trial").stdout.ends_with("Decision: stop for harm\n")
   })
 }
+
+fn damaged(problem: Str) -> Text {
+  "record.json is damaged: {problem}. Please restore it from a copy, and do not delete it, since"
+    + " starting again would give extra looks"
+}
+
+const unjustified = "a checkpoint's decision, figures and plan don't agree"
+
+test "a record with an edited decision says so plainly, and what to do" with scenarios {
+  with_experiment(() => {
+    write_joined_exports(is_reordered: false)
+    expect run_command("check trial").exit_code == 0
+    replace_in("record.json", "stop_for_harm", "stop_for_benefit")
+    expect run_command("history trial")
+      == CommandResult { exit_code: 2, stderr: "seqmon: {damaged(unjustified)}\n" }
+  })
+}
