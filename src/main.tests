@@ -1644,3 +1644,52 @@ test "a record with an edited decision says so plainly, and what to do" with sce
       == CommandResult { exit_code: 2, stderr: "seqmon: {damaged(unjustified)}\n" }
   })
 }
+
+// Each value in turn is replaced, and each line dropped or made the last.
+test "however a record is damaged, the refusal is plain and says to restore it" with scenarios {
+  set_time_limit(120s)
+  with_experiment(() => {
+    write_weekly_experiment(2)
+    write_file(
+      "trial/plan.json",
+      json.encode(with_absent_as_zero(Plan.parse(existing("plan.json")))),
+    )
+    go_to_day(17)
+    for _ in 0..2 { expect run_command("check trial").exit_code == 0 }
+
+    // The sampled users' lines are all alike.
+    lines = existing("record.json").lines().map(line => "{line}")
+    var problems = Set<Text>()
+    for index, line in lines {
+      (name, some(rest)) = line.cut_text(": ") else continue
+      if name.trim().starts_with(`"u`) and not name.contains("users") { continue }
+
+      (above, below) = (lines[..index].join("\n"), lines[index + 1..].join("\n"))
+      comma = if rest.ends_with(",") { "," } else { "" }
+      values = ["-1", "29", "1000", `"NaN"`, `"2020-01-11"`, `"stop_for_harm"`, "null"]
+      for text in [above, above + below]
+          + values.map(value => "{above}{name}: {value}{comma}{below}") {
+        _ = Record.parse(text) catch e {
+          if problems.add("{e.reason}") { expect_advice(text) }
+          continue
+        }
+      }
+    }
+
+    for text in ["", "[]", `{"` + "x".repeat(5000) + `": 1}`] { expect_advice(text) }
+    expect problems.size > 10
+  })
+}
+
+fn expect_advice(record: Str) {
+  write_file("trial/record.json", record)
+  for command in ["check", "history"] {
+    result = run_command("{command} trial")
+    (start, some(advice)) = damaged("|").cut('|') else panic("it has a bar")
+    expect (result.exit_code, result.stdout) == (2, "")
+    expect not result.stderr.contains("breaks a rule")
+    expect result.stderr.starts_with("seqmon: {start}") and result.stderr.ends_with("{advice}\n")
+  }
+
+  expect existing("record.json") == record
+}
