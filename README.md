@@ -181,7 +181,7 @@ The proofs cover what's done with the input once it has been read, and with the 
 
 ## What's checked when a record is read
 
-A record is refused if its checkpoints aren't the planned ones, one follows a stop, a group shrinks, a split is implausible, a measure is missing, a count of users with no row is missing, unexpected or larger than its group, a figure isn't a finite number, an interval's ends aren't finite and in order, or a decision doesn't agree with its own z scores, boundaries, intervals, margins and group sizes. Those figures aren't worked out again, so an edit that keeps them consistent isn't noticed. A new checkpoint's figures are also checked to be finite, and its intervals' ends to be in order, before it's saved.
+A record is refused if its checkpoints aren't the planned ones, one follows a stop, a group shrinks, a split is implausible, a measure is missing, a count of users with no row is missing, unexpected or larger than its group, a figure isn't a finite number, an interval's ends aren't finite and in order, or a decision doesn't agree with its own z scores, boundaries, intervals, margins and group sizes. Those figures aren't worked out again, so an edit that keeps them consistent isn't noticed. Restore a damaged record from a copy, and don't delete it, since starting again gives extra looks. A new checkpoint's figures are also checked to be finite, and its intervals' ends to be in order, before it's saved.
 
 ## What the false alarm rate rests on
 

@@ -140,7 +140,13 @@ fn load_record(folder: Folder) -> Saved? {
     fail Failure.bad_input("{e.unquoted()}")
   }
 
-  history = Record.parse(bytes) catch e { fail Failure.bad_input("record.json is damaged: {e}") }
+  history = Record.parse(bytes) catch e {
+    fail Failure.bad_input(
+      "record.json is damaged: {record.describe_damage(e)}. Please restore it from a copy, and do"
+        + " not delete it, since starting again would give extra looks"
+    )
+  }
+
   Saved { bytes, history }
 }
 

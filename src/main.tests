@@ -363,7 +363,7 @@ test "bad input leaves the record as it was" with scenarios {
       "u7,2020-01-08",
       "outcomes.csv has no row for user u7 measured after their observation period",
     ),
-    ("record.json", "600", "0", `record.json is damaged: "plan.planned_users": must be at least 1`),
+    ("record.json", "600", "0", damaged(`"plan.planned_users": must be at least 1`)),
   )
   with_experiment(() => {
     expect run_command("check trial").exit_code == 0
@@ -593,7 +593,7 @@ test "any export is refused exactly if over 5% of the counted users have changed
 
 test "a record whose decision was edited is neither shown nor continued" with scenarios {
   decision = each("stop_for_benefit", "continue", "inconclusive")
-  message = `record.json is damaged: breaks a rule on "plan" and "checkpoints"`
+  message = damaged(impossible)
   with_experiment(() => {
     write_exports(saved: 1, calls: 1)
     expect run_command("check trial").stdout.ends_with("Decision: stop for harm\n")
@@ -606,7 +606,7 @@ test "a record whose decision was edited is neither shown nor continued" with sc
 }
 
 test "a record whose guardrail's z is NaN isn't shown as a stop for benefit" with scenarios {
-  message = `record.json is damaged: breaks a rule on "checkpoints"`
+  message = damaged(impossible)
   with_experiment(() => {
     write_fraud_experiment()
     expect run_command("check trial").stdout.ends_with("Decision: stop for harm\n")
@@ -1016,7 +1016,7 @@ test "a record's count of absent users has to fit its plan and its users" with s
     expect run_command("check trial").exit_code == 0
     saved = existing("record.json").words().list().join("")
     write_file("trial/record.json", saved.replace(original, replacement))
-    expect_refusal(2, `record.json is damaged: breaks a rule on "plan" and "checkpoints"`)
+    expect_refusal(2, damaged(impossible))
   })
 }
 
@@ -1633,7 +1633,7 @@ fn damaged(problem: Str) -> Text {
     + " starting again would give extra looks"
 }
 
-const unjustified = "a checkpoint's decision, figures and plan don't agree"
+const impossible = "it has a decision, a figure or a date that can't be right"
 
 test "a record with an edited decision says so plainly, and what to do" with scenarios {
   with_experiment(() => {
@@ -1641,7 +1641,7 @@ test "a record with an edited decision says so plainly, and what to do" with sce
     expect run_command("check trial").exit_code == 0
     replace_in("record.json", "stop_for_harm", "stop_for_benefit")
     expect run_command("history trial")
-      == CommandResult { exit_code: 2, stderr: "seqmon: {damaged(unjustified)}\n" }
+      == CommandResult { exit_code: 2, stderr: "seqmon: {damaged(impossible)}\n" }
   })
 }
 
