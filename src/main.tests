@@ -1693,3 +1693,33 @@ fn expect_advice(record: Str) {
 
   expect existing("record.json") == record
 }
+
+test "a z that rounds to zero has no sign, though it's recorded as it was worked out"
+    with scenarios {
+  stdout = """
+    overdraft: checkpoint 1 of 1, 2026-03-10
+    Users: 100 in control, 100 in treatment
+    Boundaries: benefit if saved has z >= 1.960, harm if any z <= -2.394
+    False alarm rate spent: 5.00% of 5.00%
+
+    measure  control  treatment  difference  std error  variance cut       z
+    saved     2.0100     1.7000     -0.3100     0.2052         0.00%  -1.511
+    fees      1.8500     3.0200      1.1700     0.2185         0.00%  -5.354  harm
+    calls     0.2300     0.2300      0.0000     0.0598         0.00%   0.000
+
+    Intervals for the difference, allowing for repeated looks:
+    saved: -0.7121 to 0.0921
+    fees: 0.7417 to 1.5983
+    calls: -0.1172 to 0.1172
+
+    Decision: stop for harm
+
+    """
+  with_experiment(() => {
+    write_joined_exports(is_reordered: false)
+    expect run_command("check trial") == CommandResult { stdout }
+    expect run_command("history trial") == CommandResult { stdout }
+    expect Record.parse(existing("record.json")).checkpoints[0].analysis is some(found)
+      and found.guardrails[1].effect.z < 0.0
+  })
+}
