@@ -1,5 +1,9 @@
 import ./cohort { Assignment, Group, Reading, Roster }
+import ./decision { Finding }
+import ./design { Boundaries }
+import ./effect { Effect }
 import ./monitor
+import ./record { Checkpoint }
 import ./samples { day, sample_plan }
 
 type PlannedUsers = Int where 1 <= it <= 400
@@ -94,4 +98,52 @@ expect ends(Interval { low: 0.00001, high: 0.00003 }) == "0.000010 to 0.000030"
 test "a new checkpoint says so if no measure has an interval" {
   expect latest(even_experiment(plan_for(60, 0.5, 1)))
     .ends_with("repeated looks:\nsaved: none\ncalls: none\n\nDecision: end inconclusively\n")
+}
+
+type Scale = Int where -16 <= it <= -3
+
+// Gives every figure of a measure that can be negative the same value.
+fn expect_signs_only_on_digits(figure: F64) {
+  effect = Effect {
+    control_mean: figure,
+    treatment_mean: figure * 2.0,
+    standard_error: 1.0,
+    z: figure,
+    variance_removed: figure,
+  }
+
+  finding = Finding { measure: "saved", effect, interval: Interval { low: figure, high: figure } }
+  var history = Record.new(Plan { ..sample_plan(), guardrails: [] })
+  history.add(Checkpoint {
+    date: day(10),
+    recorded_on: day(10),
+    users: Counts { control: 50, treatment: 50 },
+    analysis: Analysis {
+      boundaries: Boundaries { benefit: 3.5, harm: -2.5 },
+      false_alarm_spent: 0.01,
+      primary: finding,
+      guardrails: [],
+      has_intervals: true,
+    },
+    decision: :keep_going,
+  })
+
+  // Those are the two means, the difference, the variance cut, z and the interval's ends.
+  lines = all(history).lines().filter(line => line.starts_with("saved"))
+  words = lines.join(" ").words().map(word => "{word.trim_suffix("%")}")
+  for at in [1, 2, 3, 5, 6, 8, 10] {
+    number = words[at].to_float() else panic("it's a figure")
+    expect words[at].starts_with("-") == (figure < 0.0 and number != 0.0)
+  }
+}
+
+test "any figure has a minus sign exactly if it's negative and doesn't round to zero" (
+  digits: i8,
+  scale: Scale,
+) {
+  expect_signs_only_on_digits(F64(digits) * F64(10).powi(scale))
+}
+
+test "a figure keeps its sign from the first digit that shows" {
+  expect_signs_only_on_digits(each(-0.0, -1e-300, -0.000049, -0.000051, -0.00049, -0.00051, -1.0))
 }
