@@ -12,7 +12,7 @@ None.
 6. I get no extra looks: none before its date, none beyond the plan, none after the experiment has ended, and none if over 5% of the last checkpoint's sample have changed.
 7. Marking measures as yes or no never takes my false alarm rate above the plan's, however rare the event or uneven the split.
 8. A refused run leaves my record as it was, and the mended export gets that same checkpoint.
-9. An experiment that an earlier version began shows the same history, and goes on with its plan unchanged.
+9. An experiment that an earlier version began shows the same history, apart from the sign of a zero, and goes on with its plan unchanged.
 10. I'm never told to stop for benefit unless every guardrail with a margin is within it at that checkpoint.
 11. If a yes-or-no guardrail is really worse by its margin or more, my chance of ever being told to stop for benefit is at most half the false alarm rate, however rare the event or uneven the split.
 12. A margin never hides harm.
@@ -39,4 +39,5 @@ None.
 - A margin of `null` is invalid, and doesn't mean that there's none.
 - An `absent_as_zero` of `null` is invalid. Writing `false` and leaving it out are the same plan.
 - An interval's ends get their decimals from its width, as the table's figures do from the standard error. A margin prints in its shortest form.
+- A figure that rounds to zero prints with no sign. The record keeps it as it was worked out.
 - `history` exits with 2 for a folder that has neither a record nor a valid plan.

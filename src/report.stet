@@ -23,8 +23,8 @@ pub fn preview(plan: Plan) -> Text {
       boundaries = looks.next(plan, number, users)
       looks.spend(users, boundaries)
       row += [
-        boundaries.benefit.to_fixed(3),
-        boundaries.harm.to_fixed(3),
+        fixed(boundaries.benefit, 3),
+        fixed(boundaries.harm, 3),
         percent(looks.spent(plan), plan.false_alarm_rate),
       ]
     } else {
@@ -78,19 +78,19 @@ fn results(analysis: Analysis, plan: Plan) -> Text {
     places = decimal_places(effect.standard_error)
     var row: List<Text> = [
       finding.measure,
-      effect.control_mean.to_fixed(places),
-      effect.treatment_mean.to_fixed(places),
-      (effect.treatment_mean - effect.control_mean).to_fixed(places),
-      effect.standard_error.to_fixed(places),
+      fixed(effect.control_mean, places),
+      fixed(effect.treatment_mean, places),
+      fixed(effect.treatment_mean - effect.control_mean, places),
+      fixed(effect.standard_error, places),
       percent(effect.variance_removed),
-      effect.z.to_fixed(3),
+      fixed(effect.z, 3),
     ]
     if analysis.shows_harm(finding) { row.push("harm") }
     rows.push(row)
   }
 
-  benefit = analysis.boundaries.benefit.to_fixed(3)
-  harm = analysis.boundaries.harm.to_fixed(3)
+  benefit = fixed(analysis.boundaries.benefit, 3)
+  harm = fixed(analysis.boundaries.harm, 3)
   "Boundaries: benefit if {plan.primary.name} has z >= {benefit}, harm if any z <= {harm}\n"
     + "False alarm rate spent: {percent(analysis.false_alarm_spent, plan.false_alarm_rate)}"
     + " of {percent(plan.false_alarm_rate, plan.false_alarm_rate)}\n\n"
@@ -135,7 +135,13 @@ fn held_back(analysis: Analysis, plan: Plan) -> Text {
 fn ends(plausible: Interval?) -> Text {
   found = plausible else return "none"
   places = decimal_places(found.high - found.low)
-  "{found.low.to_fixed(places)} to {found.high.to_fixed(places)}"
+  "{fixed(found.low, places)} to {fixed(found.high, places)}"
+}
+
+// A figure that rounds to zero has no sign, which would read as "worse".
+fn fixed(figure: F64, places: Int) -> Text {
+  text = figure.to_fixed(places)
+  if text.to_float() == 0.0 { text.trim_prefix("-") } else { text }
 }
 
 // Shows two digits of a standard error or a width, so that a rare event's rate doesn't print as
@@ -162,5 +168,5 @@ pub fn group_sizes(users: Counts) -> Text {
 pub fn percent(share: F64, scale: F64 = 1.0) -> Text {
   var places = 2
   while places < 15 and (scale * 100.0 * F64(10).powi(places)).round() < 100.0 { places += 1 }
-  "{(share * 100.0).round_to(places).to_fixed(places)}%"
+  "{fixed((share * 100.0).round_to(places), places)}%"
 }
