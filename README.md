@@ -68,7 +68,7 @@ A file may be a link to another one in the folder, and the folder may be reached
 
 ## Changes during a run
 
-`check` holds the folder open, and saves only in the one that it read. If its path has come to mean another folder, because a link was switched or folders were renamed, or if record.json has been changed, added or removed, the run shows no result, changes no record and exits with 4. A move during the save itself may come too late for that, and then the checkpoint is recorded in the folder that was read. Runs of `check` on one folder take turns.
+`check` holds the folder open, and saves only in the one that it read. If its path has come to mean another folder, because a link was switched or folders were renamed, or if record.json has been changed, added or removed, the run shows no result, changes no record and exits with 4. A move during the save itself may come too late for that, and then the checkpoint is recorded in the folder that was read. Runs of `check` on one folder take turns. The plan and the exports are each read once, and changing them later in the run isn't noticed.
 
 Other programs don't wait for a run, so **these moments can't be guarded:**
 - **The instant between a run's last look at record.json and replacing it.** A record that's copied in just then is overwritten, and one that's removed comes back. A first checkpoint has no such moment, unless record.json is a link, or the disk has neither hard links nor a rename that refuses to replace. So don't restore or sync a record while `check` is running.

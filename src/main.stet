@@ -87,7 +87,7 @@ claim before report.all(shown) {
   last load_record returned loaded and loaded is some(was) and identical(was.history, shown)
 }
 
-claim never uses files except [files.read, Folder.hold, save_record]
+claim never uses files except [files.read, io.Folder.open_to_edit, io.Folder.lock, save_record]
 
 // Monitors an experiment at its planned checkpoints. FOLDER has its plan.json, assignments.csv and
 // outcomes.csv, and decisions are kept there in record.json.
