@@ -7,45 +7,26 @@ import server/scenarios {
   CommandResult, check_all_or_nothing, check_concurrent, read_file, run_command, write_file,
 }
 import sim
+import time
+import ./cohort { Group }
 import ./decision { Analysis, Decision }
 import ./offers { Column }
 import ./plan { Measure }
 import ./samples { day, sample_plan, with_absent_as_zero }
+import ./scenes/experiments {
+  Experiment, Participant, in_waves, rare_fraud, round_ups, weekly_limits,
+}
 
-// Starts on the day of the first checkpoint, with a treatment that does nothing.
-fn with_experiment(scene: fn()) {
-  plan = json.encode(sample_plan())
-  scenarios.run(main, autostart: false, files: [("trial/plan.json", plan.bytes)], () => {
-    write_exports()
-    go_to_day(10)
+// Writes `experiment` in the folder "trial", and starts on the day of its first checkpoint.
+fn with_experiment(experiment: Experiment, scene: fn()) {
+  scenarios.run(main, autostart: false, () => {
+    experiment.write()
+    go_to(experiment.plan.checkpoints[0])
     scene()
   })
 }
 
-fn go_to_day(number: Int) {
-  scenarios.move_clock(day(number).start_of_day() - Clock.now())
-}
-
-// 200 users join for each checkpoint, in pairs that differ only by what the treatment adds. It
-// adds nothing for those who joined before `from_day`.
-fn write_exports(saved: Int = 0, calls: Int = 0, from_day: Int = 1) {
-  var assignments = "user,group,assigned_on\n"
-  var outcomes = "user,measured_on,saved,saved_before,calls\n"
-  for pair in 0..300 {
-    joined = 1 + pair / 100 * 10
-    before = pair % 10
-    for side, group in ["control", "treatment"] {
-      user = "u{pair * 2 + side}"
-      dose = if joined >= from_day { side } else { 0 }
-      assignments += "{user},{group},{day(joined)}\n"
-      outcomes += "{user},{day(joined + 8)},{before + pair / 10 % 5 + dose * saved},{before},"
-        + "{pair % 2 + dose * calls}\n"
-    }
-  }
-
-  write_file("trial/assignments.csv", assignments)
-  write_file("trial/outcomes.csv", outcomes)
-}
+fn go_to(date: time.Date) { scenarios.move_clock(date.start_of_day() - Clock.now()) }
 
 fn existing(name: Str) -> Text { read_file("trial/{name}") else panic("the file exists") }
 
@@ -61,8 +42,7 @@ fn expect_refusal(exit_code: Int, message: Str) {
 
 test "boundaries previews the plan" with scenarios {
   plan = each(sample_plan(), with_absent_as_zero(sample_plan()))
-  with_experiment(() => {
-    write_file("trial/plan.json", json.encode(plan))
+  with_experiment(round_ups().with_plan(plan), () => {
     expect run_command("boundaries trial") == CommandResult {
       stdout: """
         checkpoint  date        users  benefit z  harm z  spent
@@ -77,8 +57,7 @@ test "boundaries previews the plan" with scenarios {
 
 test "boundaries shows none for a checkpoint that will have too few users" with scenarios {
   plan = Plan { ..sample_plan(), planned_users: 150, benefit_spending: :pocock, guardrails: [] }
-  with_experiment(() => {
-    write_file("trial/plan.json", json.encode(plan))
+  with_experiment(round_ups().with_plan(plan), () => {
     expect run_command("boundaries trial").stdout == """
       checkpoint  date        users  benefit z  harm z  spent
       1           2020-01-10     50          -       -  0.00%  too few users to test
@@ -91,7 +70,7 @@ test "boundaries shows none for a checkpoint that will have too few users" with 
 
 // The figures were worked out separately from this program.
 test "every setting in the plan reaches what's printed" with scenarios {
-  with_experiment(() => {
+  with_experiment(round_ups(saved: 1, calls: -1), () => {
     write_file(
       "trial/plan.json",
       """
@@ -102,7 +81,6 @@ test "every setting in the plan reaches what's printed" with scenarios {
          "guardrails": [\{"name": "saved", "better": "higher"}, \{"name": "saved_before", "better": "lower"}]}
         """,
     )
-    write_exports(saved: 1, calls: -1)
     replace_in("assignments.csv", "2020-01-01", "2020-01-06")
     expect run_command("check trial").stdout == """
       tips: checkpoint 1 of 2, 2020-01-09
@@ -133,14 +111,14 @@ test "every setting in the plan reaches what's printed" with scenarios {
 }
 
 test "a strict false alarm rate isn't printed as zero" with scenarios {
-  with_experiment(() => {
-    write_file("trial/plan.json", json.encode(Plan { ..sample_plan(), false_alarm_rate: 0.00001 }))
+  plan = Plan { ..sample_plan(), false_alarm_rate: 0.00001 }
+  with_experiment(round_ups().with_plan(plan), () => {
     expect run_command("check trial").stdout.contains("spent: 0.00023% of 0.00100%\n")
   })
 }
 
 test "a missing or invalid plan is reported" with scenarios {
-  with_experiment(() => {
+  with_experiment(round_ups(), () => {
     expect run_command("boundaries other")
       == CommandResult { exit_code: 2, stderr: "seqmon: other/plan.json: no such file or folder\n" }
     write_file("trial/plan.json", `{"name": " "}`)
@@ -150,7 +128,7 @@ test "a missing or invalid plan is reported" with scenarios {
 }
 
 test "history doesn't take a mistyped folder for an experiment that hasn't begun" with scenarios {
-  with_experiment(() => {
+  with_experiment(round_ups(), () => {
     expect run_command("check trial").exit_code == 0
     expect run_command("history trail")
       == CommandResult { exit_code: 2, stderr: "seqmon: trail/plan.json: no such file or folder\n" }
@@ -160,7 +138,7 @@ test "history doesn't take a mistyped folder for an experiment that hasn't begun
 test "every command refuses a path that isn't an experiment's folder" with scenarios {
   command = each("boundaries", "check", "history")
   path = each("missing", "missing/trial", "trial/missing", "trial/plan.json", "photos")
-  with_experiment(() => {
+  with_experiment(round_ups(), () => {
     write_file("photos/cat.jpg", "")
     result = run_command("{command} {path}")
     expect (result.exit_code, result.stdout) == (2, "")
@@ -169,8 +147,7 @@ test "every command refuses a path that isn't an experiment's folder" with scena
 }
 
 test "check stops for harm to a guardrail, despite a benefit" with scenarios {
-  with_experiment(() => {
-    write_exports(saved: 1, calls: 1)
+  with_experiment(round_ups(saved: 1, calls: 1), () => {
     expect run_command("check trial") == CommandResult {
       stdout: """
         round-ups: checkpoint 1 of 3, 2020-01-10
@@ -191,43 +168,18 @@ test "check stops for harm to a guardrail, despite a benefit" with scenarios {
         """,
     }
 
-    write_exports(saved: 1)
-    go_to_day(20)
+    round_ups(saved: 1).write()
+    go_to(day(20))
     expect_refusal(1, "the experiment has ended, and allows no more checkpoints")
   })
 }
 
-// Of 300 users, the first 30 are treated and spend 3 more. The first 4 are the only ones defrauded.
-fn write_fraud_experiment() {
-  plan = Plan {
-    name: "limits",
-    checkpoints: [day(10)],
-    planned_users: 300,
-    observation_days: 7,
-    treatment_share: 0.1,
-    primary: Measure { name: "spend", better: :higher },
-    guardrails: [Measure { name: "fraud", better: :lower, yes_no: true }],
-  }
-
-  var assignments = "user,group,assigned_on\n", outcomes = "user,measured_on,spend,fraud\n"
-  for user in 0..300 {
-    (group, lift) = if user < 30 { ("treatment", 3) } else { ("control", 0) }
-    assignments += "u{user},{group},{day(1)}\n"
-    outcomes += "u{user},{day(10)},{user % 10 + lift},{if user < 4 { 1 } else { 0 }}\n"
-  }
-
-  write_file("trial/plan.json", json.encode(plan))
-  write_file("trial/assignments.csv", assignments)
-  write_file("trial/outcomes.csv", outcomes)
-}
-
 test "check stops for a rare harm in a small treatment group" with scenarios {
-  with_experiment(() => {
-    write_fraud_experiment()
+  with_experiment(rare_fraud(), () => {
     replace_in("outcomes.csv", "u5,2020-01-10,8,0", "u5,2020-01-10,8,2")
     expect_refusal(2, "outcomes.csv: line 7: fraud must be 0 or 1")
 
-    write_fraud_experiment()
+    rare_fraud().write()
     expect run_command("check trial") == CommandResult {
       stdout: """
         limits: checkpoint 1 of 1, 2020-01-10
@@ -251,15 +203,15 @@ test "check stops for a rare harm in a small treatment group" with scenarios {
 }
 
 test "each checkpoint is evaluated once, from its date, and there are no extras" with scenarios {
-  with_experiment(() => {
+  with_experiment(round_ups(), () => {
     for (number, ending) in [
       (10, "Decision: continue\nNext checkpoint: 2020-01-20\n"),
       (20, "Decision: continue\nNext checkpoint: 2020-01-30\n"),
       (30, "Decision: end inconclusively\n"),
     ] {
-      go_to_day(number - 1)
+      go_to(day(number - 1))
       expect_refusal(1, "the next checkpoint isn't due until {day(number)}")
-      go_to_day(number)
+      go_to(day(number))
       expect run_command("check trial").stdout.ends_with(ending)
     }
 
@@ -269,23 +221,20 @@ test "each checkpoint is evaluated once, from its date, and there are no extras"
 
 test "a checkpoint is due from midnight in UTC, and records the day that it was run"
     with scenarios {
-  with_experiment(() => {
+  with_experiment(round_ups(), () => {
     scenarios.move_clock(-1m)
     expect_refusal(1, "the next checkpoint isn't due until 2020-01-10")
-    go_to_day(15)
+    go_to(day(15))
     expect run_command("check trial").exit_code == 0
     expect existing("record.json").contains(`"recorded_on": "2020-01-15"`)
   })
 }
 
 test "a late run gives the same result as one on time" with scenarios {
-  with_experiment(() => {
+  with_experiment(round_ups(), () => {
+    copy_folder("trial", "late")
     on_time = run_command("check trial")
-    for name in ["plan.json", "assignments.csv", "outcomes.csv"] {
-      write_file("late/{name}", existing(name))
-    }
-
-    go_to_day(99)
+    go_to(day(99))
     expect run_command("check late") == on_time
   })
 }
@@ -306,23 +255,23 @@ test "no part of the plan can change after a checkpoint" with scenarios {
     Plan { ..plan, guardrails: [Measure { ..plan.guardrails[0], margin: 1.0 }] },
     with_absent_as_zero(plan),
   )
-  with_experiment(() => {
+  with_experiment(round_ups(), () => {
     expect run_command("check trial").exit_code == 0
-    go_to_day(20)
+    go_to(day(20))
     write_file("trial/plan.json", json.encode(changed))
     expect_refusal(2, "plan.json has changed: restore the plan that's in record.json")
   })
 }
 
 test "a record that can't be read isn't taken for a new experiment" with scenarios {
-  with_experiment(() => {
+  with_experiment(round_ups(), () => {
     write_file("trial/record.json/inside", "")
     expect_refusal(2, "trial/record.json: it's a folder")
   })
 }
 
 test "a blocked checkpoint shows no results, and can be run with mended exports" with scenarios {
-  with_experiment(() => {
+  with_experiment(round_ups(), () => {
     replace_in("assignments.csv", "1,treatment", "1,control")
     replace_in("assignments.csv", "3,treatment", "3,control")
     expect_refusal(
@@ -331,14 +280,14 @@ test "a blocked checkpoint shows no results, and can be run with mended exports"
         + " share of 50.00%: 140 in control, 60 in treatment",
     )
 
-    write_exports(saved: 1)
+    round_ups(saved: 1).write()
     expect run_command("check trial").stdout.ends_with("Decision: stop for benefit\n")
   })
 }
 
 test "a blocked run names the plan's own share" with scenarios {
-  with_experiment(() => {
-    write_file("trial/plan.json", json.encode(Plan { ..sample_plan(), treatment_share: 0.2 }))
+  plan = Plan { ..sample_plan(), treatment_share: 0.2 }
+  with_experiment(round_ups().with_plan(plan), () => {
     expect_refusal(
       3,
       "no verdict: the split of finished users is implausible for a treatment"
@@ -365,9 +314,9 @@ test "bad input leaves the record as it was" with scenarios {
     ),
     ("record.json", "600", "0", damaged(`"plan.planned_users": must be at least 1`)),
   )
-  with_experiment(() => {
+  with_experiment(round_ups(), () => {
     expect run_command("check trial").exit_code == 0
-    go_to_day(20)
+    go_to(day(20))
     replace_in(name, original, replacement)
     expect_refusal(2, message)
   })
@@ -375,12 +324,12 @@ test "bad input leaves the record as it was" with scenarios {
 
 test "an export with no users is refused, and the mended one gets its checkpoint" with scenarios {
   ending = each("\n", "", "\r\n\r\n")
-  with_experiment(() => {
+  with_experiment(round_ups(), () => {
     for number in 1..=2 {
-      go_to_day(number * 10)
+      go_to(day(number * 10))
       write_file("trial/assignments.csv", "user,group,assigned_on{ending}")
       expect_refusal(2, "assignments.csv has no users")
-      write_exports()
+      round_ups().write()
       expect run_command("check trial").stdout.starts_with("round-ups: checkpoint {number} of 3")
     }
   })
@@ -388,7 +337,7 @@ test "an export with no users is refused, and the mended one gets its checkpoint
 
 test "an export whose users haven't finished still uses up a checkpoint" with scenarios {
   joined = each(5, 11)
-  with_experiment(() => {
+  with_experiment(round_ups(), () => {
     write_file("trial/assignments.csv", "user,group,assigned_on\nu0,control,{day(joined)}\n")
     expect run_command("check trial").stdout.ends_with("continue\nNext checkpoint: 2020-01-20\n")
   })
@@ -401,10 +350,10 @@ test "a checkpoint needs the very users whom the last one counted" with scenario
     [(",control", ",other"), (",treatment", ",control"), (",other", ",treatment")],
     [("u0,control", "u0,treatment"), ("u1,treatment", "u1,control")],
   )
-  with_experiment(() => {
+  with_experiment(round_ups(), () => {
     expect run_command("check trial").exit_code == 0
-    go_to_day(20)
-    write_exports(saved: 1)
+    go_to(day(20))
+    round_ups(saved: 1).write()
     for (original, replacement) in edits {
       replace_in("assignments.csv", original, replacement)
       replace_in("outcomes.csv", original, replacement)
@@ -418,30 +367,6 @@ test "a checkpoint needs the very users whom the last one counted" with scenario
   })
 }
 
-// 60 users join in each of the first `weeks`. The first `corrected` who are treated spend 5 more.
-fn write_weekly_experiment(weeks: Int, corrected: Int = 0) {
-  plan = Plan {
-    name: "limits",
-    checkpoints: [day(10), day(17), day(24)],
-    planned_users: 180,
-    observation_days: 7,
-    primary: Measure { name: "spend", better: :higher },
-    guardrails: [Measure { name: "fraud", better: :lower }],
-  }
-
-  var assignments = "user,group,assigned_on\n", outcomes = "user,measured_on,spend,fraud\n"
-  for user in 0..weeks * 60 {
-    group = if user % 2 == 0 { "control" } else { "treatment" }
-    spend = user % 7 + if user < corrected * 2 { user % 2 * 5 } else { 0 }
-    assignments += "u{user},{group},{day(1 + user / 60 * 7)}\n"
-    outcomes += "u{user},{day(3 + weeks * 7)},{spend},{if user % 20 < 2 { 1 } else { 0 }}\n"
-  }
-
-  write_file("trial/plan.json", json.encode(plan))
-  write_file("trial/assignments.csv", assignments)
-  write_file("trial/outcomes.csv", outcomes)
-}
-
 fn expect_too_many_changes(changed: Int, compared: Int) {
   expect_refusal(
     2,
@@ -452,14 +377,13 @@ fn expect_too_many_changes(changed: Int, compared: Int) {
 
 test "rewritten outcomes are refused, and a few corrections are used" with scenarios {
   rewritten = each(4, 30)
-  with_experiment(() => {
-    write_weekly_experiment(1)
+  with_experiment(weekly_limits(1), () => {
     expect run_command("check trial").exit_code == 0
-    go_to_day(17)
-    write_weekly_experiment(2, rewritten)
+    go_to(day(17))
+    weekly_limits(2, rewritten).write()
     expect_too_many_changes(rewritten, 60)
 
-    write_weekly_experiment(2, corrected: 3)
+    weekly_limits(2, corrected: 3).write()
     expect run_command("check trial") == CommandResult {
       stdout: """
         limits: checkpoint 2 of 3, 2020-01-17
@@ -484,12 +408,11 @@ test "rewritten outcomes are refused, and a few corrections are used" with scena
 }
 
 test "an outcome from 2099 is refused, unless it's a stranger's" with scenarios {
-  with_experiment(() => {
-    write_weekly_experiment(1)
+  with_experiment(weekly_limits(1), () => {
     replace_in("outcomes.csv", "u5,2020-01-10", "u5,2099-01-10")
     expect_refusal(2, "outcomes.csv: line 7: measured_on must be no later than tomorrow in UTC")
 
-    write_weekly_experiment(1)
+    weekly_limits(1).write()
     write_file("trial/outcomes.csv", existing("outcomes.csv") + "stranger,2099-01-10,1,0\n")
     expect run_command("check trial") == CommandResult {
       stdout: """
@@ -517,7 +440,7 @@ test "an outcome from 2099 is refused, unless it's a stranger's" with scenarios 
 // Runs the first checkpoint this long after it was due, with a second row for one user that's dated
 // `ahead` days after the run. Only u0 counts.
 fn expect_only_real_dates(user: Str, minutes_late: Int, ahead: Int) {
-  with_experiment(() => {
+  with_experiment(round_ups(), () => {
     scenarios.move_clock(1m * minutes_late)
     date = day(10 + minutes_late / (24 * 60) + ahead)
     write_file("trial/outcomes.csv", existing("outcomes.csv") + "{user},{date},0,0,0\n")
@@ -568,7 +491,7 @@ fn expect_changes_to_be_counted(rewrites: [Rewrite]) {
   counted = existing("outcomes.csv")
   expect run_command("check trial").exit_code == 0
 
-  go_to_day(20)
+  go_to(day(20))
   write_cells(users.map(((user, rewrite)) => (user, rewrite.column, rewrite.now)))
   changed = rewrites.count(rewrite => rewrite.is_change)
   if changed > 10 {
@@ -581,24 +504,23 @@ fn expect_changes_to_be_counted(rewrites: [Rewrite]) {
 
 test "each way of changing a number counts, and no way of respelling one does" with scenarios {
   rewrites = List.filled(each(10, 11), each(Rewrite.all))
-  with_experiment(() => expect_changes_to_be_counted(rewrites))
+  with_experiment(round_ups(), () => expect_changes_to_be_counted(rewrites))
 }
 
 test "any export is refused exactly if over 5% of the counted users have changed" (
   rewrites: [Rewrite; 18],
 ) with scenarios {
   set_time_limit(120s)
-  with_experiment(() => expect_changes_to_be_counted(rewrites))
+  with_experiment(round_ups(), () => expect_changes_to_be_counted(rewrites))
 }
 
 test "a record whose decision was edited is neither shown nor continued" with scenarios {
   decision = each("stop_for_benefit", "continue", "inconclusive")
   message = damaged(impossible)
-  with_experiment(() => {
-    write_exports(saved: 1, calls: 1)
+  with_experiment(round_ups(saved: 1, calls: 1), () => {
     expect run_command("check trial").stdout.ends_with("Decision: stop for harm\n")
     replace_in("record.json", "stop_for_harm", decision)
-    go_to_day(20)
+    go_to(day(20))
     expect_refusal(2, message)
     expect run_command("history trial")
       == CommandResult { exit_code: 2, stderr: "seqmon: {message}\n" }
@@ -607,8 +529,7 @@ test "a record whose decision was edited is neither shown nor continued" with sc
 
 test "a record whose guardrail's z is NaN isn't shown as a stop for benefit" with scenarios {
   message = damaged(impossible)
-  with_experiment(() => {
-    write_fraud_experiment()
+  with_experiment(rare_fraud(), () => {
     expect run_command("check trial").stdout.ends_with("Decision: stop for harm\n")
     found =
       Record.parse(existing("record.json")).checkpoints[0].analysis else panic("it was tested")
@@ -621,18 +542,18 @@ test "a record whose guardrail's z is NaN isn't shown as a stop for benefit" wit
 }
 
 test "history repeats what each check printed, whatever the data says now" with scenarios {
-  with_experiment(() => {
+  with_experiment(round_ups(), () => {
     expect run_command("history trial") == CommandResult {
       exit_code: 1,
       stderr: "seqmon: no checkpoint has been recorded in that folder\n",
     }
 
     first = run_command("check trial")
-    write_exports(saved: 1)
+    round_ups(saved: 1).write()
     expect run_command("history trial") == first
 
-    go_to_day(20)
-    write_exports(saved: 1, from_day: 11)
+    go_to(day(20))
+    round_ups(saved: 1, from_user: 200).write()
     second = run_command("check trial").stdout
     expect second.ends_with("Decision: stop for benefit\n")
     expect run_command("history trial").stdout
@@ -643,22 +564,22 @@ test "history repeats what each check printed, whatever the data says now" with 
 test "two commands at once act as if one ran after the other" with scenarios {
   other = each("check trial", "history trial")
   today = each(10, 20)
-  with_experiment(() => {
-    go_to_day(today)
+  with_experiment(round_ups(), () => {
+    go_to(day(today))
     check_concurrent("check trial", other)
   })
 }
 
 test "whatever fails, a checkpoint is recorded whole or not at all" with scenarios {
-  with_experiment(() => {
+  with_experiment(round_ups(), () => {
     expect run_command("check trial").exit_code == 0
-    go_to_day(20)
+    go_to(day(20))
     check_all_or_nothing("check trial", reads: ["history trial"])
   })
 }
 
 test "a result that can't be recorded isn't shown" with scenarios {
-  with_experiment(() => {
+  with_experiment(round_ups(), () => {
     scenarios.set_disk_fault(:full)
     result = run_command("check trial")
     expect (result.exit_code, result.stdout) == (4, "")
@@ -685,7 +606,7 @@ fn write_offers(checkpoints: Size, settings: Str, columns: [Column], wave: Size)
 
   write_file("trial/assignments.csv", assignments)
   write_file("trial/outcomes.csv", outcomes)
-  go_to_day(1493)  // 2024-02-01
+  go_to(day(1493))  // 2024-02-01
 }
 
 const before_intervals: [u8] = embed "golden/before_intervals.json"
@@ -693,7 +614,7 @@ const before_intervals: [u8] = embed "golden/before_intervals.json"
 test "an experiment that's under way gains intervals, and its history has none" with scenarios {
   settings = `"planned_users": 180, "primary": {"name": "spend", "better": "higher"},`
     + `"guardrails": [{"name": "calls", "better": "lower"}]`
-  with_experiment(() => {
+  with_experiment(round_ups(), () => {
     write_offers(3, settings, offers.under_way, wave: 60)
     write_file("trial/record.json", before_intervals)
     first = """
@@ -745,7 +666,7 @@ test "a plan with a margin that isn't allowed is invalid" with scenarios {
       `"guardrails[0]": ` + "a `yes_no` measure's `margin` must be below 1",
     ),
   )
-  with_experiment(() => {
+  with_experiment(round_ups(), () => {
     write_offers(3, `"planned_users": 300, ` + measures, offers.under_way, wave: 60)
     expect run_command("boundaries trial")
       == CommandResult { exit_code: 2, stderr: "seqmon: plan.json: {message}\n" }
@@ -757,7 +678,7 @@ test "a win is held back until a later checkpoint shows that it's safe" with sce
   settings = `"planned_users": 300, "primary": {"name": "spend", "better": "higher"},`
     + `"guardrails": [{"name": "logins", "better": "higher", "before": "logins_before", "margin": 1},`
     + `{"name": "calls", "better": "lower", "margin": 0.45}]`
-  with_experiment(() => {
+  with_experiment(round_ups(), () => {
     write_offers(3, settings, offers.slow_to_clear, wave: 100)
     expect run_command("check trial") == CommandResult {
       stdout: """
@@ -813,7 +734,7 @@ test "a win that's held back at the final checkpoint ends inconclusively" with s
     + `{"name": "active", "better": "higher", "yes_no": true, "margin": 0.15},`
     + `{"name": "losses", "better": "lower", "margin": 100},`
     + `{"name": "cards", "better": "higher", "margin": 0.5}]`
-  with_experiment(() => {
+  with_experiment(round_ups(), () => {
     write_offers(1, settings, offers.rare_events, wave: 120)
     expect run_command("check trial") == CommandResult {
       stdout: """
@@ -848,7 +769,7 @@ test "harm stops an experiment even within a margin" with scenarios {
   settings =
     `"planned_users": 160, "primary": {"name": "joined", "better": "higher", "yes_no": true},`
       + `"guardrails": [{"name": "wait", "better": "lower", "margin": 10}]`
-  with_experiment(() => {
+  with_experiment(round_ups(), () => {
     write_offers(3, settings, offers.longer_waits, wave: 80)
     expect run_command("check trial") == CommandResult {
       stdout: """
@@ -874,37 +795,28 @@ test "harm stops an experiment even within a margin" with scenarios {
 
 // If the treatment adds no calls, their interval reaches 0.2637 at the first checkpoint, and 0.1259
 // at the second.
-fn write_margin_on_calls(margin: F64) {
-  calls = Measure { ..sample_plan().guardrails[0], margin }
-  write_file("trial/plan.json", json.encode(Plan { ..sample_plan(), guardrails: [calls] }))
+fn with_margin_on_calls(experiment: Experiment) -> Experiment {
+  calls = Measure { ..experiment.plan.guardrails[0], margin: 0.2 }
+  experiment.with_plan(Plan { ..experiment.plan, guardrails: [calls] })
 }
 
 test "a win is only said to be held back if margins alone prevented it" with scenarios {
   (saved, calls, decision) =
     each((0, 0, "continue"), (-1, 0, "stop for harm"), (1, 1, "stop for harm"))
-  with_experiment(() => {
-    write_margin_on_calls(0.2)
-    write_exports(saved, calls)
+  with_experiment(with_margin_on_calls(round_ups(saved, calls)), () => {
     expect run_command("check trial").stdout
       .contains(", not shown to be within its margin of 0.2\n\nDecision: {decision}\n")
   })
 }
 
 test "a win that was held back doesn't carry over" with scenarios {
-  with_experiment(() => {
-    write_margin_on_calls(0.2)
-    write_exports(saved: 1)
+  // The second checkpoint's users undo the gain.
+  users = round_ups(saved: 1).users[..200] + round_ups(saved: -1).users[200..]
+  with_experiment(with_margin_on_calls(Experiment { ..round_ups(), users }), () => {
     first = run_command("check trial").stdout
     expect first.contains("\n\nBenefit is held back by: calls\nDecision: continue\n")
 
-    // The next 200 users undo the gain.
-    counted = existing("outcomes.csv").lines()[..201].join("\n")
-    write_exports(saved: -1)
-    write_file(
-      "trial/outcomes.csv",
-      counted + "\n" + existing("outcomes.csv").lines()[201..].join("\n"),
-    )
-    go_to_day(20)
+    go_to(day(20))
     second = run_command("check trial").stdout
     expect second.contains(", within its margin of 0.2\n\nDecision: continue\n")
     expect run_command("history trial").stdout
@@ -923,47 +835,32 @@ test "the plan's own rate decides whether a yes-or-no margin needs the wider int
   )
   settings = `"planned_users": 120, "primary": {"name": "spend", "better": "higher"},`
     + `"guardrails": [{"name": "fraud", "better": "lower", "yes_no": true, "margin": 0.032}],`
-  with_experiment(() => {
+  with_experiment(round_ups(), () => {
     write_offers(1, settings + `"false_alarm_rate": ` + "{rate}", offers.rare_events, wave: 120)
     expect run_command("check trial").stdout.ends_with(", {ending}")
   })
 }
 
-// Like `with_experiment`, but the plan counts absent users as 0.
-fn with_sparse_experiment(scene: fn()) {
-  with_experiment(() => {
-    write_file("trial/plan.json", json.encode(with_absent_as_zero(sample_plan())))
-    scene()
-  })
-}
-
-// Gives the first `count` users the same cells, after the id. With none, they have no row.
-fn rewrite_first_rows(count: Size, cells: Str?) {
-  write_exports()
-  lines = existing("outcomes.csv").lines().map(line => "{line}")
-  first: List<Text> = match cells {
-    some(text) => List.filled_by(count, user => "u{user},{text}")
-    none => []
-  }
-
-  write_file("trial/outcomes.csv", ([lines[0]] + first + lines[count + 1..]).join("\n"))
+// The plan counts absent users as 0, and the first `count` users all have this row, or none.
+fn with_first_rows(count: Size, cells: Str?, measured_on: time.Date = day(9)) -> Experiment {
+  var experiment = round_ups().with_plan(with_absent_as_zero(sample_plan()))
+  for edit user in experiment.users[..count] { user = Participant { ..user, measured_on, cells } }
+  experiment
 }
 
 test "with absent_as_zero, losing or gaining a row is a change, unless it's of zeros"
     with scenarios {
   (cells, is_change) =
     each(("0,0,0", false), ("-0,0.0,0", false), ("1,0,0", true), ("0,,0", true), ("0,0,1", true))
-  row = "{day(9)},{cells}"
-  (was, now): (Str?, Str?) = each((some(row[..]), none), (none, some(row[..])))
-  with_sparse_experiment(() => {
-    rewrite_first_rows(11, was)
+  (was, now): (Str?, Str?) = each((some(cells), none), (none, some(cells)))
+  with_experiment(with_first_rows(11, was), () => {
     expect run_command("check trial").exit_code == 0
 
-    go_to_day(20)
-    rewrite_first_rows(11, now)
+    go_to(day(20))
+    with_first_rows(11, now).write()
     if is_change {
       expect_too_many_changes(11, 200)
-      rewrite_first_rows(11, was)
+      with_first_rows(11, was).write()
     }
 
     expect run_command("check trial").stdout.starts_with("round-ups: checkpoint 2 of 3")
@@ -972,31 +869,25 @@ test "with absent_as_zero, losing or gaining a row is a change, unless it's of z
 
 test "with absent_as_zero, a user who only has an early row isn't taken for 0" with scenarios {
   cells = each("5,0,0", "0,5,0", "0,0,1", "0,,0", ",,", "n/a,0,0")
-  with_sparse_experiment(() => {
-    rewrite_first_rows(1, "{day(8)},{cells}")
+  with_experiment(with_first_rows(1, cells, day(8)), () => {
     expect_refusal(2, "outcomes.csv has no row for user u0 measured after their observation period")
 
-    write_file("trial/outcomes.csv", existing("outcomes.csv") + "\nu0,{day(9)},0,0,0")
+    write_file("trial/outcomes.csv", existing("outcomes.csv") + "u0,{day(9)},0,0,0")
     expect run_command("check trial").exit_code == 0
   })
 }
 
 test "with absent_as_zero, an early row of zeros is the same as no row" with scenarios {
-  with_sparse_experiment(() => {
-    rewrite_first_rows(20, none)
-    for name in ["plan.json", "assignments.csv", "outcomes.csv"] {
-      write_file("other/{name}", existing(name))
-    }
-
-    rewrite_first_rows(20, "{day(8)},0,0.0,-0")
+  with_experiment(with_first_rows(20, none), () => {
+    copy_folder("trial", "other")
+    with_first_rows(20, "0,0.0,-0", day(8)).write()
     expect run_command("check trial") == CommandResult { stdout: run_command("check other").stdout }
   })
 }
 
 test "check and history say how many users had no row, even if none did" with scenarios {
   (missing, counts) = each((0, "0 in control, 0 in treatment"), (5, "3 in control, 2 in treatment"))
-  with_sparse_experiment(() => {
-    rewrite_first_rows(missing, none)
+  with_experiment(with_first_rows(missing, none), () => {
     result = run_command("check trial")
     expect result.stdout.lines()[1..3]
       == ["Users: 100 in control, 100 in treatment", "Counted as 0, with no row: {counts}"]
@@ -1011,8 +902,7 @@ test "a record's count of absent users has to fit its plan and its users" with s
     (`"treatment":2}`, `"treatment":101}`),
     (`,"absent_as_zero":true`, ""),
   )
-  with_sparse_experiment(() => {
-    rewrite_first_rows(5, none)
+  with_experiment(with_first_rows(5, none), () => {
     expect run_command("check trial").exit_code == 0
     saved = existing("record.json").words().list().join("")
     write_file("trial/record.json", saved.replace(original, replacement))
@@ -1022,7 +912,7 @@ test "a record's count of absent users has to fit its plan and its users" with s
 
 type Percent = Int where 0 <= it <= 100
 
-// Runs the same users through "full", which has every row and the field off, and "sparse". About
+// Runs the same users through "trial", which has every row and the field off, and "sparse". About
 // `idle` percent of them have only zeros, and each export leaves out `dropped` percent of those.
 fn expect_same_without_zeros(seed: u8, idle: Percent, dropped: Percent) {
   plan = Plan {
@@ -1034,41 +924,41 @@ fn expect_same_without_zeros(seed: u8, idle: Percent, dropped: Percent) {
     ],
   }
 
-  var rng = random.new(seed), assignments = "user,group,assigned_on\n", rows = List<Text>()
-  for user in 0..160 {
-    assignments += "u{user},{["control", "treatment"][user % 2]},{day(1 + user / 80 * 10)}\n"
+  var rng = random.new(seed)
+  everyone = List.filled_by(160, number => {
     before = ["", "0", "3", "7"][rng.below(4)]
-    cells = "{rng.below(3) * (1 + user % 2)},{before},{rng.below(3)},{rng.below(2)}"
-    rows.push("u{user},{day(20)},{if rng.below(100) < idle { "0,0,0,0" } else { cells }}\n")
-  }
+    cells = "{rng.below(3) * (1 + number % 2)},{before},{rng.below(3)},{rng.below(2)}"
+    if rng.below(100) < idle { "0,0,0,0" } else { cells }
+  })
 
-  header = "user,measured_on,saved,saved_before,calls,fraud\n"
-  with_experiment(() => {
-    go_to_day(20)
-    write_file("full/plan.json", json.encode(plan))
-    write_file("sparse/plan.json", json.encode(with_absent_as_zero(plan)))
-    for folder in ["full", "sparse"] { write_file("{folder}/assignments.csv", assignments) }
-    write_file("full/outcomes.csv", header + rows.join(""))
-
+  users = in_waves(everyone, 80, day(1), days_apart: 10)
+  full = Experiment { plan, columns: "saved,saved_before,calls,fraud", users }.measured_on(day(20))
+  with_experiment(full, () => {
+    go_to(day(20))
     for weeks in 1..=2 {
-      kept = rows.filter(row => not (row.ends_with(",0,0,0,0\n") and rng.below(100) < dropped))
-      write_file("sparse/outcomes.csv", header + kept.join(""))
-      exit_code = run_command("check full").exit_code
+      var sparse = full.with_plan(with_absent_as_zero(plan))
+      for edit user in sparse.users {
+        if user.cells == "0,0,0,0" and rng.below(100) < dropped { user.cells = none }
+      }
+
+      sparse.write("sparse")
+      exit_code = run_command("check trial").exit_code
 
       // With no counted user's row left, it's refused until one is put back.
-      if exit_code == 0 and not rows[..weeks * 80].any(row => kept.has(row)) {
+      if exit_code == 0 and sparse.users[..weeks * 80].all(user => user.cells is none) {
         expect run_command("check sparse") == CommandResult {
           exit_code: 2,
           stderr: "seqmon: {stale_message("{day(weeks * 10 - 1)}")}\n",
         }
 
-        write_file("sparse/outcomes.csv", header + rows[0] + kept.join(""))
+        sparse.users[0] = full.users[0]
+        sparse.write("sparse")
       }
 
       expect run_command("check sparse").exit_code == exit_code
     }
 
-    expect recorded_results("sparse") == recorded_results("full")
+    expect recorded_results("sparse") == recorded_results("trial")
   })
 }
 
@@ -1131,7 +1021,7 @@ fn write_transactions(absent_as_zero: Str, size: Size = 200) {
 
   write_file("trial/assignments.csv", assignments)
   write_sums("2026-03-10", min(size, 100), cells => if cells == "0,0,0" { "-" } else { "{cells}" })
-  go_to_day(2268)  // 2026-03-17
+  go_to(day(2268))  // 2026-03-17
 }
 
 // Exports the first `size` users of each group, after passing their cells through `rewrite`.
@@ -1165,7 +1055,7 @@ test "an export that's summed from transactions runs to a win" with scenarios {
     Decision: stop for benefit
 
     """
-  with_experiment(() => {
+  with_experiment(round_ups(), () => {
     write_transactions("true")
     expect run_command("check trial") == CommandResult { stdout: first_of_transactions }
 
@@ -1179,7 +1069,7 @@ test "an export that's summed from transactions runs to a win" with scenarios {
 }
 
 test "writing its zeros out changes only the count of users with no row" with scenarios {
-  with_experiment(() => {
+  with_experiment(round_ups(), () => {
     write_transactions("true")
     write_sums("2026-03-10", 100, cells => if cells == "-" { "0,0,0" } else { "{cells}" })
     expect run_command("check trial") == CommandResult {
@@ -1189,7 +1079,7 @@ test "writing its zeros out changes only the count of users with no row" with sc
 }
 
 test "it's refused if the field is off or invalid, or an outcome is blank" with scenarios {
-  with_experiment(() => {
+  with_experiment(round_ups(), () => {
     write_transactions("false")
     expect_refusal(2, "outcomes.csv has no row for user c6 measured after their observation period")
 
@@ -1206,7 +1096,7 @@ test "it's refused if the field is off or invalid, or an outcome is blank" with 
 }
 
 test "a checkpoint that tests nothing doesn't say who had no row" with scenarios {
-  with_experiment(() => {
+  with_experiment(round_ups(), () => {
     write_transactions("true", size: 20)
     expect run_command("check trial") == CommandResult {
       stdout: """
@@ -1288,7 +1178,7 @@ test "an empty, mismatched or stale export is refused, and the fresh one finds t
     }
   }
 
-  with_experiment(() => {
+  with_experiment(round_ups(), () => {
     write_file(
       "trial/plan.json",
       `{"name": "round-ups", "checkpoints": ["2026-03-10", "2026-03-17", "2026-03-24"],`
@@ -1297,7 +1187,7 @@ test "an empty, mismatched or stale export is refused, and the fresh one finds t
         + `"guardrails": [{"name": "complained", "better": "lower", "yes_no": true, "margin": 0.15}]}`,
     )
     write_file("trial/assignments.csv", assignments)
-    go_to_day(2268)  // 2026-03-17
+    go_to(day(2268))  // 2026-03-17
 
     write_complaints(weeks: 0)
     expect_stale("2026-03-10")
@@ -1326,17 +1216,20 @@ fn Customer.measured(self) -> Int {
   }
 }
 
+fn Customer.participant(self, group: Group) -> Participant {
+  cells: Text? = match @row {
+    :absent => none
+    :zeros(_) => "0,0,0"
+    :amounts(_) => "5,0,0"
+  }
+
+  Participant { group, joined: day(@joined), measured_on: day(@measured()), cells }
+}
+
 // Checks these users on day 20, and compares that with a plain model of who may count as 0.
 fn expect_zeros_only_once_measured(everyone: [Customer]) {
-  var assignments = "user,group,assigned_on\n"
-  var outcomes = "user,measured_on,saved,saved_before,calls\nstranger,{day(20)},1,1,1\n"
   var sizes = [0, 0], latest = 0, needed = 0, has_only_early_amounts = false
   for index, user in everyone {
-    assignments += "u{index},{["control", "treatment"][index % 2]},{day(user.joined)}\n"
-    if user.row is not :absent {
-      outcomes += "u{index},{day(user.measured())},{if user.row is :zeros(_) { 0 } else { 5 }},0,0\n"
-    }
-
     finished = user.joined + 8
     if finished > 20 { continue }
     sizes[index % 2] += 1
@@ -1350,11 +1243,9 @@ fn expect_zeros_only_once_measured(everyone: [Customer]) {
   }
 
   plan = with_absent_as_zero(Plan { ..sample_plan(), checkpoints: [day(20)] })
-  with_experiment(() => {
-    write_file("trial/plan.json", json.encode(plan))
-    write_file("trial/assignments.csv", assignments)
-    write_file("trial/outcomes.csv", outcomes)
-    go_to_day(20)
+  users = List.filled_by(everyone.size, index => everyone[index].participant(Group.all[index % 2]))
+  with_experiment(Experiment { ..round_ups(), plan, users }, () => {
+    write_file("trial/outcomes.csv", existing("outcomes.csv") + "stranger,{day(20)},1,1,1\n")
     if min(sizes[0], sizes[1]) < 30 {
       expect run_command("check trial").stdout.contains("Nothing was tested")
     } else if latest < needed {
@@ -1407,11 +1298,11 @@ fn point_current_at(folder: Path) {
 
 test "a link that's switched during a run costs an ended experiment nothing" with scenarios {
   operation = each(1..=12)
-  with_experiment(() => {
+  with_experiment(round_ups(), () => {
     copy_folder("trial", "large")
     expect run_command("check trial").exit_code == 0
-    go_to_day(20)
-    write_exports(saved: 1, from_day: 11)
+    go_to(day(20))
+    round_ups(saved: 1, from_user: 200).write()
     expect run_command("check trial").stdout.ends_with("Decision: stop for benefit\n")
     ended = existing("record.json")
 
@@ -1425,8 +1316,8 @@ test "a link that's switched during a run costs an ended experiment nothing" wit
 
 // Gives "trial" the second checkpoint's exports, and a first checkpoint if it `has_begun`.
 fn prepare_weekly_trial(has_begun: Bool) {
-  write_weekly_experiment(2)
-  go_to_day(17)
+  weekly_limits(2).write()
+  go_to(day(17))
   if has_begun { expect run_command("check trial").exit_code == 0 }
 }
 
@@ -1453,11 +1344,11 @@ test "whenever its path moves, a run saves what it read where it read it, or exi
     with scenarios {
   set_time_limit(120s)
   (move, has_begun, has_links) = (each(Move.all), each(false, true), each(false, true))
-  with_experiment(() => {
+  with_experiment(round_ups(), () => {
     prepare_weekly_trial(has_begun)
     found = record_in("trial")
     copy_folder("trial", "original")
-    write_weekly_experiment(2, corrected: 3)
+    weekly_limits(2, corrected: 3).write()
     copy_folder("trial", "other")
 
     for folder in ["original", "other"] { copy_folder(folder, "{folder}-alone") }
@@ -1501,7 +1392,7 @@ test "whenever its path moves, a run saves what it read where it read it, or exi
 }
 
 test "a result that was shown survives a power cut" with scenarios {
-  with_experiment(() => {
+  with_experiment(round_ups(), () => {
     prepare_weekly_trial(has_begun: each(false, true))
     copy_folder("trial", "mine")
     io.sync_tree("mine")
@@ -1513,14 +1404,14 @@ test "a result that was shown survives a power cut" with scenarios {
 }
 
 test "a disk that can't sync folders still takes a checkpoint" with scenarios {
-  with_experiment(() => {
+  with_experiment(round_ups(), () => {
     scenarios.main_host().edit_disk(disk => { disk.can_sync_folders = false })
     expect run_command("check trial").exit_code == 0
   })
 }
 
 test "a record or a folder that's read-only isn't saved to" with scenarios {
-  with_experiment(() => {
+  with_experiment(round_ups(), () => {
     prepare_weekly_trial(has_begun: true)
     if each(false, true) {
       file_details.chmod("trial", 0o555)
@@ -1550,10 +1441,10 @@ test "a record that's copied in or removed during a run stays that way" with sce
   set_time_limit(120s)
   race = each(Race.all)
   (has_begun, is_removed, has_links) = (race.has_begun, race.is_removed, race.has_links)
-  with_experiment(() => {
+  with_experiment(round_ups(), () => {
     prepare_weekly_trial(has_begun)
     copy_folder("trial", "original")
-    go_to_day(24)
+    go_to(day(24))
     while run_command("check trial").exit_code == 0 {}
     ended = existing("record.json")
 
@@ -1615,11 +1506,11 @@ fn write_joined_exports(is_reordered: Bool) {
 
   write_file("trial/assignments.csv", assignments)
   write_file("trial/outcomes.csv", outcomes)
-  go_to_day(2261)  // 2026-03-10
+  go_to(day(2261))  // 2026-03-10
 }
 
 test "exports that are joined with their columns in different orders are refused" with scenarios {
-  with_experiment(() => {
+  with_experiment(round_ups(), () => {
     write_joined_exports(is_reordered: true)
     expect_refusal(2, "outcomes.csv: line 22: these headings differ from the first line's")
 
@@ -1636,7 +1527,7 @@ fn damaged(problem: Str) -> Text {
 const impossible = "it has a decision, a figure or a date that can't be right"
 
 test "a record with an edited decision says so plainly, and what to do" with scenarios {
-  with_experiment(() => {
+  with_experiment(round_ups(), () => {
     write_joined_exports(is_reordered: false)
     expect run_command("check trial").exit_code == 0
     replace_in("record.json", "stop_for_harm", "stop_for_benefit")
@@ -1648,13 +1539,9 @@ test "a record with an edited decision says so plainly, and what to do" with sce
 // Each value in turn is replaced, and each line dropped or made the last.
 test "however a record is damaged, the refusal is plain and says to restore it" with scenarios {
   set_time_limit(120s)
-  with_experiment(() => {
-    write_weekly_experiment(2)
-    write_file(
-      "trial/plan.json",
-      json.encode(with_absent_as_zero(Plan.parse(existing("plan.json")))),
-    )
-    go_to_day(17)
+  experiment = weekly_limits(2)
+  with_experiment(experiment.with_plan(with_absent_as_zero(experiment.plan)), () => {
+    go_to(day(17))
     for _ in 0..2 { expect run_command("check trial").exit_code == 0 }
 
     // The sampled users' lines are all alike.
@@ -1715,7 +1602,7 @@ test "a z that rounds to zero has no sign, though it's recorded as it was worked
     Decision: stop for harm
 
     """
-  with_experiment(() => {
+  with_experiment(round_ups(), () => {
     write_joined_exports(is_reordered: false)
     expect run_command("check trial") == CommandResult { stdout }
     expect run_command("history trial") == CommandResult { stdout }
