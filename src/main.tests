@@ -10,12 +10,12 @@ import sim
 import time
 import ./cohort { Group }
 import ./decision { Analysis, Decision }
-import ./offers { Column }
 import ./plan { Measure }
-import ./samples { day, sample_plan, with_absent_as_zero }
+import ./samples { date, day, sample_plan, with_absent_as_zero }
 import ./scenes/experiments {
   Experiment, Participant, in_waves, rare_fraud, round_ups, weekly_limits,
 }
+import ./scenes/worked
 
 // Writes `experiment` in the folder "trial", and starts on the day of its first checkpoint.
 fn with_experiment(experiment: Experiment, scene: fn()) {
@@ -26,7 +26,7 @@ fn with_experiment(experiment: Experiment, scene: fn()) {
   })
 }
 
-fn go_to(date: time.Date) { scenarios.move_clock(date.start_of_day() - Clock.now()) }
+fn go_to(today: time.Date) { scenarios.move_clock(today.start_of_day() - Clock.now()) }
 
 fn existing(name: Str) -> Text { read_file("trial/{name}") else panic("the file exists") }
 
@@ -442,8 +442,8 @@ test "an outcome from 2099 is refused, unless it's a stranger's" with scenarios 
 fn expect_only_real_dates(user: Str, minutes_late: Int, ahead: Int) {
   with_experiment(round_ups(), () => {
     scenarios.move_clock(1m * minutes_late)
-    date = day(10 + minutes_late / (24 * 60) + ahead)
-    write_file("trial/outcomes.csv", existing("outcomes.csv") + "{user},{date},0,0,0\n")
+    measured_on = day(10 + minutes_late / (24 * 60) + ahead)
+    write_file("trial/outcomes.csv", existing("outcomes.csv") + "{user},{measured_on},0,0,0\n")
     if user == "u0" and ahead > 1 {
       expect_refusal(2, "outcomes.csv: line 602: measured_on must be no later than tomorrow in UTC")
     } else {
@@ -587,36 +587,12 @@ test "a result that can't be recorded isn't shown" with scenarios {
   })
 }
 
-// `wave` users join each week. `settings` are the fields of the plan that vary.
-fn write_offers(checkpoints: Size, settings: Str, columns: [Column], wave: Size) {
-  dates = ["2024-01-10", "2024-01-17", "2024-01-24"][..checkpoints].map(date => json.quote(date))
-  write_file(
-    "trial/plan.json",
-    `{"name": "offers", "observation_days": 7, "checkpoints": [`
-      + "{dates.join(",")}], {settings}}",
-  )
-
-  cells = columns.map(column => column.values.words().list())
-  var assignments = "user,group,assigned_on\n"
-  var outcomes = "user,measured_on,{columns.map(column => column.name).join(",")}\n"
-  for user in 0..cells[0].size {
-    assignments += "u{user},{["control", "treatment"][user % 2]},2024-01-0{1 + user / wave * 7}\n"
-    outcomes += "u{user},2024-02-01,{cells.map(values => values[user]).join(",")}\n"
-  }
-
-  write_file("trial/assignments.csv", assignments)
-  write_file("trial/outcomes.csv", outcomes)
-  go_to(day(1493))  // 2024-02-01
-}
-
 const before_intervals: [u8] = embed "golden/before_intervals.json"
 
 test "an experiment that's under way gains intervals, and its history has none" with scenarios {
-  settings = `"planned_users": 180, "primary": {"name": "spend", "better": "higher"},`
-    + `"guardrails": [{"name": "calls", "better": "lower"}]`
-  with_experiment(round_ups(), () => {
-    write_offers(3, settings, offers.under_way, wave: 60)
+  with_experiment(worked.under_way(), () => {
     write_file("trial/record.json", before_intervals)
+    go_to(date("2024-01-17"))
     first = """
       offers: checkpoint 1 of 3, 2024-01-10
       Users: 30 in control, 30 in treatment
@@ -667,7 +643,12 @@ test "a plan with a margin that isn't allowed is invalid" with scenarios {
     ),
   )
   with_experiment(round_ups(), () => {
-    write_offers(3, `"planned_users": 300, ` + measures, offers.under_way, wave: 60)
+    write_file(
+      "trial/plan.json",
+      `{"name": "offers", "checkpoints": ["2020-01-10"], "planned_users": 300,`
+        + `"observation_days": 7, `
+        + "{measures}}",
+    )
     expect run_command("boundaries trial")
       == CommandResult { exit_code: 2, stderr: "seqmon: plan.json: {message}\n" }
     expect_refusal(2, "plan.json: {message}")
@@ -675,11 +656,7 @@ test "a plan with a margin that isn't allowed is invalid" with scenarios {
 }
 
 test "a win is held back until a later checkpoint shows that it's safe" with scenarios {
-  settings = `"planned_users": 300, "primary": {"name": "spend", "better": "higher"},`
-    + `"guardrails": [{"name": "logins", "better": "higher", "before": "logins_before", "margin": 1},`
-    + `{"name": "calls", "better": "lower", "margin": 0.45}]`
-  with_experiment(round_ups(), () => {
-    write_offers(3, settings, offers.slow_to_clear, wave: 100)
+  with_experiment(worked.slow_to_clear(), () => {
     expect run_command("check trial") == CommandResult {
       stdout: """
         offers: checkpoint 1 of 3, 2024-01-10
@@ -704,6 +681,7 @@ test "a win is held back until a later checkpoint shows that it's safe" with sce
         """,
     }
 
+    go_to(date("2024-01-17"))
     expect run_command("check trial") == CommandResult {
       stdout: """
         offers: checkpoint 2 of 3, 2024-01-17
@@ -729,13 +707,7 @@ test "a win is held back until a later checkpoint shows that it's safe" with sce
 }
 
 test "a win that's held back at the final checkpoint ends inconclusively" with scenarios {
-  settings = `"planned_users": 120, "primary": {"name": "spend", "better": "higher"},`
-    + `"guardrails": [{"name": "fraud", "better": "lower", "yes_no": true, "margin": 0.01},`
-    + `{"name": "active", "better": "higher", "yes_no": true, "margin": 0.15},`
-    + `{"name": "losses", "better": "lower", "margin": 100},`
-    + `{"name": "cards", "better": "higher", "margin": 0.5}]`
-  with_experiment(round_ups(), () => {
-    write_offers(1, settings, offers.rare_events, wave: 120)
+  with_experiment(worked.rare_events(), () => {
     expect run_command("check trial") == CommandResult {
       stdout: """
         offers: checkpoint 1 of 1, 2024-01-10
@@ -766,11 +738,7 @@ test "a win that's held back at the final checkpoint ends inconclusively" with s
 }
 
 test "harm stops an experiment even within a margin" with scenarios {
-  settings =
-    `"planned_users": 160, "primary": {"name": "joined", "better": "higher", "yes_no": true},`
-      + `"guardrails": [{"name": "wait", "better": "lower", "margin": 10}]`
-  with_experiment(round_ups(), () => {
-    write_offers(3, settings, offers.longer_waits, wave: 80)
+  with_experiment(worked.longer_waits(), () => {
     expect run_command("check trial") == CommandResult {
       stdout: """
         offers: checkpoint 1 of 3, 2024-01-10
@@ -833,10 +801,10 @@ test "the plan's own rate decides whether a yes-or-no margin needs the wider int
       "not shown to be within its margin of 0.032\n\nBenefit is held back by: fraud\nDecision: end inconclusively\n",
     ),
   )
-  settings = `"planned_users": 120, "primary": {"name": "spend", "better": "higher"},`
-    + `"guardrails": [{"name": "fraud", "better": "lower", "yes_no": true, "margin": 0.032}],`
-  with_experiment(round_ups(), () => {
-    write_offers(1, settings + `"false_alarm_rate": ` + "{rate}", offers.rare_events, wave: 120)
+  experiment = worked.rare_events()
+  fraud = Measure { ..experiment.plan.guardrails[0], margin: 0.032 }
+  plan = Plan { ..experiment.plan, guardrails: [fraud], false_alarm_rate: rate }
+  with_experiment(experiment.with_plan(plan), () => {
     expect run_command("check trial").stdout.ends_with(", {ending}")
   })
 }
@@ -925,7 +893,7 @@ fn expect_same_without_zeros(seed: u8, idle: Percent, dropped: Percent) {
   }
 
   var rng = random.new(seed)
-  everyone = List.filled_by(160, number => {
+  everyone: List<Text?> = List.filled_by(160, number => {
     before = ["", "0", "3", "7"][rng.below(4)]
     cells = "{rng.below(3) * (1 + number % 2)},{before},{rng.below(3)},{rng.below(2)}"
     if rng.below(100) < idle { "0,0,0,0" } else { cells }
@@ -937,10 +905,7 @@ fn expect_same_without_zeros(seed: u8, idle: Percent, dropped: Percent) {
     go_to(day(20))
     for weeks in 1..=2 {
       var sparse = full.with_plan(with_absent_as_zero(plan))
-      for edit user in sparse.users {
-        if user.cells == "0,0,0,0" and rng.below(100) < dropped { user.cells = none }
-      }
-
+        .keeping_rows((_, cells) => cells != "0,0,0,0" or rng.below(100) >= dropped)
       sparse.write("sparse")
       exit_code = run_command("check trial").exit_code
 
@@ -1000,40 +965,10 @@ const first_of_transactions = """
 
   """
 
-// Each group has `size` users, of whom 100 join in the first week. Those who have no row, or only
-// zeros, are left out of the outcomes.
-fn write_transactions(absent_as_zero: Str, size: Size = 200) {
-  write_file(
-    "trial/plan.json",
-    `{"name": "round-ups", "checkpoints": ["2026-03-10", "2026-03-17"], "planned_users": 400,`
-      + `"observation_days": 7, "absent_as_zero": `
-      + absent_as_zero
-      + `, "primary": {"name": "saved", "better": "higher", "before": "saved_before"},`
-      + `"guardrails": [{"name": "complaint", "better": "lower", "yes_no": true, "margin": 0.1}]}`,
-  )
-
-  var assignments = "user,group,assigned_on\n"
-  for group in ["control", "treatment"] {
-    for number in 1..=size {
-      assignments += "{group[..1]}{number},{group},2026-03-0{if number <= 100 { 2 } else { 9 }}\n"
-    }
-  }
-
-  write_file("trial/assignments.csv", assignments)
-  write_sums("2026-03-10", min(size, 100), cells => if cells == "0,0,0" { "-" } else { "{cells}" })
-  go_to(day(2268))  // 2026-03-17
-}
-
-// Exports the first `size` users of each group, after passing their cells through `rewrite`.
-fn write_sums(date: Str, size: Size, rewrite: fn(Str) -> Text) {
-  var outcomes = "user,measured_on,saved,saved_before,complaint\n"
-  for side, group in offers.summed_from_transactions {
-    for index, cells in group.words().list()[..size].map(word => rewrite(word)) {
-      if cells != "-" { outcomes += "{["c", "t"][side]}{index + 1},{date},{cells}\n" }
-    }
-  }
-
-  write_file("trial/outcomes.csv", outcomes)
+// The export has only the first week's users, and leaves out their rows of zeros.
+fn first_week_of_transactions() -> Experiment {
+  worked.summed_from_transactions()
+    .keeping_rows((number, cells) => number < 200 and cells != "0,0,0")
 }
 
 test "an export that's summed from transactions runs to a win" with scenarios {
@@ -1055,12 +990,12 @@ test "an export that's summed from transactions runs to a win" with scenarios {
     Decision: stop for benefit
 
     """
-  with_experiment(round_ups(), () => {
-    write_transactions("true")
+  with_experiment(first_week_of_transactions(), () => {
     expect run_command("check trial") == CommandResult { stdout: first_of_transactions }
 
     // 19 of those who had no row now have a row of zeros.
-    write_sums("2026-03-17", 200, cells => "{cells}")
+    go_to(date("2026-03-17"))
+    worked.summed_from_transactions().measured_on(date("2026-03-17")).write()
     expect run_command("check trial") == CommandResult { stdout: second }
     expect run_command("history trial") == CommandResult {
       stdout: first_of_transactions.replace("Next checkpoint: 2026-03-17", "") + second,
@@ -1069,25 +1004,35 @@ test "an export that's summed from transactions runs to a win" with scenarios {
 }
 
 test "writing its zeros out changes only the count of users with no row" with scenarios {
-  with_experiment(round_ups(), () => {
-    write_transactions("true")
-    write_sums("2026-03-10", 100, cells => if cells == "-" { "0,0,0" } else { "{cells}" })
+  var experiment = first_week_of_transactions()
+  for edit user in experiment.users[..200] {
+    if user.cells is none { user.cells = "0,0,0" }
+  }
+
+  with_experiment(experiment, () => {
     expect run_command("check trial") == CommandResult {
       stdout: first_of_transactions.replace("31 in control, 24 in", "0 in control, 0 in"),
     }
   })
 }
 
-test "it's refused if the field is off or invalid, or an outcome is blank" with scenarios {
-  with_experiment(round_ups(), () => {
-    write_transactions("false")
-    expect_refusal(2, "outcomes.csv has no row for user c6 measured after their observation period")
+test "with absent_as_zero set to false, a user with no row is reported" with scenarios {
+  with_experiment(first_week_of_transactions(), () => {
+    replace_in("plan.json", `"absent_as_zero":true`, `"absent_as_zero":false`)
+    expect_refusal(2, "outcomes.csv has no row for user u1 measured after their observation period")
+  })
+}
 
-    write_transactions("true")
-    replace_in("outcomes.csv", "c1,2026-03-10,20,", "c1,2026-03-10,,")
+test "with absent_as_zero, a blank outcome is still refused" with scenarios {
+  with_experiment(first_week_of_transactions(), () => {
+    replace_in("outcomes.csv", "u0,2026-03-10,20,", "u0,2026-03-10,,")
     expect_refusal(2, "outcomes.csv: line 2: saved must be a number from -1e100 to 1e100")
+  })
+}
 
-    write_transactions(`"yes"`)
+test "a plan whose absent_as_zero isn't true or false is invalid" with scenarios {
+  with_experiment(first_week_of_transactions(), () => {
+    replace_in("plan.json", `"absent_as_zero":true`, `"absent_as_zero":"yes"`)
     expect run_command("boundaries trial") == CommandResult {
       exit_code: 2,
       stderr: "seqmon: plan.json: \"absent_as_zero\": must be true or false\n",
@@ -1096,8 +1041,8 @@ test "it's refused if the field is off or invalid, or an outcome is blank" with 
 }
 
 test "a checkpoint that tests nothing doesn't say who had no row" with scenarios {
-  with_experiment(round_ups(), () => {
-    write_transactions("true", size: 20)
+  experiment = first_week_of_transactions()
+  with_experiment(Experiment { ..experiment, users: experiment.users[..40] }, () => {
     expect run_command("check trial") == CommandResult {
       stdout: """
         round-ups: checkpoint 1 of 2, 2026-03-10
@@ -1109,19 +1054,6 @@ test "a checkpoint that tests nothing doesn't say who had no row" with scenarios
         """,
     }
   })
-}
-
-// Exports the users of the first `weeks`, with `prefix` before each id.
-fn write_complaints(weeks: Size, prefix: Str = "") {
-  var outcomes = "user,measured_on,saved,complained\n"
-  for week, users in offers.growing_complaints[..weeks] {
-    for index, cells in users.words().list() {
-      user = "{prefix}{["a", "b"][week]}{index}"
-      if cells != "-" { outcomes += "{user},2026-03-{10 + week * 7},{cells}\n" }
-    }
-  }
-
-  write_file("trial/outcomes.csv", outcomes)
 }
 
 fn stale_message(needed: Str) -> Text {
@@ -1171,35 +1103,21 @@ test "an empty, mismatched or stale export is refused, and the fresh one finds t
     Decision: stop for harm
 
     """
-  var assignments = "user,group,assigned_on\n"
-  for (wave, date) in [("a", "2026-03-02"), ("b", "2026-03-09")] {
-    for index in 0..200 {
-      assignments += "{wave}{index},{["control", "treatment"][index % 2]},{date}\n"
-    }
-  }
-
-  with_experiment(round_ups(), () => {
-    write_file(
-      "trial/plan.json",
-      `{"name": "round-ups", "checkpoints": ["2026-03-10", "2026-03-17", "2026-03-24"],`
-        + `"planned_users": 600, "observation_days": 7, "absent_as_zero": true,`
-        + `"primary": {"name": "saved", "better": "higher"},`
-        + `"guardrails": [{"name": "complained", "better": "lower", "yes_no": true, "margin": 0.15}]}`,
-    )
-    write_file("trial/assignments.csv", assignments)
-    go_to(day(2268))  // 2026-03-17
-
-    write_complaints(weeks: 0)
+  fresh = worked.growing_complaints()
+  (empty, first_week) =
+    (fresh.keeping_rows((_, _) => false), fresh.keeping_rows((number, _) => number < 200))
+  with_experiment(empty, () => {
+    go_to(date("2026-03-17"))
     expect_stale("2026-03-10")
-    write_complaints(weeks: 1, prefix: "id-")
+    write_file("trial/outcomes.csv", first_week.outcomes().replace("\nu", "\nid-u"))
     expect_stale("2026-03-10")
-    write_complaints(weeks: 1)
+    first_week.write()
     expect run_command("check trial") == CommandResult { stdout: first }
 
     expect_stale("2026-03-17")
-    write_complaints(weeks: 0)
+    empty.write()
     expect_stale("2026-03-17")
-    write_complaints(weeks: 2)
+    fresh.write()
     expect run_command("check trial") == CommandResult { stdout: second }
   })
 }
@@ -1482,39 +1400,24 @@ test "a record that's copied in or removed during a run stays that way" with sce
   })
 }
 
-// Joins two exports. The second begins at user 20, and has `saved` and `fees` swapped if it
-// `is_reordered`.
-fn write_joined_exports(is_reordered: Bool) {
-  write_file(
-    "trial/plan.json",
-    `{"name": "overdraft", "checkpoints": ["2026-03-10"], "planned_users": 200,`
-      + `"observation_days": 7, "primary": {"name": "saved", "better": "higher"},`
-      + `"guardrails": [{"name": "fees", "better": "lower"}, {"name": "calls", "better": "lower"}]}`,
-  )
-
-  cells = offers.higher_fees.map(column => column.values.words().list())
-  var assignments = "user,group,assigned_on\n", outcomes = ""
-  for user in 0..200 {
-    order = if is_reordered and user >= 20 { [1, 0, 2] } else { [0, 1, 2] }
-    if user is 0 | 20 {
-      outcomes += "user,measured_on,{order.map(at => offers.higher_fees[at].name).join(",")}\n"
-    }
-
-    assignments += "u{user},{["control", "treatment"][user % 2]},2026-03-02\n"
-    outcomes += "u{user},2026-03-10,{order.map(at => cells[at][user]).join(",")}\n"
-  }
-
-  write_file("trial/assignments.csv", assignments)
-  write_file("trial/outcomes.csv", outcomes)
-  go_to(day(2261))  // 2026-03-10
+// Swaps the first two of three cells or headings.
+fn reordered(line: Str) -> Text {
+  [first, second, third] = line.split(',').list() else panic("there are three")
+  "{second},{first},{third}"
 }
 
 test "exports that are joined with their columns in different orders are refused" with scenarios {
-  with_experiment(round_ups(), () => {
-    write_joined_exports(is_reordered: true)
+  whole = worked.higher_fees()
+  start = whole.keeping_rows((number, _) => number < 20)
+  rest = whole.keeping_rows((number, _) => number >= 20)
+  var swapped = Experiment { ..rest, columns: reordered(rest.columns) }
+  for edit user in swapped.users { user.cells = user.cells.map(cells => reordered(cells)) }
+
+  with_experiment(whole, () => {
+    write_file("trial/outcomes.csv", start.outcomes() + swapped.outcomes())
     expect_refusal(2, "outcomes.csv: line 22: these headings differ from the first line's")
 
-    write_joined_exports(is_reordered: false)
+    write_file("trial/outcomes.csv", start.outcomes() + rest.outcomes())
     expect run_command("check trial").stdout.ends_with("Decision: stop for harm\n")
   })
 }
@@ -1527,8 +1430,7 @@ fn damaged(problem: Str) -> Text {
 const impossible = "it has a decision, a figure or a date that can't be right"
 
 test "a record with an edited decision says so plainly, and what to do" with scenarios {
-  with_experiment(round_ups(), () => {
-    write_joined_exports(is_reordered: false)
+  with_experiment(worked.higher_fees(), () => {
     expect run_command("check trial").exit_code == 0
     replace_in("record.json", "stop_for_harm", "stop_for_benefit")
     expect run_command("history trial")
@@ -1602,8 +1504,7 @@ test "a z that rounds to zero has no sign, though it's recorded as it was worked
     Decision: stop for harm
 
     """
-  with_experiment(round_ups(), () => {
-    write_joined_exports(is_reordered: false)
+  with_experiment(worked.higher_fees(), () => {
     expect run_command("check trial") == CommandResult { stdout }
     expect run_command("history trial") == CommandResult { stdout }
     expect Record.parse(existing("record.json")).checkpoints[0].analysis is some(found)

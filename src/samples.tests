@@ -9,6 +9,8 @@ pub fn day(number: Int) -> time.Date {
   time.Date { year: 2020, month: 1, day: 1 }.plus_days(number - 1) else panic("the day is near")
 }
 
+pub fn date(text: Str) -> time.Date { time.Date.parse(text) else panic("it's a date") }
+
 pub fn sample_plan() -> Plan {
   Plan {
     name: "round-ups",

@@ -15,7 +15,7 @@ pub data Experiment { plan: Plan, columns: Text, users: List<Participant> }
 // Returns a user for each of `cells`, in the control and the treatment by turns. They join in waves
 // of `size`, and are measured as soon as they've been observed for 7 days.
 pub fn in_waves(
-  cells: [Text],
+  cells: [Text?],
   size: Size,
   first_day: time.Date,
   days_apart: Int = 7,
@@ -28,6 +28,16 @@ pub fn in_waves(
 }
 
 pub fn Experiment.with_plan(self, plan: Plan) -> Experiment { Experiment { ..self, plan } }
+
+// The outcomes leave out each user for whom `is_kept` is false, given their number and their cells.
+pub fn Experiment.keeping_rows(self, is_kept: fn(Int, Str) -> Bool) -> Experiment {
+  var users = copy @users
+  for number, user in @users {
+    if user.cells is some(cells) and not is_kept(number, cells) { users[number].cells = none }
+  }
+
+  Experiment { ..self, users }
+}
 
 pub fn Experiment.measured_on(self, date: time.Date) -> Experiment {
   Experiment { ..self, users: @users.map(user => Participant { ..user, measured_on: date }) }
@@ -58,7 +68,7 @@ pub fn Experiment.write(self, folder: Str = "trial") {
 // 200 users join for each checkpoint, in pairs that differ only by what the treatment adds to
 // `saved` and `calls`. It adds nothing for the users who are numbered below `from_user`.
 pub fn round_ups(saved: Int = 0, calls: Int = 0, from_user: Int = 0) -> Experiment {
-  cells = List.filled_by(600, number => {
+  cells: List<Text?> = List.filled_by(600, number => {
     (pair, dose) = (number / 2, if number >= from_user { number % 2 } else { 0 })
     before = pair % 10
     "{before + pair / 10 % 5 + dose * saved},{before},{pair % 2 + dose * calls}"
@@ -79,7 +89,7 @@ pub fn weekly_limits(weeks: Size, corrected: Int = 0) -> Experiment {
     guardrails: [Measure { name: "fraud", better: :lower }],
   }
 
-  cells = List.filled_by(weeks * 60, number => {
+  cells: List<Text?> = List.filled_by(weeks * 60, number => {
     spend = number % 7 + if number < corrected * 2 { number % 2 * 5 } else { 0 }
     "{spend},{if number % 20 < 2 { 1 } else { 0 }}"
   })
