@@ -18,7 +18,7 @@ import ./scenes/experiments {
 import ./scenes/worked
 
 // Writes `experiment` in the folder "trial", and starts on the day of its first checkpoint.
-fn with_experiment(experiment: Experiment, scene: fn()) {
+pub fn with_experiment(experiment: Experiment, scene: fn()) {
   scenarios.run(main, autostart: false, () => {
     experiment.write()
     go_to(experiment.plan.checkpoints[0])
@@ -26,15 +26,24 @@ fn with_experiment(experiment: Experiment, scene: fn()) {
   })
 }
 
-fn go_to(today: time.Date) { scenarios.move_clock(today.start_of_day() - Clock.now()) }
+pub fn go_to(today: time.Date) { scenarios.move_clock(today.start_of_day() - Clock.now()) }
 
-fn existing(name: Str) -> Text { read_file("trial/{name}") else panic("the file exists") }
+pub fn existing(name: Str) -> Text { read_file("trial/{name}") else panic("the file exists") }
 
-fn replace_in(name: Str, original: Str, replacement: Str) {
+pub fn replace_in(name: Str, original: Str, replacement: Str) {
   write_file("trial/{name}", existing(name).replace(original, replacement))
 }
 
-fn expect_refusal(exit_code: Int, message: Str) {
+pub fn append_to(name: Str, text: Str) { write_file("trial/{name}", existing(name) + text) }
+
+pub fn copy_folder(from: Str, to: Str) {
+  for name in ["plan.json", "assignments.csv", "outcomes.csv", "record.json"] {
+    if read_file("{from}/{name}") is some(text) { write_file("{to}/{name}", text) }
+  }
+}
+
+// Expects `check` to print only this message, and to leave the record as it was.
+pub fn expect_refusal(exit_code: Int, message: Str) {
   saved = read_file("trial/record.json")
   expect run_command("check trial") == CommandResult { exit_code, stderr: "seqmon: {message}\n" }
   expect read_file("trial/record.json") == saved
@@ -263,13 +272,6 @@ test "no part of the plan can change after a checkpoint" with scenarios {
   })
 }
 
-test "a record that can't be read isn't taken for a new experiment" with scenarios {
-  with_experiment(round_ups(), () => {
-    write_file("trial/record.json/inside", "")
-    expect_refusal(2, "trial/record.json: it's a folder")
-  })
-}
-
 test "a blocked checkpoint shows no results, and can be run with mended exports" with scenarios {
   with_experiment(round_ups(), () => {
     replace_in("assignments.csv", "1,treatment", "1,control")
@@ -312,7 +314,6 @@ test "bad input leaves the record as it was" with scenarios {
       "u7,2020-01-08",
       "outcomes.csv has no row for user u7 measured after their observation period",
     ),
-    ("record.json", "600", "0", damaged(`"plan.planned_users": must be at least 1`)),
   )
   with_experiment(round_ups(), () => {
     expect run_command("check trial").exit_code == 0
@@ -413,7 +414,7 @@ test "an outcome from 2099 is refused, unless it's a stranger's" with scenarios 
     expect_refusal(2, "outcomes.csv: line 7: measured_on must be no later than tomorrow in UTC")
 
     weekly_limits(1).write()
-    write_file("trial/outcomes.csv", existing("outcomes.csv") + "stranger,2099-01-10,1,0\n")
+    append_to("outcomes.csv", "stranger,2099-01-10,1,0\n")
     expect run_command("check trial") == CommandResult {
       stdout: """
         limits: checkpoint 1 of 3, 2020-01-10
@@ -443,7 +444,7 @@ fn expect_only_real_dates(user: Str, minutes_late: Int, ahead: Int) {
   with_experiment(round_ups(), () => {
     scenarios.move_clock(1m * minutes_late)
     measured_on = day(10 + minutes_late / (24 * 60) + ahead)
-    write_file("trial/outcomes.csv", existing("outcomes.csv") + "{user},{measured_on},0,0,0\n")
+    append_to("outcomes.csv", "{user},{measured_on},0,0,0\n")
     if user == "u0" and ahead > 1 {
       expect_refusal(2, "outcomes.csv: line 602: measured_on must be no later than tomorrow in UTC")
     } else {
@@ -512,33 +513,6 @@ test "any export is refused exactly if over 5% of the counted users have changed
 ) with scenarios {
   set_time_limit(120s)
   with_experiment(round_ups(), () => expect_changes_to_be_counted(rewrites))
-}
-
-test "a record whose decision was edited is neither shown nor continued" with scenarios {
-  decision = each("stop_for_benefit", "continue", "inconclusive")
-  message = damaged(impossible)
-  with_experiment(round_ups(saved: 1, calls: 1), () => {
-    expect run_command("check trial").stdout.ends_with("Decision: stop for harm\n")
-    replace_in("record.json", "stop_for_harm", decision)
-    go_to(day(20))
-    expect_refusal(2, message)
-    expect run_command("history trial")
-      == CommandResult { exit_code: 2, stderr: "seqmon: {message}\n" }
-  })
-}
-
-test "a record whose guardrail's z is NaN isn't shown as a stop for benefit" with scenarios {
-  message = damaged(impossible)
-  with_experiment(rare_fraud(), () => {
-    expect run_command("check trial").stdout.ends_with("Decision: stop for harm\n")
-    found =
-      Record.parse(existing("record.json")).checkpoints[0].analysis else panic("it was tested")
-    replace_in("record.json", "{found.guardrails[0].effect.z}", `"NaN"`)
-    replace_in("record.json", "stop_for_harm", "stop_for_benefit")
-    expect run_command("history trial")
-      == CommandResult { exit_code: 2, stderr: "seqmon: {message}\n" }
-    expect_refusal(2, message)
-  })
 }
 
 test "history repeats what each check printed, whatever the data says now" with scenarios {
@@ -840,7 +814,7 @@ test "with absent_as_zero, a user who only has an early row isn't taken for 0" w
   with_experiment(with_first_rows(1, cells, day(8)), () => {
     expect_refusal(2, "outcomes.csv has no row for user u0 measured after their observation period")
 
-    write_file("trial/outcomes.csv", existing("outcomes.csv") + "u0,{day(9)},0,0,0")
+    append_to("outcomes.csv", "u0,{day(9)},0,0,0")
     expect run_command("check trial").exit_code == 0
   })
 }
@@ -860,21 +834,6 @@ test "check and history say how many users had no row, even if none did" with sc
     expect result.stdout.lines()[1..3]
       == ["Users: 100 in control, 100 in treatment", "Counted as 0, with no row: {counts}"]
     expect run_command("history trial") == result
-  })
-}
-
-test "a record's count of absent users has to fit its plan and its users" with scenarios {
-  (original, replacement) = each(
-    (`"absent":{"control":3,"treatment":2},`, ""),
-    (`"absent":{"control":3,`, `"absent":{"control":101,`),
-    (`"treatment":2}`, `"treatment":101}`),
-    (`,"absent_as_zero":true`, ""),
-  )
-  with_experiment(with_first_rows(5, none), () => {
-    expect run_command("check trial").exit_code == 0
-    saved = existing("record.json").words().list().join("")
-    write_file("trial/record.json", saved.replace(original, replacement))
-    expect_refusal(2, damaged(impossible))
   })
 }
 
@@ -1163,7 +1122,7 @@ fn expect_zeros_only_once_measured(everyone: [Customer]) {
   plan = with_absent_as_zero(Plan { ..sample_plan(), checkpoints: [day(20)] })
   users = List.filled_by(everyone.size, index => everyone[index].participant(Group.all[index % 2]))
   with_experiment(Experiment { ..round_ups(), plan, users }, () => {
-    write_file("trial/outcomes.csv", existing("outcomes.csv") + "stranger,{day(20)},1,1,1\n")
+    append_to("outcomes.csv", "stranger,{day(20)},1,1,1\n")
     if min(sizes[0], sizes[1]) < 30 {
       expect run_command("check trial").stdout.contains("Nothing was tested")
     } else if latest < needed {
@@ -1201,12 +1160,6 @@ fn check_with_intrusion(operation: Int, intrude: concurrent fn()) -> CommandResu
   (result, intrusion) =
     sim.pause_at_file_operation(operation, 1m, () => run_command("check current"), _ => intrude())
   intrusion.map(_ => result)
-}
-
-fn copy_folder(from: Str, to: Str) {
-  for name in ["plan.json", "assignments.csv", "outcomes.csv", "record.json"] {
-    if read_file("{from}/{name}") is some(text) { write_file("{to}/{name}", text) }
-  }
 }
 
 fn point_current_at(folder: Path) {
@@ -1420,67 +1373,6 @@ test "exports that are joined with their columns in different orders are refused
     write_file("trial/outcomes.csv", start.outcomes() + rest.outcomes())
     expect run_command("check trial").stdout.ends_with("Decision: stop for harm\n")
   })
-}
-
-fn damaged(problem: Str) -> Text {
-  "record.json is damaged: {problem}. Please restore it from a copy, and do not delete it, since"
-    + " starting again would give extra looks"
-}
-
-const impossible = "it has a decision, a figure or a date that can't be right"
-
-test "a record with an edited decision says so plainly, and what to do" with scenarios {
-  with_experiment(worked.higher_fees(), () => {
-    expect run_command("check trial").exit_code == 0
-    replace_in("record.json", "stop_for_harm", "stop_for_benefit")
-    expect run_command("history trial")
-      == CommandResult { exit_code: 2, stderr: "seqmon: {damaged(impossible)}\n" }
-  })
-}
-
-// Each value in turn is replaced, and each line dropped or made the last.
-test "however a record is damaged, the refusal is plain and says to restore it" with scenarios {
-  set_time_limit(120s)
-  experiment = weekly_limits(2)
-  with_experiment(experiment.with_plan(with_absent_as_zero(experiment.plan)), () => {
-    go_to(day(17))
-    for _ in 0..2 { expect run_command("check trial").exit_code == 0 }
-
-    // The sampled users' lines are all alike.
-    lines = existing("record.json").lines().map(line => "{line}")
-    var problems = Set<Text>()
-    for index, line in lines {
-      (name, some(rest)) = line.cut_text(": ") else continue
-      if name.trim().starts_with(`"u`) and not name.contains("users") { continue }
-
-      (above, below) = (lines[..index].join("\n"), lines[index + 1..].join("\n"))
-      comma = if rest.ends_with(",") { "," } else { "" }
-      values = ["-1", "29", "1000", `"NaN"`, `"2020-01-11"`, `"stop_for_harm"`, "null"]
-      for text in [above, above + below]
-          + values.map(value => "{above}{name}: {value}{comma}{below}") {
-        _ = Record.parse(text) catch e {
-          if problems.add("{e.reason}") { expect_advice(text) }
-          continue
-        }
-      }
-    }
-
-    for text in ["", "[]", `{"` + "x".repeat(5000) + `": 1}`] { expect_advice(text) }
-    expect problems.size > 10
-  })
-}
-
-fn expect_advice(record: Str) {
-  write_file("trial/record.json", record)
-  for command in ["check", "history"] {
-    result = run_command("{command} trial")
-    (start, some(advice)) = damaged("|").cut('|') else panic("it has a bar")
-    expect (result.exit_code, result.stdout) == (2, "")
-    expect not result.stderr.contains("breaks a rule")
-    expect result.stderr.starts_with("seqmon: {start}") and result.stderr.ends_with("{advice}\n")
-  }
-
-  expect existing("record.json") == record
 }
 
 test "a z that rounds to zero has no sign, though it's recorded as it was worked out"
