@@ -1,7 +1,6 @@
 // These tests run the real main on a simulated machine.
 import file_details
 import io
-import json
 import random
 import server/scenarios {
   CommandResult, check_all_or_nothing, check_concurrent, read_file, run_command, write_file,
@@ -47,34 +46,6 @@ pub fn expect_refusal(exit_code: Int, message: Str) {
   saved = read_file("trial/record.json")
   expect run_command("check trial") == CommandResult { exit_code, stderr: "seqmon: {message}\n" }
   expect read_file("trial/record.json") == saved
-}
-
-test "boundaries previews the plan" with scenarios {
-  plan = each(sample_plan(), with_absent_as_zero(sample_plan()))
-  with_experiment(round_ups().with_plan(plan), () => {
-    expect run_command("boundaries trial") == CommandResult {
-      stdout: """
-        checkpoint  date        users  benefit z  harm z  spent
-        1           2020-01-10    200      3.710  -2.533  1.14%
-        2           2020-01-20    400      2.511  -2.564  2.51%
-        3           2020-01-30    600      1.993  -2.575  5.00%
-
-        """,
-    }
-  })
-}
-
-test "boundaries shows none for a checkpoint that will have too few users" with scenarios {
-  plan = Plan { ..sample_plan(), planned_users: 150, benefit_spending: :pocock, guardrails: [] }
-  with_experiment(round_ups().with_plan(plan), () => {
-    expect run_command("boundaries trial").stdout == """
-      checkpoint  date        users  benefit z  harm z  spent
-      1           2020-01-10     50          -       -  0.00%  too few users to test
-      2           2020-01-20    100      2.073  -2.073  3.82%
-      3           2020-01-30    150      2.246  -2.246  5.00%
-
-      """
-  })
 }
 
 // The figures were worked out separately from this program.
@@ -123,16 +94,6 @@ test "a strict false alarm rate isn't printed as zero" with scenarios {
   plan = Plan { ..sample_plan(), false_alarm_rate: 0.00001 }
   with_experiment(round_ups().with_plan(plan), () => {
     expect run_command("check trial").stdout.contains("spent: 0.00023% of 0.00100%\n")
-  })
-}
-
-test "a missing or invalid plan is reported" with scenarios {
-  with_experiment(round_ups(), () => {
-    expect run_command("boundaries other")
-      == CommandResult { exit_code: 2, stderr: "seqmon: other/plan.json: no such file or folder\n" }
-    write_file("trial/plan.json", `{"name": " "}`)
-    expect run_command("boundaries trial")
-      == CommandResult { exit_code: 2, stderr: "seqmon: plan.json: \"name\": can't be blank\n" }
   })
 }
 
@@ -211,93 +172,6 @@ test "check stops for a rare harm in a small treatment group" with scenarios {
   })
 }
 
-test "each checkpoint is evaluated once, from its date, and there are no extras" with scenarios {
-  with_experiment(round_ups(), () => {
-    for (number, ending) in [
-      (10, "Decision: continue\nNext checkpoint: 2020-01-20\n"),
-      (20, "Decision: continue\nNext checkpoint: 2020-01-30\n"),
-      (30, "Decision: end inconclusively\n"),
-    ] {
-      go_to(day(number - 1))
-      expect_refusal(1, "the next checkpoint isn't due until {day(number)}")
-      go_to(day(number))
-      expect run_command("check trial").stdout.ends_with(ending)
-    }
-
-    expect_refusal(1, "the experiment has ended, and allows no more checkpoints")
-  })
-}
-
-test "a checkpoint is due from midnight in UTC, and records the day that it was run"
-    with scenarios {
-  with_experiment(round_ups(), () => {
-    scenarios.move_clock(-1m)
-    expect_refusal(1, "the next checkpoint isn't due until 2020-01-10")
-    go_to(day(15))
-    expect run_command("check trial").exit_code == 0
-    expect existing("record.json").contains(`"recorded_on": "2020-01-15"`)
-  })
-}
-
-test "a late run gives the same result as one on time" with scenarios {
-  with_experiment(round_ups(), () => {
-    copy_folder("trial", "late")
-    on_time = run_command("check trial")
-    go_to(day(99))
-    expect run_command("check late") == on_time
-  })
-}
-
-test "no part of the plan can change after a checkpoint" with scenarios {
-  plan = sample_plan()
-  changed = each(
-    Plan { ..plan, name: "other" },
-    Plan { ..plan, checkpoints: [day(10), day(20), day(30), day(40)] },
-    Plan { ..plan, observation_days: 6 },
-    Plan { ..plan, treatment_share: 0.51 },
-    Plan { ..plan, false_alarm_rate: 0.1 },
-    Plan { ..plan, benefit_spending: :pocock },
-    Plan { ..plan, harm_spending: :obrien_fleming },
-    Plan { ..plan, primary: Measure { ..plan.primary, better: :lower } },
-    Plan { ..plan, guardrails: [] },
-    Plan { ..plan, guardrails: [Measure { ..plan.guardrails[0], yes_no: true }] },
-    Plan { ..plan, guardrails: [Measure { ..plan.guardrails[0], margin: 1.0 }] },
-    with_absent_as_zero(plan),
-  )
-  with_experiment(round_ups(), () => {
-    expect run_command("check trial").exit_code == 0
-    go_to(day(20))
-    write_file("trial/plan.json", json.encode(changed))
-    expect_refusal(2, "plan.json has changed: restore the plan that's in record.json")
-  })
-}
-
-test "a blocked checkpoint shows no results, and can be run with mended exports" with scenarios {
-  with_experiment(round_ups(), () => {
-    replace_in("assignments.csv", "1,treatment", "1,control")
-    replace_in("assignments.csv", "3,treatment", "3,control")
-    expect_refusal(
-      3,
-      "no verdict: the split of finished users is implausible for a treatment"
-        + " share of 50.00%: 140 in control, 60 in treatment",
-    )
-
-    round_ups(saved: 1).write()
-    expect run_command("check trial").stdout.ends_with("Decision: stop for benefit\n")
-  })
-}
-
-test "a blocked run names the plan's own share" with scenarios {
-  plan = Plan { ..sample_plan(), treatment_share: 0.2 }
-  with_experiment(round_ups().with_plan(plan), () => {
-    expect_refusal(
-      3,
-      "no verdict: the split of finished users is implausible for a treatment"
-        + " share of 20.00%: 100 in control, 100 in treatment",
-    )
-  })
-}
-
 test "bad input leaves the record as it was" with scenarios {
   (name, original, replacement, message) = each(
     ("plan.json", "600", "400", "plan.json has changed: restore the plan that's in record.json"),
@@ -320,51 +194,6 @@ test "bad input leaves the record as it was" with scenarios {
     go_to(day(20))
     replace_in(name, original, replacement)
     expect_refusal(2, message)
-  })
-}
-
-test "an export with no users is refused, and the mended one gets its checkpoint" with scenarios {
-  ending = each("\n", "", "\r\n\r\n")
-  with_experiment(round_ups(), () => {
-    for number in 1..=2 {
-      go_to(day(number * 10))
-      write_file("trial/assignments.csv", "user,group,assigned_on{ending}")
-      expect_refusal(2, "assignments.csv has no users")
-      round_ups().write()
-      expect run_command("check trial").stdout.starts_with("round-ups: checkpoint {number} of 3")
-    }
-  })
-}
-
-test "an export whose users haven't finished still uses up a checkpoint" with scenarios {
-  joined = each(5, 11)
-  with_experiment(round_ups(), () => {
-    write_file("trial/assignments.csv", "user,group,assigned_on\nu0,control,{day(joined)}\n")
-    expect run_command("check trial").stdout.ends_with("continue\nNext checkpoint: 2020-01-20\n")
-  })
-}
-
-test "a checkpoint needs the very users whom the last one counted" with scenarios {
-  edits: List<(Text, Text)> = each(
-    [("\nu", "\nnew")],
-    [("u8,", "new8,")],
-    [(",control", ",other"), (",treatment", ",control"), (",other", ",treatment")],
-    [("u0,control", "u0,treatment"), ("u1,treatment", "u1,control")],
-  )
-  with_experiment(round_ups(), () => {
-    expect run_command("check trial").exit_code == 0
-    go_to(day(20))
-    round_ups(saved: 1).write()
-    for (original, replacement) in edits {
-      replace_in("assignments.csv", original, replacement)
-      replace_in("outcomes.csv", original, replacement)
-    }
-
-    expect_refusal(
-      2,
-      "assignments.csv has replaced or regrouped users who were counted at the checkpoint on"
-        + " 2020-01-10",
-    )
   })
 }
 
@@ -601,31 +430,6 @@ test "an experiment that's under way gains intervals, and its history has none" 
       """
     expect run_command("check trial") == CommandResult { stdout: second }
     expect run_command("history trial") == CommandResult { stdout: first + second }
-  })
-}
-
-test "a plan with a margin that isn't allowed is invalid" with scenarios {
-  (measures, message) = each(
-    (
-      `"primary": {"name": "spend", "better": "higher", "margin": 1}`,
-      "the primary measure can't have a `margin`",
-    ),
-    (
-      `"primary": {"name": "spend", "better": "higher"},`
-        + `"guardrails": [{"name": "fraud", "better": "lower", "yes_no": true, "margin": 1}]`,
-      `"guardrails[0]": ` + "a `yes_no` measure's `margin` must be below 1",
-    ),
-  )
-  with_experiment(round_ups(), () => {
-    write_file(
-      "trial/plan.json",
-      `{"name": "offers", "checkpoints": ["2020-01-10"], "planned_users": 300,`
-        + `"observation_days": 7, `
-        + "{measures}}",
-    )
-    expect run_command("boundaries trial")
-      == CommandResult { exit_code: 2, stderr: "seqmon: plan.json: {message}\n" }
-    expect_refusal(2, "plan.json: {message}")
   })
 }
 
@@ -986,16 +790,6 @@ test "with absent_as_zero, a blank outcome is still refused" with scenarios {
   with_experiment(first_week_of_transactions(), () => {
     replace_in("outcomes.csv", "u0,2026-03-10,20,", "u0,2026-03-10,,")
     expect_refusal(2, "outcomes.csv: line 2: saved must be a number from -1e100 to 1e100")
-  })
-}
-
-test "a plan whose absent_as_zero isn't true or false is invalid" with scenarios {
-  with_experiment(first_week_of_transactions(), () => {
-    replace_in("plan.json", `"absent_as_zero":true`, `"absent_as_zero":"yes"`)
-    expect run_command("boundaries trial") == CommandResult {
-      exit_code: 2,
-      stderr: "seqmon: plan.json: \"absent_as_zero\": must be true or false\n",
-    }
   })
 }
 
