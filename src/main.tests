@@ -11,6 +11,7 @@ import ./cohort { Group }
 import ./decision { Analysis, Decision }
 import ./plan { Measure }
 import ./samples { date, day, sample_plan, with_absent_as_zero }
+import ./scenes/corrections { expect_too_many_changes }
 import ./scenes/experiments {
   Experiment, Participant, in_waves, rare_fraud, round_ups, weekly_limits,
 }
@@ -82,153 +83,6 @@ test "bad input leaves the record as it was" with scenarios {
     replace_in(name, original, replacement)
     expect_refusal(2, message)
   })
-}
-
-fn expect_too_many_changes(changed: Int, compared: Int) {
-  expect_refusal(
-    2,
-    "outcomes.csv: {changed} of {compared} sampled users' values have changed since checkpoint 1,"
-      + " on 2020-01-10, and at most 5% may",
-  )
-}
-
-test "rewritten outcomes are refused, and a few corrections are used" with scenarios {
-  rewritten = each(4, 30)
-  with_experiment(weekly_limits(1), () => {
-    expect run_command("check trial").exit_code == 0
-    go_to(day(17))
-    weekly_limits(2, rewritten).write()
-    expect_too_many_changes(rewritten, 60)
-
-    weekly_limits(2, corrected: 3).write()
-    expect run_command("check trial") == CommandResult {
-      stdout: """
-        limits: checkpoint 2 of 3, 2020-01-17
-        Users: 60 in control, 60 in treatment
-        Boundaries: benefit if spend has z >= 2.511, harm if any z <= -2.564
-        False alarm rate spent: 2.51% of 5.00%
-
-        measure  control  treatment  difference  std error  variance cut      z
-        spend     3.0000     3.2000      0.2000     0.3969         0.00%  0.504
-        fraud     0.1000     0.1000      0.0000     0.0552         0.00%  0.000
-
-        Intervals for the difference, allowing for repeated looks:
-        spend: -0.7967 to 1.1967
-        fraud: none
-
-        Decision: continue
-        Next checkpoint: 2020-01-24
-
-        """,
-    }
-  })
-}
-
-test "an outcome from 2099 is refused, unless it's a stranger's" with scenarios {
-  with_experiment(weekly_limits(1), () => {
-    replace_in("outcomes.csv", "u5,2020-01-10", "u5,2099-01-10")
-    expect_refusal(2, "outcomes.csv: line 7: measured_on must be no later than tomorrow in UTC")
-
-    weekly_limits(1).write()
-    append_to("outcomes.csv", "stranger,2099-01-10,1,0\n")
-    expect run_command("check trial") == CommandResult {
-      stdout: """
-        limits: checkpoint 1 of 3, 2020-01-10
-        Users: 30 in control, 30 in treatment
-        Boundaries: benefit if spend has z >= 3.710, harm if any z <= -2.533
-        False alarm rate spent: 1.14% of 5.00%
-
-        measure  control  treatment  difference  std error  variance cut      z
-        spend     2.8667     2.9333      0.0667     0.5223         0.00%  0.128
-        fraud     0.1000     0.1000      0.0000     0.0788         0.00%  0.000
-
-        Intervals for the difference, allowing for repeated looks:
-        spend: -1.8712 to 2.0046
-        fraud: none
-
-        Decision: continue
-        Next checkpoint: 2020-01-17
-
-        """,
-    }
-  })
-}
-
-// Runs the first checkpoint this long after it was due, with a second row for one user that's dated
-// `ahead` days after the run. Only u0 counts.
-fn expect_only_real_dates(user: Str, minutes_late: Int, ahead: Int) {
-  with_experiment(round_ups(), () => {
-    scenarios.move_clock(1m * minutes_late)
-    measured_on = day(10 + minutes_late / (24 * 60) + ahead)
-    append_to("outcomes.csv", "{user},{measured_on},0,0,0\n")
-    if user == "u0" and ahead > 1 {
-      expect_refusal(2, "outcomes.csv: line 602: measured_on must be no later than tomorrow in UTC")
-    } else {
-      expect run_command("check trial").exit_code == 0
-    }
-  })
-}
-
-test "a counted user's row may be dated up to tomorrow, at either end of the day" with scenarios {
-  expect_only_real_dates(each("u0", "u200", "stranger"), each(0, 24 * 60 - 1), each(1, 2))
-}
-
-test "no later date is accepted, whenever the run is" (minutes_late: u16, ahead: i16)
-    with scenarios {
-  set_time_limit(120s)
-  expect_only_real_dates("u0", minutes_late, ahead)
-}
-
-// What an export may do to a row of the sample plan's outcomes. Columns count from 0.
-table Rewrite      | column: Size | was: Str     | now: Str             | is_change: Bool {
-  primary          | 2            | "1"          | "2"                  | true
-  last_digit       | 2            | "1"          | "1.0000000000000002" | true
-  sign             | 2            | "1"          | "-1"                 | true
-  earlier_behavior | 3            | "1"          | "2"                  | true
-  filled_in        | 3            | ""           | "0"                  | true
-  blanked          | 3            | "0"          | ""                   | true
-  guardrail        | 4            | "0"          | "1"                  | true
-  later_date       | 1            | "2020-01-09" | "2020-01-20"         | false
-  decimal_point    | 2            | "1"          | "1.0"                | false
-  negative_zero    | 4            | "0"          | "-0"                 | false
-  earlier_zero     | 3            | "-0.0"       | "0"                  | false
-  wider_blank      | 3            | ""           | " "                  | false
-}
-
-fn write_cells(cells: [(Int, Size, Str)]) {
-  var rows = existing("outcomes.csv").lines().map(line => line.split(',').map(cell => "{cell}"))
-  for (user, column, text) in cells { rows[user + 1][column] = text }
-  write_file("trial/outcomes.csv", rows.map(row => row.join(",")).join("\n"))
-}
-
-// Each rewrite is made to a different one of the 200 users whom the first checkpoint counted.
-fn expect_changes_to_be_counted(rewrites: [Rewrite]) {
-  users = List.filled_by(rewrites.size, index => (index * 37 % 200, rewrites[index]))
-  write_cells(users.map(((user, rewrite)) => (user, rewrite.column, rewrite.was)))
-  counted = existing("outcomes.csv")
-  expect run_command("check trial").exit_code == 0
-
-  go_to(day(20))
-  write_cells(users.map(((user, rewrite)) => (user, rewrite.column, rewrite.now)))
-  changed = rewrites.count(rewrite => rewrite.is_change)
-  if changed > 10 {
-    expect_too_many_changes(changed, 200)
-    write_file("trial/outcomes.csv", counted)
-  }
-
-  expect run_command("check trial").stdout.starts_with("round-ups: checkpoint 2 of 3")
-}
-
-test "each way of changing a number counts, and no way of respelling one does" with scenarios {
-  rewrites = List.filled(each(10, 11), each(Rewrite.all))
-  with_experiment(round_ups(), () => expect_changes_to_be_counted(rewrites))
-}
-
-test "any export is refused exactly if over 5% of the counted users have changed" (
-  rewrites: [Rewrite; 18],
-) with scenarios {
-  set_time_limit(120s)
-  with_experiment(round_ups(), () => expect_changes_to_be_counted(rewrites))
 }
 
 test "two commands at once act as if one ran after the other" with scenarios {
@@ -814,27 +668,5 @@ test "a record that's copied in or removed during a run stays that way" with sce
 
     expect last_refusal > 0
     expect overwritten == List.filled_by(race.unguarded, index => last_refusal + 1 + index)
-  })
-}
-
-// Swaps the first two of three cells or headings.
-fn reordered(line: Str) -> Text {
-  [first, second, third] = line.split(',').list() else panic("there are three")
-  "{second},{first},{third}"
-}
-
-test "exports that are joined with their columns in different orders are refused" with scenarios {
-  whole = worked.higher_fees()
-  start = whole.keeping_rows((number, _) => number < 20)
-  rest = whole.keeping_rows((number, _) => number >= 20)
-  var swapped = Experiment { ..rest, columns: reordered(rest.columns) }
-  for edit user in swapped.users { user.cells = user.cells.map(cells => reordered(cells)) }
-
-  with_experiment(whole, () => {
-    write_file("trial/outcomes.csv", start.outcomes() + swapped.outcomes())
-    expect_refusal(2, "outcomes.csv: line 22: these headings differ from the first line's")
-
-    write_file("trial/outcomes.csv", start.outcomes() + rest.outcomes())
-    expect run_command("check trial").stdout.ends_with("Decision: stop for harm\n")
   })
 }
