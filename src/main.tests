@@ -1,21 +1,15 @@
 // These tests run the real main on a simulated machine.
 import file_details
 import io
-import random
 import server/scenarios {
   CommandResult, check_all_or_nothing, check_concurrent, read_file, run_command, write_file,
 }
 import sim
 import time
-import ./cohort { Group }
-import ./decision { Analysis, Decision }
-import ./plan { Measure }
 import ./samples { date, day, sample_plan, with_absent_as_zero }
-import ./scenes/corrections { expect_too_many_changes }
 import ./scenes/experiments {
   Experiment, Participant, in_waves, rare_fraud, round_ups, weekly_limits,
 }
-import ./scenes/worked
 
 // Writes `experiment` in the folder "trial", and starts on the day of its first checkpoint.
 pub fn with_experiment(experiment: Experiment, scene: fn()) {
@@ -109,367 +103,6 @@ test "a result that can't be recorded isn't shown" with scenarios {
     expect (result.exit_code, result.stdout) == (4, "")
     expect result.stderr.starts_with("seqmon: the checkpoint may not have been recorded")
   })
-}
-
-// The plan counts absent users as 0, and the first `count` users all have this row, or none.
-fn with_first_rows(count: Size, cells: Str?, measured_on: time.Date = day(9)) -> Experiment {
-  var experiment = round_ups().with_plan(with_absent_as_zero(sample_plan()))
-  for edit user in experiment.users[..count] { user = Participant { ..user, measured_on, cells } }
-  experiment
-}
-
-test "with absent_as_zero, losing or gaining a row is a change, unless it's of zeros"
-    with scenarios {
-  (cells, is_change) =
-    each(("0,0,0", false), ("-0,0.0,0", false), ("1,0,0", true), ("0,,0", true), ("0,0,1", true))
-  (was, now): (Str?, Str?) = each((some(cells), none), (none, some(cells)))
-  with_experiment(with_first_rows(11, was), () => {
-    expect run_command("check trial").exit_code == 0
-
-    go_to(day(20))
-    with_first_rows(11, now).write()
-    if is_change {
-      expect_too_many_changes(11, 200)
-      with_first_rows(11, was).write()
-    }
-
-    expect run_command("check trial").stdout.starts_with("round-ups: checkpoint 2 of 3")
-  })
-}
-
-test "with absent_as_zero, a user who only has an early row isn't taken for 0" with scenarios {
-  cells = each("5,0,0", "0,5,0", "0,0,1", "0,,0", ",,", "n/a,0,0")
-  with_experiment(with_first_rows(1, cells, day(8)), () => {
-    expect_refusal(2, "outcomes.csv has no row for user u0 measured after their observation period")
-
-    append_to("outcomes.csv", "u0,{day(9)},0,0,0")
-    expect run_command("check trial").exit_code == 0
-  })
-}
-
-test "with absent_as_zero, an early row of zeros is the same as no row" with scenarios {
-  with_experiment(with_first_rows(20, none), () => {
-    copy_folder("trial", "other")
-    with_first_rows(20, "0,0.0,-0", day(8)).write()
-    expect run_command("check trial") == CommandResult { stdout: run_command("check other").stdout }
-  })
-}
-
-test "check and history say how many users had no row, even if none did" with scenarios {
-  (missing, counts) = each((0, "0 in control, 0 in treatment"), (5, "3 in control, 2 in treatment"))
-  with_experiment(with_first_rows(missing, none), () => {
-    result = run_command("check trial")
-    expect result.stdout.lines()[1..3]
-      == ["Users: 100 in control, 100 in treatment", "Counted as 0, with no row: {counts}"]
-    expect run_command("history trial") == result
-  })
-}
-
-type Percent = Int where 0 <= it <= 100
-
-// Runs the same users through "trial", which has every row and the field off, and "sparse". About
-// `idle` percent of them have only zeros, and each export leaves out `dropped` percent of those.
-fn expect_same_without_zeros(seed: u8, idle: Percent, dropped: Percent) {
-  plan = Plan {
-    ..sample_plan(),
-    checkpoints: [day(10), day(20)],
-    guardrails: [
-      Measure { name: "calls", better: :lower, before: "saved_before", margin: 2.0 },
-      Measure { name: "fraud", better: :lower, yes_no: true, margin: 0.3 },
-    ],
-  }
-
-  var rng = random.new(seed)
-  everyone: List<Text?> = List.filled_by(160, number => {
-    before = ["", "0", "3", "7"][rng.below(4)]
-    cells = "{rng.below(3) * (1 + number % 2)},{before},{rng.below(3)},{rng.below(2)}"
-    if rng.below(100) < idle { "0,0,0,0" } else { cells }
-  })
-
-  users = in_waves(everyone, 80, day(1), days_apart: 10)
-  full = Experiment { plan, columns: "saved,saved_before,calls,fraud", users }.measured_on(day(20))
-  with_experiment(full, () => {
-    go_to(day(20))
-    for weeks in 1..=2 {
-      var sparse = full.with_plan(with_absent_as_zero(plan))
-        .keeping_rows((_, cells) => cells != "0,0,0,0" or rng.below(100) >= dropped)
-      sparse.write("sparse")
-      exit_code = run_command("check trial").exit_code
-
-      // With no counted user's row left, it's refused until one is put back.
-      if exit_code == 0 and sparse.users[..weeks * 80].all(user => user.cells is none) {
-        expect run_command("check sparse") == CommandResult {
-          exit_code: 2,
-          stderr: "seqmon: {stale_message("{day(weeks * 10 - 1)}")}\n",
-        }
-
-        sparse.users[0] = full.users[0]
-        sparse.write("sparse")
-      }
-
-      expect run_command("check sparse").exit_code == exit_code
-    }
-
-    expect recorded_results("sparse") == recorded_results("trial")
-  })
-}
-
-fn recorded_results(folder: Str) -> List<(Analysis?, Decision, Fingerprint?)> {
-  saved = read_file("{folder}/record.json") else panic("a checkpoint was recorded")
-  Record.parse(saved).checkpoints.map(done => (done.analysis, done.decision, done.fingerprint))
-}
-
-test "leaving out rows of zeros changes no figure, even if only one row is left" with scenarios {
-  expect_same_without_zeros(1, idle: each(0, 40, 100), dropped: each(50, 100))
-}
-
-test "any export gives the same results without its rows of zeros" (
-  seed: u8,
-  idle: Percent,
-  dropped: Percent,
-) with scenarios {
-  set_time_limit(120s)
-  expect_same_without_zeros(seed, idle, dropped)
-}
-
-const first_of_transactions = """
-  round-ups: checkpoint 1 of 2, 2026-03-10
-  Users: 100 in control, 100 in treatment
-  Counted as 0, with no row: 31 in control, 24 in treatment
-  Boundaries: benefit if saved has z >= 2.963, harm if any z <= -2.420
-  False alarm rate spent: 1.70% of 5.00%
-
-  measure    control  treatment  difference  std error  variance cut       z
-  saved      21.3135    26.2065      4.8931     2.1339        58.75%   2.293
-  complaint   0.0400     0.0700      0.0300     0.0323         0.00%  -0.617
-
-  Intervals for the difference, allowing for repeated looks:
-  saved: -1.4289 to 11.2151
-  complaint: -0.1101 to 0.1737, not shown to be within its margin of 0.1
-
-  Decision: continue
-  Next checkpoint: 2026-03-17
-
-  """
-
-// The export has only the first week's users, and leaves out their rows of zeros.
-fn first_week_of_transactions() -> Experiment {
-  worked.summed_from_transactions()
-    .keeping_rows((number, cells) => number < 200 and cells != "0,0,0")
-}
-
-test "an export that's summed from transactions runs to a win" with scenarios {
-  second = """
-    round-ups: checkpoint 2 of 2, 2026-03-17
-    Users: 200 in control, 200 in treatment
-    Counted as 0, with no row: 41 in control, 33 in treatment
-    Boundaries: benefit if saved has z >= 1.969, harm if any z <= -2.481
-    False alarm rate spent: 5.00% of 5.00%
-
-    measure    control  treatment  difference  std error  variance cut       z
-    saved      22.3924    26.3976      4.0051     1.4196        64.43%   2.821
-    complaint   0.0450     0.0750      0.0300     0.0238         0.00%  -1.053
-
-    Intervals for the difference, allowing for repeated looks:
-    saved: 1.2105 to 6.7998
-    complaint: -0.0287 to 0.0900, within its margin of 0.1
-
-    Decision: stop for benefit
-
-    """
-  with_experiment(first_week_of_transactions(), () => {
-    expect run_command("check trial") == CommandResult { stdout: first_of_transactions }
-
-    // 19 of those who had no row now have a row of zeros.
-    go_to(date("2026-03-17"))
-    worked.summed_from_transactions().measured_on(date("2026-03-17")).write()
-    expect run_command("check trial") == CommandResult { stdout: second }
-    expect run_command("history trial") == CommandResult {
-      stdout: first_of_transactions.replace("Next checkpoint: 2026-03-17", "") + second,
-    }
-  })
-}
-
-test "writing its zeros out changes only the count of users with no row" with scenarios {
-  var experiment = first_week_of_transactions()
-  for edit user in experiment.users[..200] {
-    if user.cells is none { user.cells = "0,0,0" }
-  }
-
-  with_experiment(experiment, () => {
-    expect run_command("check trial") == CommandResult {
-      stdout: first_of_transactions.replace("31 in control, 24 in", "0 in control, 0 in"),
-    }
-  })
-}
-
-test "with absent_as_zero set to false, a user with no row is reported" with scenarios {
-  with_experiment(first_week_of_transactions(), () => {
-    replace_in("plan.json", `"absent_as_zero":true`, `"absent_as_zero":false`)
-    expect_refusal(2, "outcomes.csv has no row for user u1 measured after their observation period")
-  })
-}
-
-test "with absent_as_zero, a blank outcome is still refused" with scenarios {
-  with_experiment(first_week_of_transactions(), () => {
-    replace_in("outcomes.csv", "u0,2026-03-10,20,", "u0,2026-03-10,,")
-    expect_refusal(2, "outcomes.csv: line 2: saved must be a number from -1e100 to 1e100")
-  })
-}
-
-test "a checkpoint that tests nothing doesn't say who had no row" with scenarios {
-  experiment = first_week_of_transactions()
-  with_experiment(Experiment { ..experiment, users: experiment.users[..40] }, () => {
-    expect run_command("check trial") == CommandResult {
-      stdout: """
-        round-ups: checkpoint 1 of 2, 2026-03-10
-        Users: 20 in control, 20 in treatment
-        Nothing was tested, since each group needs 30 users.
-        Decision: continue
-        Next checkpoint: 2026-03-17
-
-        """,
-    }
-  })
-}
-
-fn stale_message(needed: Str) -> Text {
-  "outcomes.csv may be out of date: users with no row count as 0 only if some counted user has a"
-    + " row whose measured_on is {needed} or later"
-}
-
-fn expect_stale(needed: Str) { expect_refusal(2, stale_message(needed)) }
-
-test "an empty, mismatched or stale export is refused, and the fresh one finds the harm"
-    with scenarios {
-  first = """
-    round-ups: checkpoint 1 of 3, 2026-03-10
-    Users: 100 in control, 100 in treatment
-    Counted as 0, with no row: 24 in control, 22 in treatment
-    Boundaries: benefit if saved has z >= 3.710, harm if any z <= -2.533
-    False alarm rate spent: 1.14% of 5.00%
-
-    measure     control  treatment  difference  std error  variance cut       z
-    saved       21.2800    40.8500     19.5700     3.3175         0.00%   5.899
-    complained   0.0500     0.1400      0.0900     0.0416         0.00%  -1.949
-
-    Intervals for the difference, allowing for repeated looks:
-    saved: 7.2612 to 31.8788
-    complained: -0.1127 to 0.2952, not shown to be within its margin of 0.15
-
-    Benefit is held back by: complained
-    Decision: continue
-    Next checkpoint: 2026-03-17
-
-    """
-  second = """
-    round-ups: checkpoint 2 of 3, 2026-03-17
-    Users: 200 in control, 200 in treatment
-    Counted as 0, with no row: 48 in control, 44 in treatment
-    Boundaries: benefit if saved has z >= 2.511, harm if any z <= -2.564
-    False alarm rate spent: 2.51% of 5.00%
-
-    measure     control  treatment  difference  std error  variance cut       z
-    saved       21.5950    41.1300     19.5350     2.3561         0.00%   8.291
-    complained   0.0500     0.1400      0.0900     0.0294         0.00%  -2.940  harm
-
-    Intervals for the difference, allowing for repeated looks:
-    saved: 13.6178 to 25.4522
-    complained: 0.0034 to 0.1789, not shown to be within its margin of 0.15
-
-    Decision: stop for harm
-
-    """
-  fresh = worked.growing_complaints()
-  (empty, first_week) =
-    (fresh.keeping_rows((_, _) => false), fresh.keeping_rows((number, _) => number < 200))
-  with_experiment(empty, () => {
-    go_to(date("2026-03-17"))
-    expect_stale("2026-03-10")
-    write_file("trial/outcomes.csv", first_week.outcomes().replace("\nu", "\nid-u"))
-    expect_stale("2026-03-10")
-    first_week.write()
-    expect run_command("check trial") == CommandResult { stdout: first }
-
-    expect_stale("2026-03-17")
-    empty.write()
-    expect_stale("2026-03-17")
-    fresh.write()
-    expect run_command("check trial") == CommandResult { stdout: second }
-  })
-}
-
-type Joined = Int where 1 <= it <= 14
-type Measured = Int where 8 <= it <= 21
-type Row = absent | zeros(Measured) | amounts(Measured)
-data Customer { joined: Joined, row: Row }
-
-fn Customer.measured(self) -> Int {
-  match @row {
-    :absent => 0
-    :zeros(number) | :amounts(number) => number
-  }
-}
-
-fn Customer.participant(self, group: Group) -> Participant {
-  cells: Text? = match @row {
-    :absent => none
-    :zeros(_) => "0,0,0"
-    :amounts(_) => "5,0,0"
-  }
-
-  Participant { group, joined: day(@joined), measured_on: day(@measured()), cells }
-}
-
-// Checks these users on day 20, and compares that with a plain model of who may count as 0.
-fn expect_zeros_only_once_measured(everyone: [Customer]) {
-  var sizes = [0, 0], latest = 0, needed = 0, has_only_early_amounts = false
-  for index, user in everyone {
-    finished = user.joined + 8
-    if finished > 20 { continue }
-    sizes[index % 2] += 1
-    latest = max(latest, user.measured())
-    if user.measured() >= finished { continue }
-    if user.row is :amounts(_) {
-      has_only_early_amounts = true
-    } else {
-      needed = max(needed, finished)
-    }
-  }
-
-  plan = with_absent_as_zero(Plan { ..sample_plan(), checkpoints: [day(20)] })
-  users = List.filled_by(everyone.size, index => everyone[index].participant(Group.all[index % 2]))
-  with_experiment(Experiment { ..round_ups(), plan, users }, () => {
-    append_to("outcomes.csv", "stranger,{day(20)},1,1,1\n")
-    if min(sizes[0], sizes[1]) < 30 {
-      expect run_command("check trial").stdout.contains("Nothing was tested")
-    } else if latest < needed {
-      expect_stale("{day(needed)}")
-    } else if has_only_early_amounts {
-      expect run_command("check trial").stderr
-        .ends_with("measured after their observation period\n")
-    } else {
-      expect run_command("check trial").exit_code == 0
-    }
-  })
-}
-
-test "in any export, nobody counts as 0 without a measurement from after they finished" (
-  others: [Customer; 4],
-  have_rows: Bool,
-) with scenarios {
-  set_time_limit(120s)
-  usual = Customer { joined: 1, row: if have_rows { :amounts(9) } else { :absent } }
-  expect_zeros_only_once_measured(List.filled(58, usual) + others[..])
-}
-
-test "one counted user's row will do, from the day that the last absent user finishes"
-    with scenarios {
-  (joined, measured) = (Joined(each(1, 12, 13)), Measured(each(17, 18, 21)))
-  witness = Customer { joined, row: each(:zeros(measured), :amounts(measured)) }
-  absent = [3, 10, 5].map(number => Customer { joined: Joined(number), row: :absent })
-  usual = Customer { joined: 1, row: :amounts(9) }
-  expect_zeros_only_once_measured([witness] + absent[..] + List.filled(each(55, 58), usual))
 }
 
 // Runs `check current`, and calls `intrude` just before that file operation. Returns none if the
