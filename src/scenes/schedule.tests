@@ -2,7 +2,8 @@
 import server/scenarios { run_command, write_file }
 import ../decision { Decision }
 import ../main { copy_folder, existing, expect_refusal, go_to, with_experiment }
-import ../samples { day }
+import ../plan { Plan }
+import ../samples { date, day, sample_plan }
 import ./experiments { round_ups }
 
 test "each checkpoint is evaluated once, from its date, and there are no extras" with scenarios {
@@ -30,6 +31,14 @@ test "a checkpoint is due from midnight in UTC, and records the day that it was 
     go_to(day(15))
     expect run_command("check trial").exit_code == 0
     expect existing("record.json").contains(`"recorded_on": "2020-01-15"`)
+  })
+}
+
+test "a plan that's still years off has no checkpoint due" with scenarios {
+  plan = Plan { ..sample_plan(), checkpoints: [date("2099-04-10"), date("2099-04-17")] }
+  with_experiment(round_ups().with_plan(plan), () => {
+    go_to(day(10))
+    expect_refusal(1, "the next checkpoint isn't due until 2099-04-10")
   })
 }
 

@@ -268,3 +268,40 @@ pub fn higher_fees() -> Experiment {
     users: in_waves(cells_of(rows), 200, date("2026-03-02")),
   }
 }
+
+// 40 users count at the first checkpoint, and 124 more at the second, which passes the planned 160.
+// The last 6 haven't finished by then.
+pub fn reminders() -> Experiment {
+  plan = Plan {
+    name: "reminders",
+    checkpoints: [date("2026-04-10"), date("2026-04-17"), date("2026-04-24"), date("2026-05-01")],
+    planned_users: 160,
+    observation_days: 7,
+    false_alarm_rate: 0.1,
+    benefit_spending: :pocock,
+    harm_spending: :obrien_fleming,
+    primary: Measure { name: "late_fees", better: :lower, before: "fees_before" },
+    guardrails: [Measure { name: "opted_out", better: :lower, yes_no: true }],
+  }
+
+  rows = """
+    15,15,0 8,,0 14,8,0 9,17,0 17,14,0 0,,0 14,10,0 22,29,0 1,7,0 9,14,0 19,17,0 15,22,0 6,2,0
+    22,15,0 14,20,0 21,21,0 26,22,0 9,7,0 33,25,0 32,,1 26,,0 14,19,0 2,,0 4,11,0 11,10,0 34,27,0
+    17,14,0 0,7,0 27,25,0 9,16,0 19,11,0 28,28,0 24,16,0 14,8,0 2,9,0 22,16,0 17,9,0 14,22,0 9,13,0
+    1,1,0 12,18,0 21,18,0 9,,0 20,28,0 34,29,0 7,12,0 15,8,0 21,17,1 13,,0 15,21,0 10,5,1 21,15,1
+    21,19,0 2,,0 6,8,0 12,16,0 13,5,0 25,26,0 0,1,0 29,25,0 0,1,0 3,11,0 12,11,0 21,25,1 28,25,0
+    20,19,0 30,28,0 5,1,0 10,8,0 16,12,0 23,25,0 16,8,0 23,20,0 20,24,0 25,27,0 18,,0 3,6,0 27,29,0
+    9,17,0 28,21,0 8,16,0 23,16,0 24,20,0 0,,0 27,24,0 26,21,0 5,11,0 0,1,0 0,1,1 13,21,0 32,25,0
+    15,10,0 24,25,0 3,10,0 32,29,0 11,15,1 2,7,0 30,26,0 19,12,0 23,,0 4,8,0 14,14,0 0,3,0 8,5,0
+    18,18,0 13,11,0 0,2,0 13,10,0 5,4,0 24,,0 11,17,0 27,27,0 3,2,0 3,9,0 6,6,0 15,18,0 10,14,0
+    18,14,0 22,24,0 30,23,0 21,19,0 0,0,0 13,12,0 34,26,0 13,8,1 7,1,0 3,5,0 20,12,0 27,29,0
+    35,27,0 19,16,0 1,6,0 23,17,0 0,5,1 19,15,0 10,2,0 32,28,0 16,11,1 19,25,0 8,9,0 20,16,0
+    14,21,0 12,11,0 19,26,0 0,2,0 14,17,0 30,27,0 4,12,0 24,18,0 26,26,0 29,24,0 32,29,0 18,15,0
+    19,18,0 9,17,0 6,10,1 9,10,0 20,22,0 0,2,0 23,21,0 12,13,0 3,1,0 5,6,0 28,21,0 - - - - - -
+    """
+  cells = cells_of(rows)
+  users = in_waves(cells[..40], 40, date("2026-04-02"))
+    + in_waves(cells[40..164], 124, date("2026-04-09"))
+    + in_waves(cells[164..], 6, date("2026-04-10"))
+  Experiment { plan, columns: "late_fees,fees_before,opted_out", users }
+}
