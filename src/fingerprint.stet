@@ -7,7 +7,7 @@
 import json { Json }
 import time
 import xxh
-import ./cohort { Cohort, Group, Reading, Roster }
+import ./cohort { Cohort, Group, Roster }
 
 // The sample has everyone up to this size. Beyond it, it has about 500 to 1,000 users.
 const sample_size = 1000

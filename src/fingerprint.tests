@@ -1,4 +1,4 @@
-import ./cohort { Assignment }
+import ./cohort { Assignment, Reading }
 import ./samples { day }
 
 // The users with even numbers are the control group, except that those in `moved` change sides.

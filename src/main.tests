@@ -1,14 +1,10 @@
 // A scene runs the real main on a simulated machine. This file has what the scenes share, and the
 // two rules that cover every input. The others are in scenes/, with a file for each subject.
-import server/scenarios {
-  CommandResult, check_all_or_nothing, check_concurrent, read_file, run_command, write_file,
-}
 import sim
 import time
-import ./samples { date, day, sample_plan, with_absent_as_zero }
-import ./scenes/experiments {
-  Experiment, Participant, in_waves, rare_fraud, round_ups, weekly_limits,
-}
+import server/scenarios { CommandResult, read_file, run_command, write_file }
+import ./samples { day }
+import ./scenes/experiments { Experiment, round_ups, weekly_limits }
 
 // Writes `experiment` in the folder "trial", and starts on the day of its first checkpoint.
 pub fn with_experiment(experiment: Experiment, scene: fn()) {

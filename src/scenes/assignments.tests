@@ -1,6 +1,5 @@
 // The assignments need a plausible split, and the users whom the last checkpoint counted.
 import server/scenarios { run_command, write_file }
-import ../decision { Decision }
 import ../main { expect_refusal, go_to, replace_in, with_experiment }
 import ../plan { Plan }
 import ../samples { day, sample_plan }

@@ -1,6 +1,5 @@
 // A record that has been damaged or edited is neither shown nor continued.
 import server/scenarios { CommandResult, run_command, write_file }
-import ../decision { Decision }
 import ../main { existing, expect_refusal, go_to, replace_in, with_experiment }
 import ../record { Record }
 import ../samples { day, sample_plan, with_absent_as_zero }

@@ -1,6 +1,5 @@
 // `history` shows the checkpoints as they were recorded, even by an earlier version.
 import server/scenarios { CommandResult, run_command, write_file }
-import ../decision { Decision }
 import ../main { go_to, with_experiment }
 import ../samples { date, day }
 import ./experiments { round_ups }

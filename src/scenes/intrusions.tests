@@ -3,7 +3,6 @@ import file_details
 import io
 import sim
 import server/scenarios { CommandResult, read_file, run_command, write_file }
-import ../decision { Decision }
 import ../main { copy_folder, existing, go_to, with_experiment, with_second_week }
 import ../record { Record }
 import ../samples { day }

@@ -1,6 +1,5 @@
 // A stop for benefit needs each guardrail to be within its margin, if it has one.
 import server/scenarios { CommandResult, run_command }
-import ../decision { Decision }
 import ../main { go_to, with_experiment }
 import ../plan { Measure, Plan }
 import ../samples { date, day }

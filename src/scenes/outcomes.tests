@@ -1,6 +1,5 @@
 // The outcomes can't be dated in the future, or joined under different headings.
 import server/scenarios { CommandResult, run_command, write_file }
-import ../decision { Decision }
 import ../main { append_to, expect_refusal, replace_in, with_experiment }
 import ../samples { day }
 import ./experiments { Experiment, round_ups, weekly_limits }

@@ -1,6 +1,5 @@
 // What `check` decides and prints.
 import server/scenarios { CommandResult, run_command, write_file }
-import ../decision { Decision }
 import ../main { existing, expect_refusal, go_to, replace_in, with_experiment }
 import ../plan { Plan }
 import ../record { Record }

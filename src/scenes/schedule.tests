@@ -1,6 +1,5 @@
 // Each checkpoint is evaluated once, in order, and no earlier than its date.
 import server/scenarios { run_command, write_file }
-import ../decision { Decision }
 import ../main { copy_folder, existing, expect_refusal, go_to, with_experiment }
 import ../plan { Plan }
 import ../samples { date, day, sample_plan }

@@ -1,7 +1,6 @@
 // A user with no row counts as 0 only if the outcomes were measured after they finished.
 import server/scenarios { CommandResult, run_command, write_file }
 import ../cohort { Group }
-import ../decision { Decision }
 import ../main { append_to, expect_refusal, go_to, with_experiment }
 import ../plan { Plan }
 import ../samples { date, day, sample_plan, with_absent_as_zero }
