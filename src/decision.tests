@@ -1,51 +1,31 @@
 import ./plan { Direction }
-
-fn finding_with(z: F64) -> Finding {
-  effect = Effect {
-    control_mean: 0.0,
-    treatment_mean: z,
-    standard_error: 1.0,
-    z,
-    variance_removed: 0.0,
-  }
-
-  Finding { measure: "any", effect, interval: Interval { low: z - 3.0, high: z + 3.0 } }
-}
-
-fn analysis_with(primary: F64, guardrails: [F64]) -> Analysis {
-  Analysis {
-    boundaries: Boundaries { benefit: 3.0, harm: -2.0 },
-    false_alarm_spent: 0.01,
-    primary: finding_with(primary),
-    guardrails: guardrails.map(finding_with),
-  }
-}
+import ./samples { analysis_with }
 
 fn guardrail_with(margin: F64?, better: Direction = :lower) -> Measure {
-  Measure { name: "any", better, margin }
+  Measure { name: "calls", better, margin }
 }
 
 test "reaching a boundary stops the experiment at any checkpoint" {
   is_final = each(false, true)
-  expect decide(analysis_with(3.0, [-1.99]), [guardrail_with(none)], is_final) == :stop_for_benefit
-  expect decide(analysis_with(-2.0, []), [], is_final) == :stop_for_harm
+  expect decide(analysis_with(3.5, [-2.49]), [guardrail_with(none)], is_final) == :stop_for_benefit
+  expect decide(analysis_with(-2.5, []), [], is_final) == :stop_for_harm
 }
 
 test "harm to any guardrail outweighs benefit" {
   guardrails = List.filled(2, guardrail_with(each(none, some(0.1), some(100.0))))
-  expect decide(analysis_with(9.0, [5.0, -2.0]), guardrails, each(false, true)) == :stop_for_harm
+  expect decide(analysis_with(9.0, [5.0, -2.5]), guardrails, each(false, true)) == :stop_for_harm
 }
 
 test "otherwise it continues until the final checkpoint, even if a guardrail has improved" {
-  analysis: Analysis? = each(some(analysis_with(2.99, [9.0])), none)
+  analysis: Analysis? = each(some(analysis_with(3.49, [9.0])), none)
   expect decide(analysis, [guardrail_with(none)], false) == :keep_going
   expect decide(analysis, [guardrail_with(none)], true) == :inconclusive
 }
 
 test "a win needs the worse end to be within the margin, unrounded" {
-  // The guardrail's interval is from -2 to 4.
+  // The guardrail's interval is from -2.5 to 4.5.
   analysis = analysis_with(9.0, [1.0])
-  (better, worst) = each((Direction.higher, 2.0), (Direction.lower, 4.0))
+  (better, worst) = each((Direction.higher, 2.5), (Direction.lower, 4.5))
   expect decide(analysis, [guardrail_with(worst, better)], each(false, true)) == :stop_for_benefit
 
   too_tight = [guardrail_with(worst.nextafter(0.0), better)]

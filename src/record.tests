@@ -1,42 +1,17 @@
-import ./decision { Finding }
-import ./design { Boundaries }
-import ./effect { Effect }
-import ./interval { Interval }
-import ./samples { day, sample_plan }
-
-fn finding_with(measure: Str, z: F64) -> Finding {
-  effect = Effect {
-    control_mean: 0.0,
-    treatment_mean: z,
-    standard_error: 1.0,
-    z,
-    variance_removed: 0.0,
-  }
-
-  Finding { measure, effect, interval: Interval { low: z - 3.5, high: z + 3.5 } }
-}
+import ./samples { analysis_with, day, sample_plan }
 
 // Each checkpoint has figures that call for its decision. One that stops for harm also has a gain.
 fn record_after(decisions: [Decision]) -> Record {
   var record = Record.new(sample_plan())
   for index, decision in decisions {
     size = if decision is :inconclusive { 300 } else { 50 }
-    analysis = Analysis {
-      boundaries: Boundaries { benefit: 3.5, harm: -2.5 },
-      false_alarm_spent: 0.01,
-      primary: finding_with(
-        "saved",
-        if decision is :stop_for_benefit | :stop_for_harm { 3.5 } else { 1.5 },
-      ),
-      guardrails: [finding_with("calls", if decision is :stop_for_harm { -2.5 } else { 0.5 })],
-      has_intervals: true,
-    }
-
+    saved = if decision is :stop_for_benefit | :stop_for_harm { 3.5 } else { 1.5 }
+    calls = if decision is :stop_for_harm { -2.5 } else { 0.5 }
     record.add(Checkpoint {
       date: record.due_date(day(31)),
       recorded_on: day(31),
       users: Counts { control: size + index, treatment: size },
-      analysis,
+      analysis: analysis_with(saved, [calls]),
       decision,
     })
   }

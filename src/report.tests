@@ -1,10 +1,7 @@
 import ./cohort { Assignment, Group, Reading, Roster }
-import ./decision { Finding }
-import ./design { Boundaries }
-import ./effect { Effect }
 import ./monitor
 import ./record { Checkpoint }
-import ./samples { day, sample_plan }
+import ./samples { analysis_with, day, sample_plan }
 
 type PlannedUsers = Int where 1 <= it <= 400
 type Sixteenths = Int where 1 <= it <= 15
@@ -104,27 +101,18 @@ type Scale = Int where -16 <= it <= -3
 
 // Gives every figure of a measure that can be negative the same value.
 fn expect_signs_only_on_digits(figure: F64) {
-  effect = Effect {
-    control_mean: figure,
-    treatment_mean: figure * 2.0,
-    standard_error: 1.0,
-    z: figure,
-    variance_removed: figure,
-  }
+  var analysis = analysis_with(figure, [])
+  analysis.primary.effect.control_mean = figure
+  analysis.primary.effect.treatment_mean = figure * 2.0
+  analysis.primary.effect.variance_removed = figure
+  analysis.primary.interval = Interval { low: figure, high: figure }
 
-  finding = Finding { measure: "saved", effect, interval: Interval { low: figure, high: figure } }
   var history = Record.new(Plan { ..sample_plan(), guardrails: [] })
   history.add(Checkpoint {
     date: day(10),
     recorded_on: day(10),
     users: Counts { control: 50, treatment: 50 },
-    analysis: Analysis {
-      boundaries: Boundaries { benefit: 3.5, harm: -2.5 },
-      false_alarm_spent: 0.01,
-      primary: finding,
-      guardrails: [],
-      has_intervals: true,
-    },
+    analysis,
     decision: :keep_going,
   })
 

@@ -2,6 +2,10 @@
 import format
 import time
 import ./cohort { Observation, Reading }
+import ./decision { Analysis, Finding }
+import ./design { Boundaries }
+import ./effect { Effect }
+import ./interval { Interval }
 import ./plan { Measure, Options, Plan }
 
 // Day 1 is 2020-01-01.
@@ -32,4 +36,28 @@ pub fn sample_of(controls: Int, values: [F64], history: [F64] = []) -> List<Obse
     group: if index < controls { :control } else { :treatment },
     reading: Reading { value: values[index], before: history.get(index) },
   })
+}
+
+// The measures have these z scores, against boundaries of 3.5 and -2.5. Each standard error is 1,
+// so each interval reaches 3.5 on either side of its z.
+pub fn analysis_with(primary: F64, guardrails: [F64]) -> Analysis {
+  Analysis {
+    boundaries: Boundaries { benefit: 3.5, harm: -2.5 },
+    false_alarm_spent: 0.01,
+    primary: finding_with("saved", primary),
+    guardrails: guardrails.map(z => finding_with("calls", z)),
+    has_intervals: true,
+  }
+}
+
+fn finding_with(measure: Str, z: F64) -> Finding {
+  effect = Effect {
+    control_mean: 0.0,
+    treatment_mean: z,
+    standard_error: 1.0,
+    z,
+    variance_removed: 0.0,
+  }
+
+  Finding { measure, effect, interval: Interval { low: z - 3.5, high: z + 3.5 } }
 }
