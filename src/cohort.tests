@@ -1,13 +1,7 @@
-import ./samples { day }
+import ./samples { day, roster_of }
 
 type User = ann | bo | cy
 type Day = Int where 1 <= it <= 12
-
-fn roster_of(rows: [(Str, Group, Int)]) -> Roster {
-  var roster = Roster.new()
-  for (user, group, number) in rows { roster.assign(user, Assignment { group, date: day(number) }) }
-  roster
-}
 
 fn readings_of(value: F64) -> List<Reading> { [Reading { value, before: none }] }
 
@@ -19,7 +13,7 @@ test "a user who is assigned on the 1st for 7 days counts from the 9th" {
 }
 
 test "each user counts once, from their first assignment" (rows: List<(User, Day)>, today: Day) {
-  roster = roster_of(rows.map(((user, number)) => (user.name, Group.treatment, Int(number))))
+  roster = roster_of(rows.map(((user, number)) => ("{user.name}", Group.treatment, Int(number))))
   expected = User.all.count(user => rows.any(row => row.0 == user and row.1 + 3 < today))
   expect roster.count_finished(3, day(today)) == Counts { control: 0, treatment: expected }
   expect roster.cohort(3, day(today)).members.size == expected
@@ -45,8 +39,13 @@ test "a member needs exactly one outcome, though it may be repeated" {
 }
 
 test "only members who have no outcome are given zeros" {
-  rows = [("ann", Group.control, 1), ("bo", :treatment, 1), ("cy", :treatment, 1)]
-  var cohort = roster_of(rows + [("di", :control, 19)]).cohort(7, day(20))
+  roster = roster_of([
+    ("ann", :control, 1),
+    ("bo", :treatment, 1),
+    ("cy", :treatment, 1),
+    ("di", :control, 19),
+  ])
+  var cohort = roster.cohort(7, day(20))
   cohort.observe("ann", readings_of(5.0))
   expect cohort.count_absent() == Counts { control: 0, treatment: 2 }
 

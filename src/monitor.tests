@@ -1,50 +1,26 @@
 import random
 import ./boundaries { Spending }
 import ./chances { Look, chance_of_stopping, exact_z, is_close, planned_chance }
-import ./cohort { Assignment, Group, Observation, Reading }
+import ./cohort { Group, Observation, Reading }
 import ./decision { Decision }
 import ./interval { Interval }
 import ./plan { Direction, Measure, Plan }
-import ./samples { day, sample_plan }
+import ./samples { User, day, look_at, sample_plan }
 
-// Each wave is a day, and how many users joined the control and the treatment on it.
-fn roster_of(waves: [(Int, Int, Int)]) -> Roster {
-  var roster = Roster.new()
-  for (number, control, treatment) in waves {
+// Each wave is a day, and how many users joined the control and the treatment on it. They alternate
+// between 0 and 1 on both measures, to which the treatment adds `saved` and `calls`.
+fn arrivals(waves: [(Int, Int, Int)], saved: F64 = 0.0, calls: F64 = 0.0) -> List<User> {
+  var users = List<User>()
+  for (joined, control, treatment) in waves {
     for index in 0..control + treatment {
-      group: Group = if index < control { :control } else { :treatment }
-      roster.assign("{number}-{index}", Assignment { group, date: day(number) })
+      (group, dose) = if index < control { (Group.control, 0.0) } else { (Group.treatment, 1.0) }
+      base = F64(users.size % 2)
+      readings = [saved, calls].map(lift => Reading { value: base + dose * lift, before: none })
+      users.push(User { id: "{joined}-{index}", group, joined, readings })
     }
   }
 
-  roster
-}
-
-// Users alternate between 0 and 1 on both measures, to which the treatment adds `saved` and
-// `calls`.
-fn look(
-  edit history: Record,
-  waves: [(Int, Int, Int)],
-  saved: F64 = 0.0,
-  calls: F64 = 0.0,
-) -> Checkpoint {
-  evaluate(
-    edit history,
-    day(99),
-    () => roster_of(waves),
-    (edit counted) => {
-      for user, member in copy counted.members {
-        base = F64(counted.outcomes.size % 2)
-        dose = if member.group is :treatment { 1.0 } else { 0.0 }
-        counted.observe(user, [saved, calls].map(lift => Reading {
-          value: base + dose * lift,
-          before: none,
-        }))
-      }
-    },
-  )
-
-  history.checkpoints[history.checkpoints.size - 1]
+  users
 }
 
 fn Checkpoint.benefit_boundary(self) -> Text? {
@@ -55,11 +31,11 @@ const even_waves = [(1, 100, 100), (11, 100, 100), (21, 100, 100)]
 
 test "with no effect, it follows the planned boundaries and ends inconclusively" {
   var history = Record.new(sample_plan())
-  for _ in 0..3 { _ = look(edit history, even_waves) }
+  for _ in 0..3 { _ = look_at(edit history, arrivals(even_waves)) }
   expect history.checkpoints.map(done => done.decision) == [:keep_going, :keep_going, :inconclusive]
   expect history.checkpoints.filter_map(done => done.benefit_boundary())
     == ["3.710", "2.511", "1.993"]
-  expect look(edit history, even_waves) fails :ended
+  expect look_at(edit history, arrivals(even_waves)) fails :ended
 }
 
 test "an effect stops it early" {
@@ -69,68 +45,68 @@ test "an effect stops it early" {
     (0.5, 0.5, Decision.stop_for_harm),
   )
   var history = Record.new(sample_plan())
-  expect look(edit history, even_waves, saved, calls).decision == expected
-  expect look(edit history, even_waves) fails :ended
+  expect look_at(edit history, arrivals(even_waves, saved, calls)).decision == expected
+  expect look_at(edit history, arrivals(even_waves)) fails :ended
 }
 
 test "an implausible split blocks any verdict, and uses up no checkpoint" {
   saved = each(-5.0, 0.0, 5.0)
   var history = Record.new(sample_plan())
-  expect look(edit history, [(1, 100, 200), (5, 200, 100)], saved) fails ImplausibleSplit {
-    population: :finished,
-    ..,
-  }
+  expect look_at(
+    edit history,
+    arrivals([(1, 100, 200), (5, 200, 100)], saved),
+  ) fails ImplausibleSplit { population: :finished, .. }
 
-  expect look(edit history, [(1, 100, 100), (9, 100, 0)], saved) fails ImplausibleSplit {
-    population: :assigned,
-    ..,
-  }
+  expect look_at(
+    edit history,
+    arrivals([(1, 100, 100), (9, 100, 0)], saved),
+  ) fails ImplausibleSplit { population: :assigned, .. }
 
-  expect look(edit history, [(1, 100, 100), (10, 100, 0)], saved).date == day(10)
+  expect look_at(edit history, arrivals([(1, 100, 100), (10, 100, 0)], saved)).date == day(10)
 }
 
 test "checkpoints with too few users test nothing and spend nothing" {
   waves = [(11, 29, 31), (21, 1, 0)]
   var history = Record.new(sample_plan())
   for _ in 0..2 {
-    expect look(edit history, waves, saved: 5.0).analysis is none
+    expect look_at(edit history, arrivals(waves, saved: 5.0)).analysis is none
   }
 
-  expect look(edit history, waves).benefit_boundary() == "1.960"
+  expect look_at(edit history, arrivals(waves)).benefit_boundary() == "1.960"
 }
 
 test "each group needs 30 users of its own" {
   (control, treatment) = (each(29, 30, 45), each(29, 30, 45))
   var history = Record.new(sample_plan())
-  done = look(edit history, [(1, control, treatment)], saved: 5.0)
+  done = look_at(edit history, arrivals([(1, control, treatment)], saved: 5.0))
   expect done.decision
     == if control == 29 or treatment == 29 { :keep_going } else { :stop_for_benefit }
 }
 
 test "both splits are tested against the plan's own share" {
   var history = Record.new(Plan { ..sample_plan(), treatment_share: 0.2 })
-  expect look(edit history, [(1, 100, 100), (5, 300, 0)]) fails ImplausibleSplit {
+  expect look_at(edit history, arrivals([(1, 100, 100), (5, 300, 0)])) fails ImplausibleSplit {
     population: :finished,
     ..,
   }
 
-  expect look(edit history, [(1, 160, 40), (5, 40, 160)]) fails ImplausibleSplit {
+  expect look_at(edit history, arrivals([(1, 160, 40), (5, 40, 160)])) fails ImplausibleSplit {
     population: :assigned,
     ..,
   }
 
-  expect look(edit history, [(1, 160, 40), (5, 160, 40)]).users
+  expect look_at(edit history, arrivals([(1, 160, 40), (5, 160, 40)])).users
     == Counts { control: 160, treatment: 40 }
 }
 
 test "an earlier look is charged for its recorded boundaries, which aren't worked out again" {
   var history = Record.new(sample_plan())
-  _ = look(edit history, [(1, 60, 60)])
+  _ = look_at(edit history, arrivals([(1, 60, 60)]))
   recorded = history.checkpoints[0].analysis else panic("there were enough users")
   history = Record.parse(history.to_json().replace("{recorded.boundaries.benefit}", "2.2"))
 
-  last =
-    look(edit history, [(1, 60, 60), (11, 250, 250)]).analysis else panic("there were enough users")
+  last = look_at(edit history, arrivals([(1, 60, 60), (11, 250, 250)])).analysis
+    else panic("there were enough users")
   looks = [
     Look { users: 120, boundary: 2.2 },
     Look { users: 620, boundary: last.boundaries.benefit },
@@ -140,68 +116,74 @@ test "an earlier look is charged for its recorded boundaries, which aren't worke
 
 test "reaching the planned users makes a checkpoint the final one" {
   var history = Record.new(sample_plan())
-  done = look(edit history, [(1, 300, each(300, 340))])
+  done = look_at(edit history, arrivals([(1, 300, each(300, 340))]))
   expect (done.decision, done.benefit_boundary()) == (:inconclusive, "1.960")
 }
 
 test "if nobody else joins, the final checkpoint is an ordinary test" {
   var history = Record.new(sample_plan())
-  for _ in 0..3 { _ = look(edit history, [(1, 100, 100)]) }
+  for _ in 0..3 { _ = look_at(edit history, arrivals([(1, 100, 100)])) }
   expect history.checkpoints.filter_map(done => done.benefit_boundary())
     == ["3.710", "3.710", "1.960"]
 }
 
 test "an export of only the latest users is refused" {
   var history = Record.new(sample_plan())
-  _ = look(edit history, even_waves)
-  expect look(edit history, [(11, 150, 150)]) fails LostUsers { .. }
+  _ = look_at(edit history, arrivals(even_waves))
+  expect look_at(edit history, arrivals([(11, 150, 150)])) fails LostUsers { .. }
 }
 
 test "users who hadn't finished by the last checkpoint don't make up for lost ones" {
   (control, treatment) = each((99, 100), (100, 99))
   var history = Record.new(Plan { ..sample_plan(), observation_days: 3 })
-  _ = look(edit history, [(1, 100, 100)])
-  expect look(edit history, [(1, control, treatment), (each(7, 9), 50, 50)]) fails LostUsers { .. }
+  _ = look_at(edit history, arrivals([(1, 100, 100)]))
+  expect look_at(edit history, arrivals([
+    (1, control, treatment),
+    (each(7, 9), 50, 50),
+  ])) fails LostUsers { .. }
 }
 
 test "users who were logged late are welcome, but can't stand in for those who counted" {
   size = each(100, 2000)
   var history = Record.new(Plan { ..sample_plan(), planned_users: 9000 })
-  _ = look(edit history, [(1, size, size)])
-  expect look(edit history, [(1, size, size - 40), (2, 50, 50)]) fails ChangedUsers { .. }
-  expect look(edit history, [(1, size, size), (2, 1, 0)]).users.total() == 2 * size + 1
+  _ = look_at(edit history, arrivals([(1, size, size)]))
+  expect look_at(edit history, arrivals([(1, size, size - 40), (2, 50, 50)])) fails ChangedUsers {
+    ..,
+  }
+
+  expect look_at(edit history, arrivals([(1, size, size), (2, 1, 0)])).users.total() == 2 * size + 1
 }
 
 test "one replaced user is noticed, even if they aren't in the sample" {
   var history = Record.new(Plan { ..sample_plan(), planned_users: 9000 })
-  done = look(edit history, [(1, 2000, 2000)])
+  done = look_at(edit history, arrivals([(1, 2000, 2000)]))
   expect done.fingerprint is some(counted) and not counted.sample.has("1-3999")
-  expect look(edit history, [(1, 2000, 1999), (2, 0, 1)]) fails ChangedUsers { .. }
+  expect look_at(edit history, arrivals([(1, 2000, 1999), (2, 0, 1)])) fails ChangedUsers { .. }
 }
 
 test "users are compared with the latest checkpoint, and not just the first" {
   var history = Record.new(sample_plan())
-  for _ in 0..2 { _ = look(edit history, even_waves) }
-  expect look(edit history, [(1, 100, 100), (12, 100, 100)]) fails ChangedUsers { .. }
+  for _ in 0..2 { _ = look_at(edit history, arrivals(even_waves)) }
+  expect look_at(edit history, arrivals([(1, 100, 100), (12, 100, 100)])) fails ChangedUsers { .. }
 }
 
 test "an experiment that began without fingerprints goes on, and gains one" {
   var other = Record.new(sample_plan()), history = Record.new(sample_plan())
-  history.add(Checkpoint { ..look(edit other, even_waves), fingerprint: none })
-  expect look(edit history, [(1, 99, 100)]) fails LostUsers { .. }
-  expect look(edit history, even_waves).fingerprint is not none
+  history.add(Checkpoint { ..look_at(edit other, arrivals(even_waves)), fingerprint: none })
+  expect look_at(edit history, arrivals([(1, 99, 100)])) fails LostUsers { .. }
+  expect look_at(edit history, arrivals(even_waves)).fingerprint is not none
 }
 
 test "outcomes aren't compared with a checkpoint that kept none, but are with the next" {
   var other = Record.new(sample_plan()), history = Record.new(sample_plan())
-  first = look(edit other, even_waves)
+  first = look_at(edit other, arrivals(even_waves))
   fingerprint = each(none, first.fingerprint.map(kept => Fingerprint { ..kept, outcomes: Map() }))
   history.add(Checkpoint { ..first, fingerprint })
   expect not history.to_json().contains("outcomes")
 
   history = Record.parse(history.to_json())
-  expect look(edit history, even_waves, saved: 0.01).decision == :keep_going
-  expect look(edit history, even_waves) fails ChangedOutcomes {
+  expect look_at(edit history, arrivals(even_waves, saved: 0.01)).decision == :keep_going
+  expect look_at(edit history, arrivals(even_waves)) fails ChangedOutcomes {
     number: 2,
     changed: 200,
     sampled: 400,
@@ -212,8 +194,8 @@ test "outcomes aren't compared with a checkpoint that kept none, but are with th
 test "outcomes aren't compared with a checkpoint that tested nothing" {
   waves = [(1, 40, 29), (11, 100, 100)]
   var history = Record.new(sample_plan())
-  expect look(edit history, waves).analysis is none
-  expect look(edit history, waves, saved: 5.0).decision == :stop_for_benefit
+  expect look_at(edit history, arrivals(waves)).analysis is none
+  expect look_at(edit history, arrivals(waves, saved: 5.0)).decision == :stop_for_benefit
 }
 
 test "a large checkpoint's limit is 5% of its sample, whoever else has changed" {
@@ -327,8 +309,6 @@ fn plan_with(settings: Settings) -> Plan {
   }
 }
 
-data User { id: Text, group: Group, joined: Int, readings: List<Reading> }
-
 // Users join in tens, which are split exactly as planned. Their readings are only noise.
 fn users_of(settings: Settings, waves: [(Day, Tens)]) -> List<User> {
   var rng = random.new(4), users = List<User>()
@@ -341,26 +321,6 @@ fn users_of(settings: Settings, waves: [(Day, Tens)]) -> List<User> {
   }
 
   users
-}
-
-fn look_at(edit history: Record, users: [User]) -> Checkpoint {
-  var roster = Roster.new()
-  for user in users {
-    roster.assign(user.id, Assignment { group: user.group, date: day(user.joined) })
-  }
-
-  evaluate(
-    edit history,
-    day(99),
-    () => roster,
-    (edit counted) => {
-      for user in users {
-        if counted.accepts(user.id, day(99)) { counted.observe(user.id, user.readings) }
-      }
-    },
-  )
-
-  history.checkpoints[history.checkpoints.size - 1]
 }
 
 // A second look at the very same users only matters if its boundary is lower.

@@ -1,43 +1,32 @@
-import ./cohort { Assignment, Group, Reading, Roster }
-import ./monitor
+import ./cohort { Group, Reading }
 import ./record { Checkpoint }
-import ./samples { analysis_with, day, sample_plan }
+import ./samples { User, analysis_with, day, look_at, sample_plan }
 
 type PlannedUsers = Int where 1 <= it <= 400
 type Sixteenths = Int where 1 <= it <= 15
 type CheckpointCount = Int where 1 <= it <= 5
 
-// Users arrive as evenly as they can, and are split as closely to the plan as they can be.
-fn even_roster(plan: Plan) -> Roster {
-  var roster = Roster.new(), treated = 0
-  for user in 0..plan.planned_users {
-    is_treated = F64(treated) + 0.5 <= F64(user + 1) * plan.treatment_share
+// Users arrive as evenly as they can, and are split as closely to the plan as they can be. Nobody's
+// outcome varies, so the experiment doesn't stop early.
+fn even_arrivals(plan: Plan) -> List<User> {
+  readings = plan.measures().map(_ => Reading { value: 0.0, before: none })
+  var users = List<User>(), treated = 0
+  for number in 0..plan.planned_users {
+    is_treated = F64(treated) + 0.5 <= F64(number + 1) * plan.treatment_share
     if is_treated { treated += 1 }
     group: Group = if is_treated { :treatment } else { :control }
-    wave = user * plan.checkpoints.size / plan.planned_users
-    roster.assign("u{user}", Assignment { group, date: day(1 + wave * 10) })
+    wave = number * plan.checkpoints.size / plan.planned_users
+    users.push(User { id: "u{number}", group, joined: 1 + wave * 10, readings })
   }
 
-  roster
+  users
 }
 
-// Runs the experiment to its end. Nobody's outcome varies, so it doesn't stop early.
+// Runs the experiment to its end.
 fn even_experiment(plan: Plan) -> Record {
+  users = even_arrivals(plan)
   var history = Record.new(plan)
-  readings = plan.measures().map(_ => Reading { value: 0.0, before: none })
-  while history.next_date() is some(date) {
-    monitor.evaluate(
-      edit history,
-      date,
-      () => even_roster(plan),
-      (edit counted) => {
-        for user in counted.members.keys() {
-          if counted.accepts(user, date) { counted.observe(user, readings) }
-        }
-      },
-    )
-  }
-
+  while history.next_date() is not none { _ = look_at(edit history, users) }
   history
 }
 

@@ -1,12 +1,14 @@
 // Values that several modules' tests share.
 import format
 import time
-import ./cohort { Observation, Reading }
+import ./cohort { Assignment, Group, Observation, Reading, Roster }
 import ./decision { Analysis, Finding }
 import ./design { Boundaries }
 import ./effect { Effect }
 import ./interval { Interval }
+import ./monitor
 import ./plan { Measure, Options, Plan }
+import ./record { Checkpoint, Record }
 
 // Day 1 is 2020-01-01.
 pub fn day(number: Int) -> time.Date {
@@ -28,6 +30,32 @@ pub fn sample_plan() -> Plan {
 
 pub fn with_absent_as_zero(plan: Plan) -> Plan {
   Plan { ..plan, options: format.Flat(Options { absent_as_zero: true }) }
+}
+
+// Each row has a user's id, their group and the day that they joined.
+pub fn roster_of(rows: [(Text, Group, Int)]) -> Roster {
+  var roster = Roster.new()
+  for (user, group, joined) in rows { roster.assign(user, Assignment { group, date: day(joined) }) }
+  roster
+}
+
+// `readings` has one item for each of the plan's measures.
+pub data User { id: Text, group: Group, joined: Int, readings: List<Reading> }
+
+// Evaluates the next checkpoint on day 99, from exports that have these users, and returns it.
+pub fn look_at(edit history: Record, users: [User]) -> Checkpoint {
+  monitor.evaluate(
+    edit history,
+    day(99),
+    () => roster_of(users.map(user => (user.id, user.group, user.joined))),
+    (edit counted) => {
+      for user in users {
+        if counted.accepts(user.id, day(99)) { counted.observe(user.id, user.readings) }
+      }
+    },
+  )
+
+  history.checkpoints[history.checkpoints.size - 1]
 }
 
 // The first `controls` users are the control group. Users past the end of `history` have none.
