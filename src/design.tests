@@ -48,13 +48,13 @@ test "the plan's own rate, spending and guardrails set the boundaries" {
 }
 
 type Arrivals = Int where 20 <= it <= 1000
-type PerMille = Int where 1 <= it <= 500
+type RatePerMille = Int where 1 <= it <= 500
 type GuardrailCount = Int where 0 <= it <= 20
 
 test "any plan's false alarms are spent as it says, however its users arrive" (
   arrivals: [Arrivals; 3],
   planned_for_last: Arrivals,
-  rate: PerMille,
+  rate: RatePerMille,
   benefit_spending: Spending,
   harm_spending: Spending,
   guardrails: GuardrailCount,

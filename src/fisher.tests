@@ -1,8 +1,6 @@
 import ./boundaries { Spending }
 import ./chances { chance_of_stopping_on_counts }
-import ./design { Boundaries, Design }
-import ./plan { Plan }
-import ./samples { sample_plan }
+import ./three_looks { RatePercent, TenthsOfCases, TreatedPerMille }
 
 // monitor.tests compares the recorded z scores with a plain model. These are the edges.
 fn z_of(control: Size, treatment: Size, bad_control: Size, bad_treatment: Size) -> F64 {
@@ -39,33 +37,22 @@ fn chance_of_alarm(wave: Counts, rate: F64, limits: [F64]) -> F64 {
 }
 
 // Of 90,000 users, `treated` in 1,000 are treated, and `cases` are expected to have the event.
-fn expect_planned_alarms(treated: PerMille, cases: F64, false_alarm_rate: F64, spending: Spending) {
-  plan = Plan {
-    ..sample_plan(),
-    planned_users: 90_000,
-    false_alarm_rate,
-    benefit_spending: spending,
-    harm_spending: spending,
-  }
-
-  var looks = Design.new(), limits = List<Boundaries>()
-  for number in 1..=3 {
-    limits.push(looks.next(plan, number, number * 30_000))
-    looks.spend(number * 30_000, limits[number - 1])
-  }
+fn expect_planned_alarms(
+  treated: TreatedPerMille,
+  cases: F64,
+  false_alarm_rate: F64,
+  spending: Spending,
+) {
+  (wave, limits) = (three_looks.wave(treated), three_looks.limits(false_alarm_rate, spending))
+  rate = cases / F64(three_looks.planned_users)
 
   // The event may be one to avoid or one to hope for.
-  wave = Counts { control: (1000 - treated) * 30, treatment: treated * 30 }
   for sign in [1.0, -1.0] {
     (benefit, harm) = (limits.map(at => sign * at.benefit), limits.map(at => sign * at.harm))
-    expect chance_of_alarm(wave, cases / 90_000.0, benefit) <= false_alarm_rate / 2.0
-    expect chance_of_alarm(wave, cases / 90_000.0, harm) <= false_alarm_rate / 4.0
+    expect chance_of_alarm(wave, rate, benefit) <= false_alarm_rate / 2.0
+    expect chance_of_alarm(wave, rate, harm) <= false_alarm_rate / 4.0
   }
 }
-
-type PerMille = Int where 1 <= it <= 999
-type Tenths = Int where 1 <= it <= 200
-type RatePercent = Int where 1 <= it <= 50
 
 test "false alarms stay within the plan's rate for the rarest events and most uneven splits" {
   set_time_limit(120s)
@@ -73,8 +60,8 @@ test "false alarms stay within the plan's rate for the rarest events and most un
 }
 
 test "false alarms stay within any plan's rate" (
-  treated: PerMille,
-  cases: Tenths,
+  treated: TreatedPerMille,
+  cases: TenthsOfCases,
   rate: RatePercent,
   spending: Spending,
 ) {

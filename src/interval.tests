@@ -4,6 +4,7 @@ import ./chances { chance_of_stopping_on_counts }
 import ./design { Design }
 import ./plan { Plan }
 import ./samples { sample_of, sample_plan }
+import ./three_looks { RatePercent, TenthsOfCases, TreatedPerMille }
 
 // The first half of the users are the control group.
 fn interval_of(values: [F64], history: [F64] = []) -> Interval? {
@@ -177,39 +178,21 @@ fn clears(
 // Of 90,000 users, `treated` in 1,000 are treated. `cases` are expected in each group, and the
 // event is one to avoid if it's more common in the treatment, and otherwise one to hope for.
 fn expect_few_wrong_wins(
-  treated: PerMille,
+  treated: TreatedPerMille,
   cases: (F64, F64),
   false_alarm_rate: F64,
   spending: Spending,
 ) {
-  plan = Plan {
-    ..sample_plan(),
-    planned_users: 90_000,
-    false_alarm_rate,
-    benefit_spending: spending,
-  }
-
-  var looks = Design.new(), limits = List<F64>()
-  for number in 1..=3 {
-    next = looks.next(plan, number, number * 30_000)
-    looks.spend(number * 30_000, next)
-    limits.push(next.benefit)
-  }
-
-  wave = Counts { control: (1000 - treated) * 30, treatment: treated * 30 }
+  (wave, limits) = (three_looks.wave(treated), three_looks.limits(false_alarm_rate, spending))
   rates = (cases.0 / F64(wave.control * 3), cases.1 / F64(wave.treatment * 3))
   if rates.0 == rates.1 { return }  // A margin is above 0.
 
   chance = chance_of_stopping_on_counts(wave, rates, 3, (index, users, found) => {
-    clears(users, found, rates, limits[index], false_alarm_rate)
+    clears(users, found, rates, limits[index].benefit, false_alarm_rate)
   })
 
   expect chance <= false_alarm_rate / 2.0
 }
-
-type PerMille = Int where 1 <= it <= 999
-type Tenths = Int where 0 <= it <= 200
-type RatePercent = Int where 1 <= it <= 50
 
 test "wrong wins stay within half the rate for the rarest events and most uneven splits" {
   set_time_limit(120s)
@@ -218,9 +201,9 @@ test "wrong wins stay within half the rate for the rarest events and most uneven
 }
 
 test "wrong wins stay within half of any plan's rate" (
-  treated: PerMille,
-  control_cases: Tenths,
-  treatment_cases: Tenths,
+  treated: TreatedPerMille,
+  control_cases: TenthsOfCases,
+  treatment_cases: TenthsOfCases,
   rate: RatePercent,
   spending: Spending,
 ) {

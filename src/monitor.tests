@@ -274,16 +274,16 @@ test "a yes-or-no measure's z is exact for few cases or many, in either group" {
 type Day = Int where 1 <= it <= 30
 type Period = Int where 1 <= it <= 12
 type Tens = Int where 1 <= it <= 15
-type Tenths = Int where 1 <= it <= 9
+type TreatedInTen = Int where 1 <= it <= 9
 type PlannedUsers = Int where 200 <= it <= 900
-type RatePercent = Int where 1 <= it <= 20
+type ModestRatePercent = Int where 1 <= it <= 20
 type Directions = List<Direction> where 1 <= it.size <= 4
 
 data Settings {
   planned_users: PlannedUsers,
   period: Period,
-  treated: Tenths,
-  rate: RatePercent,
+  treated: TreatedInTen,
+  rate: ModestRatePercent,
   benefit_spending: Spending,
   harm_spending: Spending,
   directions: Directions,
