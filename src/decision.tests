@@ -16,7 +16,7 @@ test "harm to any guardrail outweighs benefit" {
   expect decide(analysis_with(9.0, [5.0, -2.5]), guardrails, each(false, true)) == :stop_for_harm
 }
 
-test "otherwise it continues until the final checkpoint, even if a guardrail has improved" {
+test "short of both boundaries, an experiment runs to its end, even if a guardrail improved" {
   analysis: Analysis? = each(some(analysis_with(3.49, [9.0])), none)
   expect decide(analysis, [guardrail_with(none)], false) == :keep_going
   expect decide(analysis, [guardrail_with(none)], true) == :inconclusive

@@ -132,7 +132,7 @@ test "false alarms stay within the plan's rate" {
   for share in [0.2, 0.8] { expect false_alarm_rate(limits, share, 20_000) <= 0.05 }
 }
 
-test "peeking with an ordinary test would more than double them" {
+test "peeking with an ordinary test would more than double the false alarms" {
   limits = List.filled(3, Boundaries { benefit: 1.96, harm: -1.96 })
   expect false_alarm_rate(limits, 0.5, 2000) > 0.1
 }

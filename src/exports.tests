@@ -64,7 +64,7 @@ test "the row of an unfinished or unassigned user is ignored, whatever else it h
   expect_ignored_unless_headings(cells)
 }
 
-test "but not if it has both user and measured_on" {
+test "a stranger's row that has both user and measured_on is taken for headings" {
   expect_ignored_unless_headings(["", "user", "1", " measured_on"])
 }
 
@@ -99,7 +99,7 @@ test "a yes or a no may be written as any number that equals 1 or 0" {
   expect load_yes_no("ann,2020-01-09,{text}").outcomes["ann"] == [Reading { value, before: none }]
 }
 
-test "anything else is refused, but only in a row that counts" {
+test "a yes or a no that isn't 1 or 0 is refused, but only in a row that counts" {
   text = each("2", "-1", "0.5", "", "yes", "NaN")
   expect load_yes_no("ann,2020-01-09,{text}") fails BadRow {
     line: 2,

@@ -19,7 +19,7 @@ test "z stops at 10, even if p is too small for a float" {
   expect (z_of(size, size, size, 0), z_of(size, size, 0, size)) == (10.0, -10.0)
 }
 
-test "it's accurate for ten million users" {
+test "z is accurate for ten million users" {
   // With 5% treated, four cases are all theirs about 0.05^4 of the time.
   expect z_of(9_500_000, 500_000, 0, 4).is_near(-4.36868, 1e-5)
 

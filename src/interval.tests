@@ -51,7 +51,7 @@ test "29 unusual users are too few, wherever they are and however they're adjust
   expect (interval_of(values, history) is none) == (unusual == 29)
 }
 
-test "-0 is the same value as 0" {
+test "-0 isn't an unusual value among zeros" {
   expect interval_of(List.filled_by(90, index => if index < 29 {
     5.0
   } else {
@@ -59,12 +59,12 @@ test "-0 is the same value as 0" {
   })) is none
 }
 
-test "there's none if earlier behavior predicts every value" {
+test "there's no interval if earlier behavior predicts every value" {
   history = List.filled_by(100, index => F64(index) / 7.0)
   expect interval_of(history.map(before => before * 0.3 + 0.1), history) is none
 }
 
-test "there's none if the spread is too small for a float" {
+test "there's no interval if the spread is too small for a float" {
   expect interval_of(List.filled_by(60, index => F64(index % 3) * 4e-162)) is none
 }
 
@@ -143,7 +143,7 @@ test "any yes-or-no measure's interval agrees with the model" (
   expect_modeled_interval(Counts { control, treatment }, cases, F64(boundary) / 100.0)
 }
 
-test "it does so with no cases or nothing else, where an end may be cut" {
+test "an interval agrees with the model if nobody or everybody is a case, where an end may be cut" {
   users = Counts { control: each(30, 5_000_000), treatment: each(30, 5_000_000) }
   cases = Counts { control: each(0, 1, users.control), treatment: each(0, 1, users.treatment) }
   expect_modeled_interval(users, cases, each(1.96, 8.0))
@@ -250,7 +250,7 @@ test "wrong wins stay within half of the strictest and the loosest rates" {
 type Thousandths = Int where 1 <= it <= 100
 type RatePower = Int where -30 <= it <= -1
 
-test "they do so at any rate, whichever group is the small one" (
+test "wrong wins stay within half of any rate, whichever group is the small one" (
   rate: RatePower,
   control: Thousandths,
   treatment: Thousandths,

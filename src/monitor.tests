@@ -29,7 +29,7 @@ fn Checkpoint.benefit_boundary(self) -> Text? {
 
 const even_waves = [(1, 100, 100), (11, 100, 100), (21, 100, 100)]
 
-test "with no effect, it follows the planned boundaries and ends inconclusively" {
+test "an experiment with no effect follows the planned boundaries and ends inconclusively" {
   var history = Record.new(sample_plan())
   for _ in 0..3 { _ = look_at(edit history, arrivals(even_waves)) }
   expect history.checkpoints.map(done => done.decision) == [:keep_going, :keep_going, :inconclusive]
@@ -38,7 +38,7 @@ test "with no effect, it follows the planned boundaries and ends inconclusively"
   expect look_at(edit history, arrivals(even_waves)) fails :ended
 }
 
-test "an effect stops it early" {
+test "an effect stops an experiment early" {
   (saved, calls, expected) = each(
     (0.5, -0.5, Decision.stop_for_benefit),
     (-0.5, 0.0, Decision.stop_for_harm),

@@ -16,7 +16,7 @@ fn size_chances(total: Int, share: F64) -> List<F64> {
   chances
 }
 
-test "matches a simple model" (control: u8, treatment: u8, percent: Percent) {
+test "the split's p agrees with a plain model" (control: u8, treatment: u8, percent: Percent) {
   users = Counts { control, treatment }
   share = F64(percent) / 100.0
   chances = size_chances(users.total(), share)
