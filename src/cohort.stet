@@ -1,6 +1,8 @@
 // Decides which users count at a checkpoint.
+part absent
+
 import time
-import ./plan { Measure }
+import ./plan { Measure, Plan }
 
 pub type Group = control | treatment
 
@@ -17,17 +19,6 @@ pub data Assignment { group: Group, date: time.Date }
 // One user's value for one measure. `before` is none for a user with no earlier behavior.
 pub data Reading { value: F64, before: F64? }
 
-// What's read from a row that has 0 in every column of `measures`.
-pub fn zero_readings(measures: [Measure]) -> List<Reading> {
-  claim result.size == measures.size
-  claim every index, measure in measures {
-    result[index].value == 0.0
-      and result[index].before == if measure.before is none { none } else { some(0.0) }
-  }
-
-  measures.map(measure => Reading { value: 0.0, before: measure.before.map(_ => 0.0) })
-}
-
 pub data Observation { group: Group, reading: Reading }
 
 pub table Conflict   | message: Str {
@@ -36,9 +27,6 @@ pub table Conflict   | message: Str {
 }
 
 pub data MissingOutcome { user: Text }
-
-// Nothing was measured on or after `needed`, when the last of the users with no row finished.
-pub data StaleOutcomes { needed: time.Date }
 
 // The period is the day of assignment and `days` whole days after it, so even a user who was
 // assigned just before midnight has been observed for long enough when `date` begins.
@@ -97,14 +85,10 @@ pub fn Roster.count_finished(self, days: Int, date: time.Date) -> Counts {
 }
 
 // The users who count at one checkpoint, and the outcomes that have been read for them.
-// `seen_early` has those with a row from before they'd finished, which shows that they aren't
-// absent. `last_measured` is the latest date in any member's row.
 pub type Cohort {
   pub readonly days: Int,
   pub readonly members: Map<Text, Assignment>,
   pub readonly outcomes: Map<Text, List<Reading>>,
-  pub readonly seen_early: Set<Text> = Set(),
-  pub readonly last_measured: time.Date? = none,
 }
 
 pub fn Roster.cohort(self, days: Int, date: time.Date) -> Cohort {
@@ -159,67 +143,6 @@ pub fn Cohort.observe(edit self, user: Str, readings: List<Reading>) {
   claim @days == old @days and identical(@members, old @members)
 
   if @outcomes.get_or_insert(user, readings) != readings { fail Conflict.different_outcomes }
-}
-
-pub fn Cohort.note_early_row(edit self, user: Str) { _ = @seen_early.add(user) }
-
-pub fn Cohort.note_measurement(edit self, date: time.Date) {
-  @last_measured = max(date, @last_measured else date)
-}
-
-fn Cohort.has_no_row(self, user: Str) -> Bool {
-  not @outcomes.has(user) and not @seen_early.has(user)
-}
-
-// Something was measured after the period of every member who has no row.
-pub spec fn Cohort.is_fresh(self) -> Bool {
-  every user, member in @members {
-    @outcomes.has(user)
-      or @seen_early.has(user)
-      or (@last_measured is some(date) and member.ends_before(@days, date))
-  }
-}
-
-// An export from before a user finished may have no row for them, whatever they did.
-pub fn Cohort.check_fresh(self) {
-  claim succeeds == @is_fresh()
-
-  var last_joined: time.Date? = none
-  for user, member in @members {
-    if @last_measured is some(date) and member.is_finished(@days, date) { continue }
-    if @has_no_row(user) { last_joined = max(member.date, last_joined else member.date) }
-  }
-
-  joined = last_joined else return
-  needed = joined.plus_days(@days + 1) else panic("a member finished by the checkpoint's date")
-  fail StaleOutcomes { needed }
-}
-
-pub fn Cohort.count_absent(self) -> Counts {
-  claim @counts().covers(result)
-
-  Counts {
-    control: @members.count((user, member) => member.group is :control and @has_no_row(user)),
-    treatment: @members.count((user, member) => member.group is :treatment and @has_no_row(user)),
-  }
-}
-
-// Gives `zeros` to each member who had no row.
-pub fn Cohort.fill_absent(edit self, zeros: List<Reading>) {
-  // They all get them. Nobody else does, and no outcome that was read is replaced.
-  claim every user: Text {
-    if @members.has(user) and not (old @outcomes).has(user) and not @seen_early.has(user) {
-      identical(@outcomes.get(user), some(zeros))
-    } else {
-      identical(@outcomes.get(user), (old @outcomes).get(user))
-    }
-  }
-
-  claim @days == old @days and identical(@members, old @members)
-
-  for user, _ in @members {
-    if @has_no_row(user) { @outcomes[user] = zeros }
-  }
 }
 
 // Returns every member's reading of one measure. Leaving out a member who has none could bias the

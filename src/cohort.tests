@@ -1,4 +1,4 @@
-import ./samples { day, roster_of }
+import ./samples { day, roster_of, sample_plan, with_absent_as_zero }
 
 type User = ann | bo | cy
 type Day = Int where 1 <= it <= 12
@@ -47,9 +47,12 @@ test "only members who have no outcome are given zeros" {
   ])
   var cohort = roster.cohort(7, day(20))
   cohort.observe("ann", readings_of(5.0))
-  expect cohort.count_absent() == Counts { control: 0, treatment: 2 }
+  plan = with_absent_as_zero(sample_plan())
+  var attendance = Attendance.new(plan)
+  attendance.note_row("ann", day(9), is_early: false, read: () => readings_of(5.0))
 
-  cohort.fill_absent(readings_of(0.0))
+  expect cohort.settle_absent(plan, attendance, is_tested: true)
+    == Counts { control: 0, treatment: 2 }
   expect cohort.sample(0).map(user => user.reading.value) == [5.0, 0.0, 0.0]
   expect cohort.outcomes.size == 3
 }

@@ -2,8 +2,8 @@
 import csv
 import system
 import time
-import ./cohort { Assignment, Cohort, Group, Reading, Roster, zero_readings }
-import ./plan { Measure }
+import ./cohort { Assignment, Attendance, Cohort, Group, Reading, Roster }
+import ./plan { Plan }
 
 pub data BadRow { line: Int, problem: Text }
 
@@ -31,48 +31,36 @@ pub fn read_assignments(text: Str) -> Roster {
   roster
 }
 
-// The rest of a row that doesn't count isn't read, since it may not have been filled in yet. But
-// with `absent_as_zero`, one that was measured too early is noted, unless it's a row of zeros and
-// so could have been left out. Otherwise a stale export would turn real amounts into zeros.
-pub fn read_outcomes(
-  text: Str,
-  measures: [Measure],
-  today: time.Date,
-  edit counted: Cohort,
-  absent_as_zero: Bool = false,
-) {
+// Gives `counted` its members' outcomes. The rest of a row that doesn't count needn't be valid,
+// since it may not have been filled in yet.
+pub fn read_outcomes(text: Str, plan: Plan, today: time.Date, edit counted: Cohort) -> Attendance {
   mended = without_marks_before_quotes(text)
-  var rows = csv.named_reader(mended else text, ',')
+  var rows = csv.named_reader(mended else text, ','), attendance = Attendance.new(plan)
   user_column = find_column(rows, "user")
   date_column = find_column(rows, "measured_on")
-  columns = measures.map(measure => MeasureColumns {
+  columns = plan.measures().map(measure => MeasureColumns {
     value: find_column(rows, measure.name),
     before: if measure.before is some(name) { find_column(rows, name) } else { none },
     is_yes_no: measure.yes_no,
   })
 
-  zeros = zero_readings(measures)
   while rows.next() {
-    if has_heading(rows, "measured_on") and has_heading(rows, "user") {
-      if rows.row.map(name => bare(name)) == rows.names.map(name => bare(name)) { continue }
-      fail BadRow { line: rows.line, problem: "these headings differ from the first line's" }
-    }
-
+    if repeats_headings(rows) { continue }
     user = read_user(rows, user_column)
     if not counted.members.has(user) { continue }
 
     measured_on = read_measured_on(rows, date_column, today)
-    counted.note_measurement(measured_on)
-    if not counted.accepts(user, measured_on) {
-      if absent_as_zero and not is_row_of(zeros, rows, columns) { counted.note_early_row(user) }
-      continue
-    }
+    is_early = not counted.accepts(user, measured_on)
+    attendance.note_row(user, measured_on, is_early, () => readings_if_valid(rows, columns))
+    if is_early { continue }
 
-    readings = columns.map(pair => read_reading(rows, pair))
+    readings = read_readings(rows, columns)
     counted.observe(user, readings) catch conflict {
       fail BadRow { line: rows.line, problem: "user {user} {conflict.message}" }
     }
   }
+
+  attendance
 }
 
 // A joined export may begin with a byte-order mark and a quoted heading, which is only valid CSV at
@@ -80,6 +68,13 @@ pub fn read_outcomes(
 fn without_marks_before_quotes(text: Str) -> Text? {
   marked = "\n{byte_order_mark}\""
   if text.contains(marked) { text.replace(marked, "\n\"") } else { none }
+}
+
+// Exports may be joined end to end, but only if their columns are the same and in the same order.
+fn repeats_headings(rows: csv.Reader) -> Bool {
+  if not (has_heading(rows, "measured_on") and has_heading(rows, "user")) { return false }
+  if rows.row.map(name => bare(name)) == rows.names.map(name => bare(name)) { return true }
+  fail BadRow { line: rows.line, problem: "these headings differ from the first line's" }
 }
 
 fn has_heading(rows: csv.Reader, name: Str) -> Bool {
@@ -90,9 +85,12 @@ fn bare(heading: Str) -> Str { heading.trim().trim_prefix(byte_order_mark).trim(
 
 type MeasureColumns { value: Int, before: Int?, is_yes_no: Bool }
 
-fn is_row_of(readings: [Reading], rows: csv.Reader, columns: [MeasureColumns]) -> Bool {
-  found = columns.map(pair => read_reading(rows, pair)) catch BadRow(_) { return false }
-  found == readings
+fn read_readings(rows: csv.Reader, columns: [MeasureColumns]) -> List<Reading> {
+  columns.map(pair => read_reading(rows, pair))
+}
+
+fn readings_if_valid(rows: csv.Reader, columns: [MeasureColumns]) -> List<Reading>? {
+  read_readings(rows, columns) catch BadRow(_) { none }
 }
 
 fn read_reading(rows: csv.Reader, columns: MeasureColumns) -> Reading {

@@ -1,11 +1,12 @@
+import ./plan { Measure }
 import ./samples { day, sample_plan }
 
 const assignments = "user,group,assigned_on\nann,control,2020-01-01\nbo,treatment,2020-01-05\n"
 const outcomes = "user,measured_on,saved,saved_before,calls\nann,2020-01-09,12.5,10,0\n"
 
-fn load(assignment_text: Str, outcome_text: Str) -> Cohort {
+fn load(assignment_text: Str, outcome_text: Str, plan: Plan = sample_plan()) -> Cohort {
   var counted = read_assignments(assignment_text).cohort(7, day(10))
-  read_outcomes(outcome_text, sample_plan().measures(), day(16), edit counted)
+  _ = read_outcomes(outcome_text, plan, day(16), edit counted)
   counted
 }
 
@@ -22,14 +23,9 @@ test "columns are found by name, and earlier behavior may be blank" {
 
 test "each measure is read with its own earlier behavior" {
   measures = ["a", "b", "c"].map(name => Measure { name, better: :higher, before: "old_{name}" })
-  var counted = read_assignments(assignments).cohort(7, day(10))
-  read_outcomes(
-    "user,measured_on,c,old_b,a,old_c,b,old_a\nann,2020-01-09,3,20,1,30,2,10",
-    measures,
-    day(16),
-    edit counted,
-  )
-  expect counted.outcomes["ann"]
+  plan = Plan { ..sample_plan(), primary: measures[0], guardrails: measures[1..] }
+  text = "user,measured_on,c,old_b,a,old_c,b,old_a\nann,2020-01-09,3,20,1,30,2,10"
+  expect load(assignments, text, plan).outcomes["ann"]
     == [1.0, 2.0, 3.0].map(value => Reading { value, before: value * 10.0 })
 }
 
@@ -88,10 +84,9 @@ test "a bad outcome is reported with its line" {
 }
 
 fn load_yes_no(rows: Str) -> Cohort {
-  measure = Measure { name: "fraud", better: :lower, yes_no: true }
-  var counted = read_assignments(assignments).cohort(7, day(10))
-  read_outcomes("user,measured_on,fraud\n" + rows, [measure], day(16), edit counted)
-  counted
+  primary = Measure { name: "fraud", better: :lower, yes_no: true }
+  plan = Plan { ..sample_plan(), primary, guardrails: [] }
+  load(assignments, "user,measured_on,fraud\n" + rows, plan)
 }
 
 test "a yes or a no may be written as any number that equals 1 or 0" {

@@ -5,7 +5,7 @@ import cli
 import io
 import system
 import time
-import ./cohort { Cohort, MissingOutcome, Roster, StaleOutcomes }
+import ./cohort { Attendance, Cohort, MissingOutcome, Roster, StaleOutcomes }
 import ./exports
 import ./fingerprint { Fingerprint }
 import ./folder { File, Folder, Intrusion }
@@ -124,9 +124,9 @@ fn read_assignments(folder: Folder) -> Roster {
   roster
 }
 
-fn read_outcomes(folder: Folder, plan: Plan, today: time.Date, edit counted: Cohort) {
+fn read_outcomes(folder: Folder, plan: Plan, today: time.Date, edit counted: Cohort) -> Attendance {
   text = read_text(folder, :outcomes)
-  exports.read_outcomes(text, plan.measures(), today, edit counted, plan.absent_as_zero()) catch e {
+  exports.read_outcomes(text, plan, today, edit counted) catch e {
     fail Failure.bad_input("outcomes.csv: {e}")
   }
 }

@@ -1,6 +1,6 @@
 // Evaluates an experiment's next checkpoint.
 import time
-import ./cohort { Cohort, Counts, Roster, zero_readings }
+import ./cohort { Attendance, Cohort, Counts, Roster }
 import ./decision { Analysis, Finding, decide }
 import ./design { Design, is_final }
 import ./effect
@@ -37,7 +37,7 @@ pub fn evaluate<E>(
   edit history: Record,
   today: time.Date,
   read_assignments: fn() -> Roster fails E,
-  read_outcomes: fn(edit Cohort) fails E,
+  read_outcomes: fn(edit Cohort) -> Attendance fails E,
 ) {
   claim if fails { identical(history, old history) } else { history.follows(old history) }
 
@@ -45,25 +45,19 @@ pub fn evaluate<E>(
   claim if not (old history).plan.absent_as_zero() { Cohort.fill_absent never called }
 
   // Nor, at a checkpoint that tests anything, unless something was measured after they finished.
-  claim before Cohort.fill_absent(filled, _) {
-    filled.is_fresh() or filled.counts().control < 30 or filled.counts().treatment < 30
+  claim before Cohort.fill_absent(filled, seen) {
+    filled.is_fresh(seen) or filled.counts().control < 30 or filled.counts().treatment < 30
   }
 
   plan = history.plan
   date = history.due_date(today)
   var counted = select_users(history, read_assignments(), date)
   users = counted.counts()
-  read_outcomes(edit counted)
-
   has_enough = can_test(users.control, users.treatment)
-  var absent: Counts? = none
-  if plan.absent_as_zero() and has_enough {
-    counted.check_fresh()
-    absent = counted.count_absent()
-  }
+  attendance = read_outcomes(edit counted)
 
-  // The zeros go in before outcomes are compared, so a row that has been lost is a change.
-  if plan.absent_as_zero() { counted.fill_absent(zero_readings(plan.measures())) }
+  // Any zeros go in before outcomes are compared, so a row that has been lost is a change.
+  absent = counted.settle_absent(plan, attendance, is_tested: has_enough)
   check_outcomes_kept(history, counted)
 
   analysis: Analysis? = if has_enough { analyze(history, counted) } else { none }

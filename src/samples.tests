@@ -1,7 +1,7 @@
 // Values that several modules' tests share.
 import format
 import time
-import ./cohort { Assignment, Group, Observation, Reading, Roster }
+import ./cohort { Assignment, Attendance, Group, Observation, Reading, Roster }
 import ./decision { Analysis, Finding }
 import ./design { Boundaries }
 import ./effect { Effect }
@@ -44,6 +44,7 @@ pub data User { id: Text, group: Group, joined: Int, readings: List<Reading> }
 
 // Evaluates the next checkpoint on day 99, from exports that have these users, and returns it.
 pub fn look_at(edit history: Record, users: [User]) -> Checkpoint {
+  plan = history.plan
   monitor.evaluate(
     edit history,
     day(99),
@@ -52,6 +53,8 @@ pub fn look_at(edit history: Record, users: [User]) -> Checkpoint {
       for user in users {
         if counted.accepts(user.id, day(99)) { counted.observe(user.id, user.readings) }
       }
+
+      Attendance.new(plan)
     },
   )
 
