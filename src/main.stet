@@ -8,7 +8,7 @@ import time
 import ./cohort { Attendance, Cohort, MissingOutcome, Roster, StaleOutcomes }
 import ./exports
 import ./fingerprint { Fingerprint }
-import ./folder { File, Folder, Intrusion }
+import ./folder { File, Folder, HeldFolder, Intrusion, Readable, read_text }
 import ./monitor { ChangedOutcomes, ChangedUsers, ImplausibleSplit, LostUsers }
 import ./plan { Plan }
 import ./record { Record, Refusal }
@@ -108,24 +108,29 @@ table exit_code(failure: Failure) -> u8 {
   :write_failed(_) => 4
 }
 
-fn read_text(folder: Folder, file: File) -> Text {
-  folder.read_text(file) catch io.Error(e) { fail Failure.bad_input("{e.unquoted()}") }
+fn text_of(folder: any Readable, file: File) -> Text {
+  read_text(folder, file) catch io.Error(e) { fail Failure.bad_input("{e.unquoted()}") }
 }
 
-fn read_plan(folder: Folder) -> Plan {
-  text = read_text(folder, :plan)
+fn read_plan(folder: any Readable) -> Plan {
+  text = text_of(folder, :plan)
   Plan.parse(text) catch e { fail Failure.bad_input("plan.json: {e}") }
 }
 
-fn read_assignments(folder: Folder) -> Roster {
-  text = read_text(folder, :assignments)
+fn read_assignments(folder: HeldFolder) -> Roster {
+  text = text_of(folder, :assignments)
   roster = exports.read_assignments(text) catch e { fail Failure.bad_input("assignments.csv: {e}") }
   if roster.users.is_empty() { fail Failure.bad_input("assignments.csv has no users") }
   roster
 }
 
-fn read_outcomes(folder: Folder, plan: Plan, today: time.Date, edit counted: Cohort) -> Attendance {
-  text = read_text(folder, :outcomes)
+fn read_outcomes(
+  folder: HeldFolder,
+  plan: Plan,
+  today: time.Date,
+  edit counted: Cohort,
+) -> Attendance {
+  text = text_of(folder, :outcomes)
   exports.read_outcomes(text, plan, today, edit counted) catch e {
     fail Failure.bad_input("outcomes.csv: {e}")
   }
@@ -134,7 +139,7 @@ fn read_outcomes(folder: Folder, plan: Plan, today: time.Date, edit counted: Coh
 data Saved { bytes: List<u8>, history: Record }
 
 // Returns none before the first checkpoint.
-fn load_record(folder: Folder) -> Saved? {
+fn load_record(folder: any Readable) -> Saved? {
   bytes = folder.read(:record) catch io.Error(e) {
     if e.reason is :missing { return none }
     fail Failure.bad_input("{e.unquoted()}")
@@ -157,7 +162,7 @@ fn existing_record(folder: Folder) -> Record {
   fail Failure.refused("no checkpoint has been recorded in that folder")
 }
 
-fn save_record(folder: Folder, found: Saved?, history: Record) {
+fn save_record(folder: HeldFolder, found: Saved?, history: Record) {
   folder.replace_record(found?.bytes, history.to_json()) catch io.Error(e) {
     fail Failure.write_failed("the checkpoint may not have been recorded: {e.unquoted()}")
   }
@@ -165,7 +170,7 @@ fn save_record(folder: Folder, found: Saved?, history: Record) {
 
 // No result is shown until it has been saved, so nobody gets a look that isn't on the record.
 fn record_checkpoint(path: Path) -> Record {
-  folder = Folder.hold(path) catch e { fail Failure.bad_input("{e.unquoted()}") }
+  folder = Folder { path }.hold() catch e { fail Failure.bad_input("{e.unquoted()}") }
   plan = read_plan(folder)
   found = load_record(folder)
   var history = found?.history else Record.new(plan)
@@ -178,7 +183,7 @@ fn record_checkpoint(path: Path) -> Record {
   history
 }
 
-fn evaluate(folder: Folder, plan: Plan, edit history: Record) {
+fn evaluate(folder: HeldFolder, plan: Plan, edit history: Record) {
   today = time.date(Clock.now())
   monitor.evaluate(
     edit history,
@@ -221,9 +226,9 @@ fn evaluate(folder: Folder, plan: Plan, edit history: Record) {
 
 fn run(command: Command) {
   output = match command {
-    :boundaries(folder) => report.preview(read_plan(Folder.at(folder.path())))
+    :boundaries(folder) => report.preview(read_plan(Folder { path: folder.path() }))
     :check(folder) => report.latest(record_checkpoint(folder.path()))
-    :history(folder) => report.all(existing_record(Folder.at(folder.path())))
+    :history(folder) => report.all(existing_record(Folder { path: folder.path() }))
   } catch Intrusion(intrusion) {
     reason = match intrusion {
       :moved => "the folder was moved or replaced"
