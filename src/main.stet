@@ -1,17 +1,18 @@
 // seqmon COMMAND FOLDER
 //
-// Monitors the experiment whose files are in FOLDER. Only this module reads the clock.
+// Monitors the experiment whose files are in FOLDER. This module has the steps of a run, and
+// failure.stet has the words for each way that they can fail. Only this module reads the clock.
 import cli
 import io
-import system
 import time
-import ./cohort { Attendance, Cohort, MissingOutcome, Roster, StaleOutcomes }
+import ./cohort { Attendance, Cohort, Roster }
 import ./exports
+import ./failure { Problem }
 import ./fingerprint { Fingerprint }
-import ./folder { File, Folder, HeldFolder, Intrusion, Readable, read_text }
-import ./monitor { ChangedOutcomes, ChangedUsers, ImplausibleSplit, LostUsers }
+import ./folder { Folder, HeldFolder, Readable, read_text }
+import ./monitor
 import ./plan { Plan }
-import ./record { Record, Refusal }
+import ./record { Record }
 import ./report
 import ./split
 
@@ -98,29 +99,57 @@ type Command =
 
 Command is cli.Cli
 
-// The ways that a run can fail. Each one holds the message for the user.
-type Failure = refused(Text) | bad_input(Text) | blocked(Text) | write_failed(Text)
-
-table exit_code(failure: Failure) -> u8 {
-  :refused(_)      => 1
-  :bad_input(_)    => 2
-  :blocked(_)      => 3
-  :write_failed(_) => 4
+fn main() -> u8 {
+  command = cli.read<Command>("seqmon") catch e { return cli.report(e) }
+  failure.exit_code_of(() => run(command))
 }
 
-fn text_of(folder: any Readable, file: File) -> Text {
-  read_text(folder, file) catch io.Error(e) { fail Failure.bad_input("{e.unquoted()}") }
+fn run(command: Command) {
+  output = match command {
+    :boundaries(folder) => report.preview(read_plan(Folder { path: folder.path() }))
+    :check(folder) => report.latest(record_checkpoint(folder.path()))
+    :history(folder) => report.all(existing_record(Folder { path: folder.path() }))
+  }
+
+  io.with_stdout(add => add(output)) catch e { fail Problem.lost_output(e) }
+}
+
+// No result is shown until it has been saved, so nobody gets a look that isn't on the record.
+fn record_checkpoint(path: Path) -> Record {
+  folder = Folder { path }.hold()
+  plan = read_plan(folder)
+  found = load_record(folder)
+  var history = found?.history else Record.new(plan)
+  if history.plan != plan { fail Problem.changed_plan }
+
+  today = time.date(Clock.now())
+  monitor.evaluate(
+    edit history,
+    today,
+    () => read_assignments(folder),
+    (edit counted) => read_outcomes(folder, plan, today, edit counted),
+  )
+
+  save_record(folder, found, history)
+  history
+}
+
+fn existing_record(folder: Folder) -> Record {
+  if load_record(folder) is some(found) { return found.history }
+
+  _ = read_plan(folder)  // A folder with no plan isn't an experiment, and may have been mistyped.
+  fail Problem.no_history
 }
 
 fn read_plan(folder: any Readable) -> Plan {
-  text = text_of(folder, :plan)
-  Plan.parse(text) catch e { fail Failure.bad_input("plan.json: {e}") }
+  text = read_text(folder, :plan)
+  Plan.parse(text) catch e { fail Problem.invalid(:plan, "{e}") }
 }
 
 fn read_assignments(folder: HeldFolder) -> Roster {
-  text = text_of(folder, :assignments)
-  roster = exports.read_assignments(text) catch e { fail Failure.bad_input("assignments.csv: {e}") }
-  if roster.users.is_empty() { fail Failure.bad_input("assignments.csv has no users") }
+  text = read_text(folder, :assignments)
+  roster = exports.read_assignments(text) catch e { fail Problem.invalid(:assignments, "{e}") }
+  if roster.users.is_empty() { fail Problem.no_users }
   roster
 }
 
@@ -130,128 +159,25 @@ fn read_outcomes(
   today: time.Date,
   edit counted: Cohort,
 ) -> Attendance {
-  text = text_of(folder, :outcomes)
+  text = read_text(folder, :outcomes)
   exports.read_outcomes(text, plan, today, edit counted) catch e {
-    fail Failure.bad_input("outcomes.csv: {e}")
+    fail Problem.invalid(:outcomes, "{e}")
   }
 }
 
+// The bytes are kept so that the save can tell whether the file has changed since it was read.
+// Encoding `history` again wouldn't do, since the file may have been laid out differently.
 data Saved { bytes: List<u8>, history: Record }
 
 // Returns none before the first checkpoint.
 fn load_record(folder: any Readable) -> Saved? {
-  bytes = folder.read(:record) catch io.Error(e) {
-    if e.reason is :missing { return none }
-    fail Failure.bad_input("{e.unquoted()}")
-  }
-
-  history = Record.parse(bytes) catch e {
-    fail Failure.bad_input(
-      "record.json is damaged: {record.describe_damage(e)}. Please restore it from a copy, and do"
-        + " not delete it, since starting again would give extra looks"
-    )
-  }
-
+  bytes = folder.read(:record) catch io.Error { reason: :missing, .. } { return none }
+  history = Record.parse(bytes) catch e { fail Problem.damaged_record(e) }
   Saved { bytes, history }
-}
-
-fn existing_record(folder: Folder) -> Record {
-  if load_record(folder) is some(found) { return found.history }
-
-  _ = read_plan(folder)  // A folder with no plan isn't an experiment, and may have been mistyped.
-  fail Failure.refused("no checkpoint has been recorded in that folder")
 }
 
 fn save_record(folder: HeldFolder, found: Saved?, history: Record) {
   folder.replace_record(found?.bytes, history.to_json()) catch io.Error(e) {
-    fail Failure.write_failed("the checkpoint may not have been recorded: {e.unquoted()}")
+    fail Problem.unsaved(e)
   }
-}
-
-// No result is shown until it has been saved, so nobody gets a look that isn't on the record.
-fn record_checkpoint(path: Path) -> Record {
-  folder = Folder { path }.hold() catch e { fail Failure.bad_input("{e.unquoted()}") }
-  plan = read_plan(folder)
-  found = load_record(folder)
-  var history = found?.history else Record.new(plan)
-  if history.plan != plan {
-    fail Failure.bad_input("plan.json has changed: restore the plan that's in record.json")
-  }
-
-  evaluate(folder, plan, edit history)
-  save_record(folder, found, history)
-  history
-}
-
-fn evaluate(folder: HeldFolder, plan: Plan, edit history: Record) {
-  today = time.date(Clock.now())
-  monitor.evaluate(
-    edit history,
-    today,
-    () => read_assignments(folder),
-    (edit counted) => read_outcomes(folder, plan, today, edit counted),
-  ) catch e {
-    fail match e {
-      Failure(failure) => failure
-      Intrusion(intrusion) => fail intrusion
-      Refusal(:ended) => Failure.refused("the experiment has ended, and allows no more checkpoints")
-      Refusal(:not_due(date)) => Failure.refused("the next checkpoint isn't due until {date}")
-      ImplausibleSplit(found) => Failure.blocked(
-        "no verdict: the split of {found.population.name} users is implausible for a treatment"
-          + " share of {report.percent(plan.treatment_share, plan.treatment_share)}:"
-          + " {report.group_sizes(found.users)}"
-      )
-      LostUsers(lost) => Failure.bad_input(
-        "assignments.csv lacks users who were counted at the checkpoint on {lost.date}"
-      )
-      ChangedUsers(changed) => Failure.bad_input(
-        "assignments.csv has replaced or regrouped users who were counted at the checkpoint on"
-          + " {changed.date}"
-      )
-      ChangedOutcomes(found) => Failure.bad_input(
-        "outcomes.csv: {found.changed} of {found.sampled} sampled users' values have changed since"
-          + " checkpoint {found.number}, on {found.date}, and at most"
-          + " {monitor.max_changed_percent}% may"
-      )
-      MissingOutcome(missing) => Failure.bad_input(
-        "outcomes.csv has no row for user {missing.user} measured after their observation period"
-      )
-      StaleOutcomes(stale) => Failure.bad_input(
-        "outcomes.csv may be out of date: users with no row count as 0 only if some counted user"
-          + " has a row whose measured_on is {stale.needed} or later"
-      )
-    }
-  }
-}
-
-fn run(command: Command) {
-  output = match command {
-    :boundaries(folder) => report.preview(read_plan(Folder { path: folder.path() }))
-    :check(folder) => report.latest(record_checkpoint(folder.path()))
-    :history(folder) => report.all(existing_record(Folder { path: folder.path() }))
-  } catch Intrusion(intrusion) {
-    reason = match intrusion {
-      :moved => "the folder was moved or replaced"
-      :changed => "record.json was changed"
-    }
-
-    fail Failure.write_failed("nothing was recorded, since {reason} during the run")
-  }
-
-  io.with_stdout(add => add(output)) catch e {
-    fail Failure.write_failed("the output is incomplete: {e}")
-  }
-}
-
-fn main() -> u8 {
-  command = cli.read<Command>("seqmon") catch e { return cli.report(e) }
-  run(command) catch failure {
-    message = match failure {
-      :refused(text) | :bad_input(text) | :blocked(text) | :write_failed(text) => text
-    }
-
-    return io.report(exit_code(failure), "seqmon: {system.unquoted_line(message)}")
-  }
-
-  0
 }

@@ -20,7 +20,7 @@ pub fn can_test(control: Int, treatment: Int) -> Bool { min(control, treatment) 
 // Everyone who was assigned before the checkpoint, or just those who have finished.
 pub type Population = assigned | finished
 
-pub data ImplausibleSplit { population: Population, users: Counts }
+pub data ImplausibleSplit { population: Population, users: Counts, treatment_share: F64 }
 
 // The assignments now give the checkpoint on `date` fewer users than it counted.
 pub data LostUsers { date: time.Date }
@@ -150,7 +150,8 @@ fn check_outcomes_kept(history: Record, counted: Cohort) {
 }
 
 fn check_split(population: Population, users: Counts, treatment_share: F64) {
-  if not split.is_plausible(users, treatment_share) { fail ImplausibleSplit { population, users } }
+  if split.is_plausible(users, treatment_share) { return }
+  fail ImplausibleSplit { population, users, treatment_share }
 }
 
 fn analyze(history: Record, counted: Cohort) -> Analysis {

@@ -113,16 +113,6 @@ pub fn Record.new(plan: Plan) -> Record { Record { plan, checkpoints: [] } }
 
 pub fn Record.parse(source: [u8]) -> Record { json.decode_saved<Record>(source) }
 
-// Says why `parse` failed. For a rule with no message, the reader only names fields. Record's
-// claims can't be given messages, since stet then fails to compare it with its saved layouts.
-pub fn describe_damage(error: json.Error) -> Text {
-  if "{error.reason}".starts_with("breaks a rule") {
-    "it has a decision, a figure or a date that can't be right"
-  } else {
-    "{error}"
-  }
-}
-
 pub fn Record.to_json(self) -> Text { json.pretty(json.encode(self)) + "\n" }
 
 // Returns none once the experiment has ended.
