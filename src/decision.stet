@@ -27,18 +27,43 @@ pub data Analysis {
 
 pub Analysis is Json { omits_defaults = true }
 
+// The primary measure's comes first, as in the plan.
+pub fn Analysis.findings(self) -> List<Finding> { [@primary] + @guardrails }
+
 pub fn Analysis.shows_harm(self, finding: Finding) -> Bool { finding.effect.z <= @boundaries.harm }
 
+// One of the plan's measures, with what was found for it.
+pub data Assessment { measure: Measure, finding: Finding }
+
+// An analysis has a finding for each of its plan's measures, in the same order.
+pub fn assess(measures: [Measure], findings: [Finding]) -> List<Assessment> {
+  require findings.size == measures.size
+
+  List.filled_by(measures.size, at => Assessment { measure: measures[at], finding: findings[at] })
+}
+
 // Says whether the measure has a margin that it isn't shown to be within.
-pub fn Finding.misses_margin(self, measure: Measure) -> Bool {
-  margin = measure.margin else return false
-  plausible = @interval else return true
-  not plausible.is_within(margin, measure.better)
+pub fn Assessment.misses_margin(self) -> Bool {
+  margin = @measure.margin else return false
+  plausible = @finding.interval else return true
+  not plausible.is_within(margin, @measure.better)
 }
 
 // Says whether the z scores call for a stop for benefit, which only a margin can then hold back.
-pub fn Analysis.shows_benefit(self) -> Bool {
+fn Analysis.shows_benefit(self) -> Bool {
   @primary.effect.z >= @boundaries.benefit and not @shows_any_harm()
+}
+
+// Returns the names of the plan's `guardrails` whose margins are all that prevents a win.
+pub fn Analysis.held_back_by(self, guardrails: [Measure]) -> List<Text> {
+  require @guardrails.size == guardrails.size
+
+  claim result.is_empty() == (not @shows_benefit() or is_within_margins(self, guardrails))
+
+  if not @shows_benefit() { return [] }
+  assess(guardrails, @guardrails)
+    .filter(guardrail => guardrail.misses_margin())
+    .map(guardrail => guardrail.measure.name)
 }
 
 fn Analysis.shows_any_harm(self) -> Bool {
@@ -74,12 +99,9 @@ pub fn decide(analysis: Analysis?, guardrails: [Measure], is_final: Bool) -> Dec
 
   if analysis is some(found) {
     if found.shows_any_harm() { return :stop_for_harm }
-
-    is_held_back = any index, measure in guardrails {
-      found.guardrails[index].misses_margin(measure)
+    if found.shows_benefit() and found.held_back_by(guardrails).is_empty() {
+      return :stop_for_benefit
     }
-
-    if found.shows_benefit() and not is_held_back { return :stop_for_benefit }
   }
 
   if is_final { :inconclusive } else { :keep_going }

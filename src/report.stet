@@ -1,7 +1,7 @@
 // What the commands print.
 import unicode
 import ./cohort { Counts }
-import ./decision { Analysis }
+import ./decision { Analysis, assess }
 import ./design { Design, is_final }
 import ./interval { Interval }
 import ./monitor { can_test, min_group_size }
@@ -73,7 +73,7 @@ fn results(analysis: Analysis, plan: Plan) -> Text {
   var rows: List<List<Text>> = [
     ["measure", "control", "treatment", "difference", "std error", "variance cut", "z"],
   ]
-  for finding in [analysis.primary] + analysis.guardrails {
+  for finding in analysis.findings() {
     effect = finding.effect
     places = decimal_places(effect.standard_error)
     var row: List<Text> = [
@@ -102,16 +102,10 @@ fn intervals(analysis: Analysis, plan: Plan) -> Text {
   if not analysis.has_intervals { return "" }
 
   var text = "Intervals for the difference, allowing for repeated looks:\n"
-  findings = [analysis.primary] + analysis.guardrails
-  for index, measure in plan.measures() {
-    text += "{measure.name}: {ends(findings[index].interval)}"
-    if measure.margin is some(margin) {
-      verdict = if findings[index].misses_margin(measure) {
-        "not shown to be within"
-      } else {
-        "within"
-      }
-
+  for assessed in assess(plan.measures(), analysis.findings()) {
+    text += "{assessed.measure.name}: {ends(assessed.finding.interval)}"
+    if assessed.measure.margin is some(margin) {
+      verdict = if assessed.misses_margin() { "not shown to be within" } else { "within" }
       text += ", {verdict} its margin of {margin}"
     }
 
@@ -122,13 +116,7 @@ fn intervals(analysis: Analysis, plan: Plan) -> Text {
 }
 
 fn held_back(analysis: Analysis, plan: Plan) -> Text {
-  if not analysis.shows_benefit() { return "" }
-
-  var names = List<Text>()
-  for index, measure in plan.guardrails {
-    if analysis.guardrails[index].misses_margin(measure) { names.push(measure.name) }
-  }
-
+  names = analysis.held_back_by(plan.guardrails)
   if names.is_empty() { "" } else { "Benefit is held back by: {names.join(", ")}\n" }
 }
 
