@@ -79,18 +79,25 @@ pub fn varies_once_adjusted(sample: [Observation]) -> Bool {
 fn residuals_of(sample: [Observation]) -> (Summary, List<F64>) {
   values = sample.map(user => user.reading.value)
   raw = summarize(values)
-  (raw, adjust(values.map(value => value - raw.mean), centered_history(sample)))
+  (raw, adjust(values.map(value => value - raw.mean), centered_before(sample)))
 }
 
 fn exact_z(sample: [Observation], better: Direction) -> F64 {
-  (yes, no) = (count_with(sample, 1.0), count_with(sample, 0.0))
+  answers = count_answers(sample)
   match better {
-    :higher => fisher.z_score(yes, no)
-    :lower => fisher.z_score(no, yes)
+    :higher => fisher.z_score(answers.yes, answers.no)
+    :lower => fisher.z_score(answers.no, answers.yes)
   }
 }
 
-pub fn count_with(sample: [Observation], value: F64) -> Counts {
+// How many users in each group have a 1 and a 0 for a yes-or-no measure.
+pub data Answers { yes: Counts, no: Counts }
+
+pub fn count_answers(sample: [Observation]) -> Answers {
+  Answers { yes: count_with(sample, 1.0), no: count_with(sample, 0.0) }
+}
+
+fn count_with(sample: [Observation], value: F64) -> Counts {
   Counts {
     control: sample.count(user => user.group is :control and user.reading.value == value),
     treatment: sample.count(user => user.group is :treatment and user.reading.value == value),
@@ -99,7 +106,7 @@ pub fn count_with(sample: [Observation], value: F64) -> Counts {
 
 // Returns how far each user's earlier behavior was from the average. A user who has none is taken
 // to be average, so their outcome isn't adjusted.
-fn centered_history(sample: [Observation]) -> List<F64> {
+fn centered_before(sample: [Observation]) -> List<F64> {
   known = sample.filter_map(user => user.reading.before)
   if known.is_empty() { return List.filled(sample.size, 0.0) }
 
@@ -109,10 +116,10 @@ fn centered_history(sample: [Observation]) -> List<F64> {
 
 // Subtracts the least-squares line. Both lists are centered. The line is fitted without knowing the
 // groups, so it can't favor either.
-fn adjust(values: [F64], history: [F64]) -> List<F64> {
-  spread = math.exact_dot(history, history)
-  slope = if spread > 0.0 { math.exact_dot(history, values) / spread } else { 0.0 }
-  List.filled_by(values.size, index => values[index] - slope * history[index])
+fn adjust(values: [F64], before: [F64]) -> List<F64> {
+  spread = math.exact_dot(before, before)
+  slope = if spread > 0.0 { math.exact_dot(before, values) / spread } else { 0.0 }
+  List.filled_by(values.size, index => values[index] - slope * before[index])
 }
 
 // With an uneven split, Welch's error is too small when the smaller group happens to miss a rare

@@ -1,7 +1,7 @@
 import random
 import ./samples { sample_of }
 
-test "without useful history, it compares plain means" {
+test "without useful earlier behavior, plain means are compared" {
   effect = estimate(sample_of(3, [1.0, 2.0, 3.0, 3.0, 4.0, 5.0], List.filled(each(0, 1, 6), 0.1)))
   expect (effect.control_mean, effect.treatment_mean, effect.variance_removed) == (2.0, 4.0, 0.0)
 
@@ -25,14 +25,14 @@ test "an adjustment worked by hand" {
   expect effect.variance_removed.is_near(1.0 - 1.8 / 26.0, 1e-12)
 }
 
-test "a user with no history counts, unadjusted" {
+test "a user with no earlier behavior counts, unadjusted" {
   // The slope is 1, so the control users are both adjusted to 2.
   effect = estimate(sample_of(2, [1.0, 3.0, 4.0, 8.0], [10.0, 12.0]))
   expect (effect.control_mean, effect.treatment_mean) == (2.0, 6.0)
   expect effect.variance_removed.is_near(2.0 / 26.0, 1e-12)
 }
 
-test "history that's the same for all who have any adjusts nothing" {
+test "earlier behavior that's the same for all who have any adjusts nothing" {
   // 108 users paid the same fee before, and 92 are new.
   values = List.filled_by(200, index => if index < 108 { 10.0 } else { F64(index % 3) })
   expect estimate(sample_of(120, values, List.filled(108, 4.99)))
@@ -59,13 +59,12 @@ test "the unit and the zero of earlier behavior make no difference" (
   expect priced.z.is_near(plain.z, 1e-8)
 }
 
-test "history removes noise and keeps the effect" {
+test "earlier behavior removes noise and keeps the effect" {
   var rng = random.new(2)
-  history = List.filled_by(20_000, _ => 100.0 + 3.0 * rng.normal())
-  values =
-    List.filled_by(20_000, index => history[index] + rng.normal() + F64(index / 10_000) * 0.2)
+  before = List.filled_by(20_000, _ => 100.0 + 3.0 * rng.normal())
+  values = List.filled_by(20_000, index => before[index] + rng.normal() + F64(index / 10_000) * 0.2)
   plain = estimate(sample_of(10_000, values))
-  adjusted = estimate(sample_of(10_000, values, history))
+  adjusted = estimate(sample_of(10_000, values, before))
   expect adjusted.variance_removed.is_near(0.9, 0.01)
   expect adjusted.standard_error < plain.standard_error / 3.0
   expect (adjusted.treatment_mean - adjusted.control_mean).is_near(0.2, 0.04)
@@ -74,8 +73,8 @@ test "history removes noise and keeps the effect" {
 test "rounding isn't evidence" {
   expect estimate(sample_of(33, List.filled(100, each(0.0, 0.1, 1e100)))).z == 0.0
 
-  history = List.filled_by(100, index => F64(index) / 7.0)
-  expect estimate(sample_of(50, history.map(before => before * 0.3 + 0.1), history)).z == 0.0
+  before = List.filled_by(100, index => F64(index) / 7.0)
+  expect estimate(sample_of(50, before.map(amount => amount * 0.3 + 0.1), before)).z == 0.0
 }
 
 test "groups that don't overlap at all are strong evidence" {
@@ -100,11 +99,11 @@ type Exponent = Int where -330 <= it <= 97
 test "numbers of any accepted size give a finite result" (
   digits: [(i8, i8); 5],
   value_exponent: Exponent,
-  history_exponent: Exponent,
+  before_exponent: Exponent,
 ) {
   values = digits.map(pair => F64.from_decimal(pair.0, value_exponent))
-  history = digits.map(pair => F64.from_decimal(pair.1, history_exponent))
-  effect = estimate(sample_of(2, values, history))
+  before = digits.map(pair => F64.from_decimal(pair.1, before_exponent))
+  effect = estimate(sample_of(2, values, before))
   expect effect.control_mean.is_finite() and effect.treatment_mean.is_finite()
   expect effect.standard_error.is_finite() and effect.z.is_finite()
   expect effect.variance_removed.is_finite()

@@ -1,6 +1,6 @@
 // The differences between the groups that are still plausible at a checkpoint.
-import ./cohort { Counts, Observation }
-import ./effect { Effect }
+import ./cohort { Observation }
+import ./effect { Answers, Effect }
 import ./plan { Direction, Measure }
 
 // Each end is a difference: the treatment's mean minus the control's.
@@ -27,9 +27,7 @@ pub fn of(
   false_alarm_rate: F64,
 ) -> Interval? {
   if not measure.yes_no { return for_amounts(sample, found, boundary) }
-
-  (yes, no) = (effect.count_with(sample, 1.0), effect.count_with(sample, 0.0))
-  for_rates(measure, yes, no, boundary, false_alarm_rate)
+  for_rates(measure, effect.count_answers(sample), boundary, false_alarm_rate)
 }
 
 fn for_amounts(sample: [Observation], found: Effect, boundary: F64) -> Interval? {
@@ -51,29 +49,23 @@ fn has_enough_unusual(sample: [Observation]) -> Bool {
   sample.count(user => user.reading.value != usual) >= min_unusual_users
 }
 
-fn for_rates(
-  measure: Measure,
-  yes: Counts,
-  no: Counts,
-  boundary: F64,
-  false_alarm_rate: F64,
-) -> Interval {
-  usual = newcombe(yes, no, boundary, (boundary + 1.0) / 2.0)
+fn for_rates(measure: Measure, answers: Answers, boundary: F64, false_alarm_rate: F64) -> Interval {
+  usual = newcombe(answers, boundary, (boundary + 1.0) / 2.0)
   margin = measure.margin else return usual
   if 0.001 <= false_alarm_rate <= 0.4 { return usual }
 
   // At other rates, the usual interval clears a margin too often when it shouldn't. So a wider one
   // takes its place if they disagree.
-  wider = newcombe(yes, no, boundary, (boundary * boundary + 2.0) / 2.0)
+  wider = newcombe(answers, boundary, (boundary * boundary + 2.0) / 2.0)
   is_doubtful =
     usual.is_within(margin, measure.better) and not wider.is_within(margin, measure.better)
   if is_doubtful { wider } else { usual }
 }
 
 // Newcombe's interval, with each arm widened for rare events by `extra_cases`.
-fn newcombe(yes: Counts, no: Counts, boundary: F64, extra_cases: F64) -> Interval {
-  control = wilson(yes.control, no.control, boundary, extra_cases)
-  treatment = wilson(yes.treatment, no.treatment, boundary, extra_cases)
+fn newcombe(answers: Answers, boundary: F64, extra_cases: F64) -> Interval {
+  control = wilson(answers.yes.control, answers.no.control, boundary, extra_cases)
+  treatment = wilson(answers.yes.treatment, answers.no.treatment, boundary, extra_cases)
   difference = treatment.rate - control.rate
   Interval {
     low: max(difference - treatment.down.hypot(control.up), -1.0),

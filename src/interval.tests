@@ -1,14 +1,15 @@
 import random
 import ./boundaries { Spending }
 import ./chances { chance_of_stopping_on_counts }
+import ./cohort { Counts }
 import ./design { Design }
 import ./plan { Plan }
 import ./samples { sample_of, sample_plan }
 import ./three_looks { RatePercent, TenthsOfCases, TreatedPerMille }
 
 // The first half of the users are the control group.
-fn interval_of(values: [F64], history: [F64] = []) -> Interval? {
-  sample = sample_of(values.size / 2, values, history)
+fn interval_of(values: [F64], before: [F64] = []) -> Interval? {
+  sample = sample_of(values.size / 2, values, before)
   for_amounts(sample, effect.estimate(sample), 2.5)
 }
 
@@ -47,8 +48,8 @@ test "29 unusual users are too few, wherever they are and however they're adjust
   (users, unusual) = (each(60, 1000), each(29, 30))
   var values = List.filled_by(users, index => if index < unusual { 5.0 } else { 0.0 })
   if each(false, true) { values.reverse() }
-  history = List.filled_by(each(0, users), index => F64(index % 7))
-  expect (interval_of(values, history) is none) == (unusual == 29)
+  before = List.filled_by(each(0, users), index => F64(index % 7))
+  expect (interval_of(values, before) is none) == (unusual == 29)
 }
 
 test "-0 isn't an unusual value among zeros" {
@@ -60,8 +61,8 @@ test "-0 isn't an unusual value among zeros" {
 }
 
 test "there's no interval if earlier behavior predicts every value" {
-  history = List.filled_by(100, index => F64(index) / 7.0)
-  expect interval_of(history.map(before => before * 0.3 + 0.1), history) is none
+  before = List.filled_by(100, index => F64(index) / 7.0)
+  expect interval_of(before.map(amount => amount * 0.3 + 0.1), before) is none
 }
 
 test "there's no interval if the spread is too small for a float" {
@@ -73,11 +74,11 @@ type Exponent = Int where -330 <= it <= 97
 test "numbers of any accepted size give ends that are finite and apart, or none" (
   digits: [(i8, i8); 60],
   value_exponent: Exponent,
-  history_exponent: Exponent,
+  before_exponent: Exponent,
 ) {
   values = digits.map(pair => F64.from_decimal(pair.0, value_exponent))
-  history = digits.map(pair => F64.from_decimal(pair.1, history_exponent))
-  if interval_of(values, history) is some(found) {
+  before = digits.map(pair => F64.from_decimal(pair.1, before_exponent))
+  if interval_of(values, before) is some(found) {
     expect (found.high - found.low).is_finite() and found.low < found.high
   }
 }
@@ -96,7 +97,7 @@ fn rates_interval(
     treatment: users.treatment - cases.treatment,
   }
 
-  for_rates(measure, cases, others, boundary, false_alarm_rate)
+  for_rates(measure, Answers { yes: cases, no: others }, boundary, false_alarm_rate)
 }
 
 // A plain model of one arm. It searches from the group's rate toward `end`, for the true rate whose

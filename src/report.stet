@@ -156,5 +156,8 @@ pub fn group_sizes(users: Counts) -> Text {
 pub fn percent(share: F64, scale: F64 = 1.0) -> Text {
   var places = 2
   while places < 15 and (scale * 100.0 * F64(10).powi(places)).round() < 100.0 { places += 1 }
+
+  // The float for a tie such as 2.675 may be just below it, so `fixed` alone would print 2.67.
+  // Rounding first gives the 2.68 that the plan's author would expect.
   "{fixed((share * 100.0).round_to(places), places)}%"
 }

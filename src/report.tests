@@ -64,6 +64,9 @@ test "a preview is right on both sides of 30 users in either group" {
 // Rounding can leave a measure that wasn't adjusted with a variance cut like this.
 expect percent(-2e-16) == "0.00%"
 
+// A tie is rounded up, even if its float is just below it.
+expect percent(0.02675) == "2.68%" and fixed(0.02675 * 100.0, 2) == "2.67"
+
 type Digits = Int where 100 <= it <= 500
 type Exponent = Int where -11 <= it <= -3
 

@@ -61,11 +61,12 @@ pub fn look_at(edit history: Record, users: [User]) -> Checkpoint {
   history.checkpoints[history.checkpoints.size - 1]
 }
 
-// The first `controls` users are the control group. Users past the end of `history` have none.
-pub fn sample_of(controls: Int, values: [F64], history: [F64] = []) -> List<Observation> {
+// The first `controls` users are the control group. Users past the end of `before` have no earlier
+// behavior.
+pub fn sample_of(controls: Int, values: [F64], before: [F64] = []) -> List<Observation> {
   List.filled_by(values.size, index => Observation {
     group: if index < controls { :control } else { :treatment },
-    reading: Reading { value: values[index], before: history.get(index) },
+    reading: Reading { value: values[index], before: before.get(index) },
   })
 }
 
