@@ -17,7 +17,7 @@ None.
 ## Other rules
 
 ### Checkpoints
-- A late run evaluates the earliest checkpoint that hasn't been recorded, with the users who had finished by its planned date. None can be skipped.
+- A late run evaluates the earliest checkpoint that hasn't been recorded. None can be skipped.
 - The false alarm rate is spent by the share of the planned users who have counted. The final checkpoint spends what's left, even if fewer came.
 - With under 30 users in either group, a checkpoint is used up but spends nothing. The preview marks such checkpoints.
 - A record that's rewritten with the same bytes during a run hasn't changed.
