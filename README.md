@@ -1,8 +1,8 @@
 # seqmon
 
-seqmon is a command that tells you when to stop an app experiment. If you test an experiment's results every week and stop as soon as they look good, you'll often find a winner that isn't one. With seqmon, you plan the dates on which you'll look, which are called checkpoints, and it shares one false alarm rate among them. At each checkpoint it records one of four decisions: continue, stop for benefit, stop for harm or end inconclusively.
+seqmon is a command that tells you when to stop an app experiment. If you test an experiment's results every week and stop as soon as they look good, you'll often find a winner that isn't one. With seqmon, you plan the dates on which you'll look, called checkpoints, and it shares one false alarm rate among them. At each checkpoint it records one of four decisions: continue, stop for benefit, stop for harm or end inconclusively.
 
-It also watches measures that mustn't get worse, which are called guardrails, and it uses each user's earlier behavior to reduce noise, so that a real effect shows sooner.
+It also watches measures that mustn't get worse, called guardrails, and uses each user's earlier behavior to reduce noise.
 
 ## Running an experiment
 
@@ -35,7 +35,7 @@ checkpoint  date        users  benefit z  harm z  spent
 3           2026-11-30    210      1.993  -2.575  5.00%
 ```
 
-**3. Export your users** into the folder before each checkpoint. [assignments.csv](#the-exports) says who is in which group, and outcomes.csv says what they did. The example has both already, and they begin like this:
+**3. Export your users** into the folder before each checkpoint. [assignments.csv](#the-exports) says who is in which group, and outcomes.csv says what they did. The example's begin like this:
 
 ```
 user,group,assigned_on
@@ -70,7 +70,7 @@ support_calls: none
 Decision: stop for benefit
 ```
 
-**5. Act on the decision.** Here the z of `saved` has passed its boundary and nothing shows harm, so the experiment is over and allows no more checkpoints. The means are adjusted for earlier behavior, and `variance cut` is the share of the noise that this removed. A difference that caused an early stop tends to overstate the true one, so go by its [interval](#intervals). You can see the recorded checkpoints again at any time:
+**5. Act on the decision.** Here the z of `saved` has passed its boundary and nothing shows harm, so the experiment is over. The means are adjusted for earlier behavior, and `variance cut` is the share of the noise that this removed. A difference that caused an early stop tends to overstate the true one, so go by its [interval](#intervals). `history` shows the recorded checkpoints again:
 
     tmp/seqmon history tmp/demo
 
@@ -111,9 +111,9 @@ The compiler proves the rules below. They cover what's done with the input once 
 **So is all reading, writing and printing,** including the clock and the record's JSON. The tests check that:
 - Sound input gets a verdict, and the preview is what `check` records if users arrive evenly.
 - An invalid plan, a row from the future, a yes or no that isn't 0 or 1, or a later line of different headings is refused.
-- Leaving out rows of zeros changes no estimate, interval or decision, on generated exports.
+- With `absent_as_zero`, leaving out rows of zeros changes no estimate, interval or decision.
 - The record survives crashes, a full disk and two runs at once.
-- A save goes to the folder that was read, and replaces only the record that was loaded. The tests switch a link, rename folders, and copy in or remove a record before each of a run's file operations.
+- A save goes to the folder that was read, and replaces only the record that was loaded, whichever file operation [a change](#changes-during-a-run) comes before.
 
 ## Reference
 
@@ -145,7 +145,7 @@ A checkpoint of ten million users took 13 to 17 seconds and up to 2.7 GB, or 3.3
 | `harm_spending` | The same choice, for harm | `pocock` |
 | `absent_as_zero` | Whether a finished user with no row in the outcomes [counts as 0](#users-with-no-row) | `false` |
 
-Statisticians know the method of spending as Lan-DeMets, and the adjustment by a `before` column as CUPED.
+The spending is known as Lan-DeMets, and the adjustment by `before` as CUPED.
 
 ### The exports
 
@@ -163,7 +163,7 @@ The folder may be reached by a link, and a file may be a link to another one in 
 
 ### Users with no row
 
-With `"absent_as_zero": true`, a finished user who has no row in outcomes.csv counts as 0 in every column that the plan names, including each `before` and each yes or no. The results are the same as if those rows had been written out, and the report says how many users were `Counted as 0`.
+With `"absent_as_zero": true`, a finished user who has no row in outcomes.csv counts as 0 in every column that the plan names, including each `before` and each yes or no. The report says how many were `Counted as 0`.
 
 **The export has to show that it's recent enough.** Some counted user needs a row whose `measured_on` would be late enough for every absent user too. Any such row will do, even one of zeros, so write one if nobody did anything. Otherwise the run is refused, and names the earliest date that would do. That stops last week's export, and one with only its headings or no id that matches. A checkpoint that tests nothing needs no such row.
 
@@ -173,9 +173,7 @@ A blank outcome is still refused, and a blank `before` isn't 0. A user whose onl
 
 ### Yes-or-no measures
 
-Give a measure `"yes_no": true` if it's 0 or 1 for each user, above all if it's a rare harm such as fraud, or the split is uneven. A counted value other than 0 or 1 is then refused.
-
-**An unmarked measure can miss a rare harm in the smaller group,** however large the experiment is. With 4 frauds among 30 treated users and none among 270 controls, its z is -2.112, which doesn't prevent a stop for benefit. Marked, its z is -3.766, which is a stop for harm.
+Mark a measure with `"yes_no": true` if it's 0 or 1 for each user. Any other counted value is then refused. **An unmarked measure can miss a rare harm in the smaller group of an uneven split,** however large the experiment is. With 4 frauds among 30 treated users and none among 270 controls, its z is -2.112, which doesn't prevent a stop for benefit. Marked, its z is -3.766, which is a stop for harm.
 
 A marked measure's z is the normal score whose tail is Fisher's exact one-sided p, so it isn't the difference divided by the standard error. It's 0 if p is 0.5 or more, and at most 10 in size. The measure can't have a `before`, so a common outcome that earlier behavior predicts well may be better left unmarked.
 
@@ -206,7 +204,7 @@ Start from the largest harm that you'd accept, and then see whether you have the
 | that 5% have | 0.030 | 0.0091 | 0.0028 |
 | that 0.1% have | 0.0085 | 0.0016 | 0.00043 |
 
-An uneven split, several margins or a treatment that's slightly worse all need more users still. If the margin that you need is out of reach, plan for more users rather than loosen it. An unmarked measure that under 30 users will have holds every win back, so mark it if it's a yes or no.
+An uneven split, several margins or a slightly worse treatment need more users still. If the margin that you need is out of reach, plan for more users rather than loosen it. An unmarked measure that under 30 users will have holds every win back, so mark it if it's a yes or no.
 
 #### Skewed amounts
 
@@ -227,7 +225,7 @@ Users have to be independent, and group means about normal. Late users have to b
 
 #### Each checkpoint builds on the last
 
-The boundaries also assume that a checkpoint has the last one's users, with the same outcomes. So each checkpoint records a 64-bit digest of its users, and a sample of up to about 1,000 ids, each with a digest of that user's outcomes.
+The boundaries also assume that counted users and their outcomes stay the same. So each checkpoint records a 64-bit digest of its users, and a sample of up to about 1,000 ids, each with a digest of that user's outcomes.
 
 If the assignments still give the last checkpoint as many users, the digest shows whether they're the same ones, in the same groups. If they give it more, because some were logged late, only the sample is checked. Beyond 1,000 users, that can miss a few who were replaced or regrouped: 100 of 100,000 go unnoticed about a third of the time. It misses the loss of 1% of them about once in a thousand times, or less. This guards against a faulty export, and not against someone who sets out to cheat. Erasing a counted user from the exports can get every run refused until they're put back.
 
@@ -256,15 +254,15 @@ A record is checked each time that it's read. It's refused as damaged if:
 - a figure isn't a finite number, or an interval's ends aren't finite and in order, which is also checked before a new checkpoint is saved
 - a decision doesn't agree with its own z scores, boundaries, intervals, margins and group sizes
 
-Those figures aren't worked out again, so an edit that keeps them consistent isn't noticed. Restore a damaged record from a copy, and don't delete it, since starting again gives extra looks.
+Those figures aren't worked out again, so an edit that keeps them consistent isn't noticed. Restore a damaged record from a copy, and don't delete it.
 
 #### Records from other versions
 
-A record from an earlier version still opens, but its checkpoints have only what that version kept. One from before intervals shows none. One from before the users' digest is compared only by its group sizes, and one from before the outcomes' digests has no outcomes compared. **An earlier version can't read a record that has intervals or `absent_as_zero`,** so upgrade everyone who runs an experiment's checks.
+A record from an earlier version still opens. A checkpoint from before intervals shows none. One from before the users' digest is compared only by its group sizes, and one from before the outcomes' digests has no outcomes compared. **An earlier version can't read a record that has intervals or `absent_as_zero`,** so upgrade everyone who runs an experiment's checks.
 
 #### Changes during a run
 
-Runs of `check` on one folder take turns. Each holds the folder open, and saves only in the one that it read. If its path has come to mean another folder, because a link was switched or folders were renamed, or if record.json has been changed, added or removed, the run shows no result, changes no record and exits with 4. A move during the save itself may come too late for that, and then the checkpoint is recorded in the folder that was read. The plan and the exports are each read once, and changing them later in the run isn't noticed.
+Runs of `check` on one folder take turns. If a run's path has come to mean another folder, because a link was switched or folders were renamed, or if record.json has been changed, added or removed, the run shows no result, changes no record and exits with 4. A move during the save itself may come too late for that, and then the checkpoint is recorded in the folder that was read. The plan and the exports are each read once, and changing them later in the run isn't noticed.
 
 Other programs don't wait for a run, so **two moments can't be guarded:**
 - The first is the instant between a run's last look at record.json and replacing it. A record that's copied in just then is overwritten, and one that's removed comes back. A first checkpoint has no such moment, unless record.json is a link, or the disk has neither hard links nor a rename that refuses to replace. So don't restore or sync a record while `check` is running.
