@@ -149,7 +149,7 @@ The spending is known as Lan-DeMets, and the adjustment by `before` as CUPED.
 
 ### The exports
 
-**assignments.csv** has everyone so far, each with an anonymous id and a group of `control` or `treatment`.
+**assignments.csv** has everyone so far, in the columns `user` (an anonymous id), `group` (`control` or `treatment`) and `assigned_on`.
 
 **outcomes.csv** has `user`, `measured_on` (the date when the row was computed), and the columns that the plan names. Each measure is one number for the user's whole observation period, and only a `before` cell may be blank. Every user who has finished needs a row that was measured after they finished, so write 0 for one who did nothing, or set `absent_as_zero`. A counted user's row that's dated later than tomorrow, in UTC, is refused.
 
